@@ -1,0 +1,191 @@
+// The trace's format. A trace is a series of segments, each of which can be decoded by itself: a
+// marker, any number of packets, and a seal. numbers.stet describes wide and short numbers.
+//
+//   marker     0xff, then as wide numbers: the address of the next instruction (5 bytes), how many
+//              instructions have run (9), and the program's fingerprint (5)
+//   branches   0bbbbbbb, for seven conditional branches, lowest bit first, with 1 for taken
+//   target     an address, for an indirect jump or call
+//   interrupt  0xc0, a count, and the handler's address
+//   return     0xc1, a count, and the address that it went to, if that wasn't the predicted one
+//   seal       as wide numbers: how many instructions the segment has (3 bytes), why it ended (1),
+//              and the CRC-32 of all of the segment's earlier bytes (5); then 0xfe
+//
+// A packet's address is a short number: its XOR with the segment's previous address, which at first
+// is the marker's. Interrupts and recorded returns are called detours, since the code doesn't say
+// where they happen. A detour's count does: it's a short number of the instructions that came
+// before it, less those that came before the segment's previous detour.
+//
+// The code says whether a bit or a target is needed next, so bits needn't be sent in step with the
+// other packets. They wait until there are seven, and only a segment's last byte of them is padded.
+
+must not panic
+
+import crc { crc32 }
+import ./numbers { max_short_size, put_short, put_wide, read_short, read_wide }
+import ./program { Address }
+
+pub const marker_byte: u8 = 0xff
+pub const seal_byte: u8 = 0xfe
+const interrupt_byte: u8 = 0xc0
+const return_byte: u8 = 0xc1
+
+pub const branches_per_byte = 7
+pub const marker_size = 20
+pub const seal_size = 10
+pub const max_target_size = max_short_size
+pub const max_detour_size = 1 + 2 * max_short_size
+pub const max_ending_size = 1 + seal_size  // The last few branches, and the seal.
+
+// Even a loop that sends no packets gets markers, and a few bytes can't stand for an endless path.
+pub const max_segment_steps = 1 << 20
+
+// A count of the instructions that have run, which also numbers the next one.
+pub type Step = Int where it >= 0
+pub type SegmentStep = Int where 0 <= it <= max_segment_steps
+
+// The instruction at `address` is next, and `step` others have run before it.
+pub data Position { step: Step, address: Address }
+
+// A seal holds the case's position in this list.
+pub type Ending = continued | overflowed | finished
+
+pub type DetourKind = interrupt | unpredicted_return
+
+// `after` counts the segment's instructions before the detour, which leaves out a return itself.
+pub data Detour { kind: DetourKind, after: SegmentStep, to: Address }
+
+// Appends one segment to a list, which its owner may empty between calls.
+pub type Writer {
+  pub readonly bytes_wanted: Size,  // How many more bytes make the segment long enough to end.
+  checksum: u32,
+  branches: u8 = 0,
+  pub readonly branch_count: Int = 0,
+  last_address: Address,
+  pub readonly last_detour: SegmentStep = 0,
+} where 0 <= branch_count < branches_per_byte
+
+// Writes the marker.
+pub fn Writer.start(
+  edit out: List<u8>,
+  position: Position,
+  fingerprint: u32,
+  bytes_wanted: Size,
+) -> Writer {
+  claim out.size == old out.size + marker_size
+
+  from = out.size
+  out.push(marker_byte)
+  put_wide(edit out, position.address, 5)
+  put_wide(edit out, u64(position.step), 9)
+  put_wide(edit out, fingerprint, 5)
+  Writer { bytes_wanted, checksum: crc32(0, out[from..]), last_address: position.address }
+}
+
+pub inline fn Writer.branch(edit self, edit out: List<u8>, is_taken: Bool) {
+  claim out.size == old out.size + Int(old @branch_count == branches_per_byte - 1)
+
+  @branches |= u8(Int(is_taken)) << @branch_count
+  if @branch_count == branches_per_byte - 1 { @put_branches(edit out) } else { @branch_count += 1 }
+}
+
+pub fn Writer.target(edit self, edit out: List<u8>, address: Address) {
+  claim old out.size < out.size <= old out.size + max_target_size
+
+  from = out.size
+  put_short(edit out, address ^ @last_address)
+  @last_address = address
+  @account_for(out[from..])
+}
+
+pub fn Writer.detour(edit self, edit out: List<u8>, detour: Detour) {
+  require detour.after >= @last_detour
+  claim old out.size < out.size <= old out.size + max_detour_size
+
+  from = out.size
+  out.push(match detour.kind {
+    :interrupt => interrupt_byte
+    :unpredicted_return => return_byte
+  })
+
+  put_short(edit out, u32(detour.after - @last_detour))
+  put_short(edit out, detour.to ^ @last_address)
+  (@last_detour, @last_address) = (detour.after, detour.to)
+  @account_for(out[from..])
+}
+
+// Writes any branches that are waiting, and the seal.
+pub fn Writer.end(edit self, edit out: List<u8>, steps: SegmentStep, ending: Ending) {
+  claim old out.size + seal_size <= out.size <= old out.size + max_ending_size
+
+  if @branch_count > 0 { @put_branches(edit out) }
+  from = out.size
+  put_wide(edit out, u64(steps), 3)
+  put_wide(edit out, u64(Int(ending)), 1)
+  put_wide(edit out, crc32(@checksum, out[from..]), 5)
+  out.push(seal_byte)
+}
+
+fn Writer.put_branches(edit self, edit out: List<u8>) {
+  out.push(@branches)
+  @account_for([@branches])
+  (@branches, @branch_count) = (0, 0)
+}
+
+fn Writer.account_for(edit self, written: [u8]) {
+  @checksum = crc32(@checksum, written)
+  @bytes_wanted = max(@bytes_wanted - written.size, 0)
+}
+
+// A segment that has been read, with each kind of packet in a list of its own.
+pub data Segment {
+  start: Position,
+  fingerprint: u32,
+  steps: SegmentStep,
+  ending: Ending,
+  branches: List<u8> = [],
+  targets: List<Address> = [],
+  detours: List<Detour> = [],
+}
+
+// Reads the bytes from a marker to a seal. Returns none if they're damaged.
+pub fn read_segment(bytes: [u8]) -> Segment? {
+  claim if result is some(segment) { segment.start.step + segment.steps <= Int.max_value() }
+
+  if bytes.size < marker_size + seal_size { return none }
+  if bytes[0] != marker_byte or bytes[bytes.size - 1] != seal_byte { return none }
+  seal = bytes.size - seal_size
+  if try read_wide(bytes, seal + 4, 5) != crc32(0, bytes[..seal + 4]) { return none }
+
+  step = try Int.of(try read_wide(bytes, 6, 9))
+  steps = try SegmentStep.of(try Int.of(try read_wide(bytes, seal, 3)))
+  if step > Int.max_value() - steps { return none }
+  var segment = Segment {
+    start: Position { step, address: try u32.of(try read_wide(bytes, 1, 5)) },
+    fingerprint: try u32.of(try read_wide(bytes, 15, 5)),
+    steps,
+    ending: try Ending.all.get(bytes[seal + 3]),
+  }
+
+  packets = bytes[marker_size..seal]
+  var at: Size = 0, address = segment.start.address, after: SegmentStep = 0
+  while at < packets.size {
+    first = packets[at]
+    if first < 0x80 {
+      segment.branches.push(first)
+      at += 1
+    } else if first == interrupt_byte or first == return_byte {
+      (count, middle) = try read_short(packets, at + 1)
+      (change, end) = try read_short(packets, middle)
+      if count > steps - after { return none }
+      (at, address, after) = (end, address ^ change, after + count)
+      kind: DetourKind = if first == interrupt_byte { :interrupt } else { :unpredicted_return }
+      segment.detours.push(Detour { kind, after, to: address })
+    } else {
+      (change, end) = try read_short(packets, at)
+      (at, address) = (end, address ^ change)
+      segment.targets.push(address)
+    }
+  }
+
+  segment
+}
