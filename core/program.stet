@@ -2,6 +2,10 @@
 //
 // Each instruction takes one address. Code is separate from data, and can't be changed as it runs.
 
+must not panic
+
+import crc { crc32 }
+
 pub type Address = u32
 pub type Register = u8 where it < 16
 
@@ -33,6 +37,33 @@ pub type Instruction =
   | ret  // It ends an interrupt's handler, as well as a function.
   | halt
 
+// Where an instruction can lead, which is all that a trace depends on.
+internal type Flow =
+  | onward
+  | branch(Address)
+  | jump(Address)
+  | jump_indirect
+  | call(Address)
+  | call_indirect
+  | ret
+
+fn flow_of(instruction: Instruction) -> Flow {
+  match instruction {
+    :set(_, _) | :compute(_, _, _, _) | :add_constant(_, _) | :load(_, _) | :store(_, _) | :halt =>
+      :onward
+    :branch(_, _, _, target) => :branch(target)
+    :jump(target) => :jump(target)
+    :jump_indirect(_) => :jump_indirect
+    :call(target) => :call(target)
+    :call_indirect(_) => :call_indirect
+    :ret => :ret
+  }
+}
+
+// The instructions from some address up to the first that may not go onward, or else to the end of
+// the code. `exit` is the flow of the last of them.
+internal data Block { size: u32, exit: Flow } where size > 0
+
 pub data ProgramTooLong {}
 
 ProgramTooLong is Shown {
@@ -41,15 +72,26 @@ ProgramTooLong is Shown {
 
 // The address after the last instruction has to exist too, since the machine can arrive there.
 // Copies of a Program share its code.
-pub type Program { pub readonly base: Address, instructions: Frozen<List<Instruction>> }
-  where Int(base) + instructions.size <= u32.max_value()
+pub type Program {
+  pub readonly base: Address,
+  // A checksum of the base and the flows, by which a decoder notices that it has the wrong code.
+  pub readonly fingerprint: u32,
+  instructions: Frozen<List<Instruction>>,
+  blocks: Frozen<List<Block>>,  // One starts at each instruction, since a jump can land anywhere.
+} where Int(base) + instructions.size <= u32.max_value() and blocks.size == instructions.size
 
 // Places the instructions at consecutive addresses, starting at `base`.
 pub fn Program.new(base: Address, instructions: [Instruction]) -> Program fails ProgramTooLong {
   claim fails == (Int(base) + instructions.size > u32.max_value())
 
   if Int(base) + instructions.size > u32.max_value() { fail ProgramTooLong {} }
-  Program { base, instructions: Frozen.of(copy instructions) }
+  flows = instructions.map(flow_of)
+  Program {
+    base,
+    fingerprint: fingerprint_of(base, flows),
+    instructions: Frozen.of(copy instructions),
+    blocks: Frozen.of(blocks_of(flows)),
+  }
 }
 
 // Returns none for an address outside the code.
@@ -57,4 +99,50 @@ pub fn Program.instruction_at(self, address: Address) -> Instruction? {
   claim if result is not none { address < u32.max_value() }
 
   try @instructions.get(Int(address) - @base)
+}
+
+internal inline fn Program.block_at(self, address: Address) -> Block? {
+  try @blocks.get(Int(address) - @base)
+}
+
+internal inline fn Program.flow_at(self, address: Address) -> Flow? {
+  claim if result is not none { address < u32.max_value() }
+
+  block = try @block_at(address)
+  if block.size == 1 { block.exit } else { :onward }
+}
+
+fn blocks_of(flows: [Flow]) -> List<Block> {
+  require flows.size <= u32.max_value()
+  claim result.size == flows.size
+
+  var blocks = List.filled(flows.size, Block { size: 1, exit: :onward })
+  var end = flows.size, exit = Flow.onward
+  for at, flow in reverse flows {
+    if flow is not :onward { (end, exit) = (at + 1, flow) }
+    blocks[at] = Block { size: u32(end - at), exit }
+  }
+
+  blocks
+}
+
+fn fingerprint_of(base: Address, flows: [Flow]) -> u32 {
+  var bytes = List<u8>()
+  bytes.put_le32(base)
+  for flow in flows {
+    (kind, target) = match flow {
+      :onward => (0, u32(0))
+      :branch(to) => (1, to)
+      :jump(to) => (2, to)
+      :jump_indirect => (3, 0)
+      :call(to) => (4, to)
+      :call_indirect => (5, 0)
+      :ret => (6, 0)
+    }
+
+    bytes.push(u8(kind))
+    bytes.put_le32(target)
+  }
+
+  crc32(0, bytes)
 }
