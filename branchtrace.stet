@@ -4,7 +4,9 @@
 pub module
 
 import ./core/machine
+import ./core/packets
 import ./core/program
+import ./core/recorder
 
 // The machine and its code.
 pub type Address = program.Address
@@ -17,3 +19,11 @@ pub type ProgramTooLong = program.ProgramTooLong
 pub type Machine = machine.Machine
 pub type Stop = machine.Stop
 pub const stack_pointer: Register = machine.stack_pointer
+
+// Recording.
+pub type Recorder = recorder.Recorder
+pub type Options = recorder.Options
+pub type MarkerInterval = recorder.MarkerInterval
+pub type ImpossibleStep = recorder.ImpossibleStep
+pub type Position = packets.Position
+pub type Step = packets.Step

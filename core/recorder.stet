@@ -1,0 +1,131 @@
+// Watches a machine run, and turns what it sees into a trace.
+
+must only panic explicitly
+
+import ./packets {
+  Detour, DetourKind, Ending, Position, SegmentStep, Step, Writer, max_segment_steps,
+}
+import ./predictor { Predictor }
+import ./program { Address, Flow, Program }
+
+pub type MarkerInterval = Size where it > 0
+
+pub data Options {
+  // How many bytes of packets go between markers. Fewer make the trace longer, but mean that less
+  // of the path is lost along with a damaged byte.
+  marker_interval: MarkerInterval = 1024,
+}
+
+// There's no instruction at `from`, or it can't lead to `to`.
+pub data ImpossibleStep { from: Address, to: Address }
+
+ImpossibleStep is Shown {
+  fn text(self) -> Text { "the code can't go from 0x{@from.hex(1)} to 0x{@to.hex(1)}" }
+}
+
+// Predictions start again with each segment, so that it can be decoded without the earlier ones.
+type OpenSegment { writer: Writer, predictor: Predictor, steps: SegmentStep = 0 }
+  where writer.last_detour <= steps
+
+pub type Recorder {
+  program: Program,
+  options: Options,
+  pub readonly position: Position,
+  segment: OpenSegment,
+  buffer: List<u8>,
+}
+
+// Starts a trace of a machine that's about to run the instruction at `address`.
+pub fn Recorder.new(program: Program, address: Address, options: Options = Options {}) -> Recorder {
+  position = Position { step: 0, address }
+  var buffer = List<u8>()
+  segment = OpenSegment.start(edit buffer, position, program, options)
+  Recorder { program, options, position, segment, buffer }
+}
+
+// Records that the next instruction ran, and that the machine goes on from `next`.
+pub inline fn Recorder.ran(edit self, next: Address) fails ImpossibleStep {
+  from = @position.address
+  flow = @program.flow_at(from) else fail ImpossibleStep { from, to: next }
+  if not can_lead(flow, from + 1, next) { fail ImpossibleStep { from, to: next } }
+  if @segment.is_long_enough() { @mark() }
+  @segment.ran(edit @buffer, flow, from + 1, next)
+  @position.step = @position.step.checked_add(1) else panic("no run has 2^63 instructions")
+  @position.address = next
+}
+
+// Records that an interrupt came before the next instruction, and moved the machine to `handler`.
+pub fn Recorder.interrupted(edit self, handler: Address) {
+  if @segment.is_long_enough() { @mark() }
+  @segment.predictor.push(@position.address)
+  @segment.detour(edit @buffer, :interrupt, handler)
+  @position.address = handler
+}
+
+// Writes a marker now, without waiting for the interval. A decoder only trusts the path up to its
+// last marker, so call this before something that might cut the trace off.
+pub fn Recorder.mark(edit self) {
+  @segment.end(edit @buffer, :continued)
+  @segment = OpenSegment.start(edit @buffer, @position, @program, @options)
+}
+
+// Ends the trace, and returns its bytes.
+pub fn Recorder.finish(take self) -> List<u8> {
+  @segment.end(edit @buffer, :finished)
+  @buffer
+}
+
+inline fn can_lead(flow: Flow, following: Address, next: Address) -> Bool {
+  match flow {
+    :onward => next == following
+    :branch(target) => (next == target) | (next == following)
+    :jump(target) | :call(target) => next == target
+    :jump_indirect | :call_indirect | :ret => true
+  }
+}
+
+fn OpenSegment.start(
+  edit out: List<u8>,
+  position: Position,
+  program: Program,
+  options: Options,
+) -> OpenSegment {
+  writer = Writer.start(edit out, position, program.fingerprint, options.marker_interval)
+  OpenSegment { writer, predictor: Predictor.new() }
+}
+
+inline fn OpenSegment.ran(
+  edit self,
+  edit out: List<u8>,
+  flow: Flow,
+  following: Address,
+  next: Address,
+) {
+  require @steps < max_segment_steps
+
+  match flow {
+    :onward | :jump(_) => {}
+    :branch(target) => @writer.branch(edit out, next == target)
+    :jump_indirect => @writer.target(edit out, next)
+    :call(_) => @predictor.push(following)
+    :call_indirect => {
+      @predictor.push(following)
+      @writer.target(edit out, next)
+    }
+    :ret => if @predictor.pop() != next { @detour(edit out, :unpredicted_return, next) }
+  }
+
+  @steps += 1
+}
+
+fn OpenSegment.detour(edit self, edit out: List<u8>, kind: DetourKind, to: Address) {
+  @writer.detour(edit out, Detour { kind, after: @steps, to })
+}
+
+fn OpenSegment.end(edit self, edit out: List<u8>, ending: Ending) {
+  @writer.end(edit out, @steps, ending)
+}
+
+inline fn OpenSegment.is_long_enough(self) -> Bool {
+  @writer.bytes_wanted == 0 or @steps == max_segment_steps
+}
