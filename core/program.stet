@@ -79,6 +79,7 @@ pub type Program {
   instructions: Frozen<List<Instruction>>,
   blocks: Frozen<List<Block>>,  // One starts at each instruction, since a jump can land anywhere.
 } where Int(base) + instructions.size <= u32.max_value() and blocks.size == instructions.size
+  claim every at, block in @blocks { at + block.size <= @blocks.size }
 
 // Places the instructions at consecutive addresses, starting at `base`.
 pub fn Program.new(base: Address, instructions: [Instruction]) -> Program fails ProgramTooLong {
@@ -102,6 +103,8 @@ pub fn Program.instruction_at(self, address: Address) -> Instruction? {
 }
 
 internal inline fn Program.block_at(self, address: Address) -> Block? {
+  claim if result is some(block) { Int(address) + block.size <= u32.max_value() }
+
   try @blocks.get(Int(address) - @base)
 }
 
@@ -115,6 +118,7 @@ internal inline fn Program.flow_at(self, address: Address) -> Flow? {
 fn blocks_of(flows: [Flow]) -> List<Block> {
   require flows.size <= u32.max_value()
   claim result.size == flows.size
+  claim every at, block in result { at + block.size <= flows.size }
 
   var blocks = List.filled(flows.size, Block { size: 1, exit: :onward })
   var end = flows.size, exit = Flow.onward

@@ -1,0 +1,139 @@
+// Rebuilds one segment's path, by walking the program's code alongside its packets.
+
+must not panic
+
+import ./packets { Position, Segment, SegmentStep, Step, branches_per_byte }
+import ./predictor { Predictor }
+import ./program { Address, Program }
+
+// A part of the path with nothing missing from it.
+pub data Stretch {
+  first_step: Step,
+  addresses: List<Address>,  // `addresses[i]` is where the instruction of step `first_step + i` is.
+  interrupts: List<Interrupt> = [],
+  returns: List<RecordedReturn> = [],
+}
+
+// The interrupt came just before `step`, when the instruction at `from` was about to run.
+pub data Interrupt { step: Step, from: Address, handler: Address }
+
+// The return at `step` wasn't predicted to go to `to`. If it was predicted to go elsewhere, then
+// the stack was switched or overwritten. There's no prediction for a call that came before the last
+// marker, or that more than 31 others were nested in.
+pub data RecordedReturn { step: Step, predicted: Address?, to: Address }
+
+// Addresses are written this many at a time, so that most blocks take one store and no loop.
+const lanes = 8
+
+// How far a walk has got, in the code and in each of the segment's lists.
+type Cursor {
+  address: Address,
+  steps: SegmentStep = 0,
+  branches: SegmentStep = 0,
+  targets: SegmentStep = 0,
+} where branches <= steps and targets <= steps
+
+// Returns the segment's path and the position after it, or none if its packets don't fit the code.
+internal fn walk(program: Program, segment: Segment) -> (Stretch, Position)? {
+  claim if result is some(found) {
+    found.0.first_step == segment.start.step
+      and found.0.addresses.size == segment.steps
+      and found.1.step == segment.start.step + segment.steps
+  }
+
+  first_step = segment.start.step
+  if first_step > Int.max_value() - segment.steps { return none }
+  var stretch = Stretch { first_step, addresses: List.filled(segment.steps + lanes, u32(0)) }
+  var cursor = Cursor { address: segment.start.address }, predictor = Predictor.new()
+  for detour in segment.detours {
+    if detour.after > segment.steps { return none }
+    cursor =
+      try advance(program, segment, cursor, detour.after, edit predictor, edit stretch.addresses)
+    step = first_step + detour.after
+    match detour.kind {
+      :interrupt => {
+        predictor.push(cursor.address)
+        stretch.interrupts.push(Interrupt { step, from: cursor.address, handler: detour.to })
+      }
+      :unpredicted_return => {
+        if detour.after == segment.steps or program.flow_at(cursor.address) != :ret { return none }
+        stretch.addresses[detour.after] = cursor.address
+        cursor.steps = detour.after + 1
+        stretch.returns.push(RecordedReturn { step, predicted: predictor.pop(), to: detour.to })
+      }
+    }
+
+    cursor.address = detour.to
+  }
+
+  cursor =
+    try advance(program, segment, cursor, segment.steps, edit predictor, edit stretch.addresses)
+  if cursor.targets != segment.targets.size { return none }
+  if cursor.branches.ceil_div(branches_per_byte) != segment.branches.size { return none }
+  stretch.addresses.truncate(segment.steps)
+  (stretch, Position { step: first_step + segment.steps, address: cursor.address })
+}
+
+// Walks a block at a time, with every return going where it's predicted to, until `limit` of the
+// segment's instructions have run. It writes their addresses, and scribbles on a few after them.
+simd fn advance(
+  program: Program,
+  segment: Segment,
+  from: Cursor,
+  limit: SegmentStep,
+  edit predictor: Predictor,
+  edit addresses: [Address],
+) -> Cursor? {
+  require limit + lanes <= addresses.size
+  claim if result is some(cursor) { cursor.steps == limit }
+
+  if from.steps > limit { return none }
+  var address = from.address, steps = from.steps, branches = from.branches, targets = from.targets
+  while steps < limit {
+    block = try program.block_at(address)
+    size = min(Int(block.size), limit - steps)
+    write_run(edit addresses[steps..], address, size)
+    steps += size
+    address += u32(size)
+    if size < block.size { break }
+
+    match block.exit {
+      :onward => {}
+      :branch(target) => {
+        byte = try segment.branches.get(branches / branches_per_byte)
+        if (byte >> (branches % branches_per_byte)) & 1 == 1 { address = target }
+        branches += 1
+      }
+      :jump(target) => address = target
+      :jump_indirect => {
+        address = try segment.targets.get(targets)
+        targets += 1
+      }
+      :call(target) => {
+        predictor.push(address)
+        address = target
+      }
+      :call_indirect => {
+        predictor.push(address)
+        address = try segment.targets.get(targets)
+        targets += 1
+      }
+      :ret => address = try predictor.pop()
+    }
+  }
+
+  Cursor { address, steps, branches, targets }
+}
+
+// Writes `size` consecutive addresses. The spare ones after them may wrap, and are never kept.
+inline fn write_run(edit addresses: [Address], first: Address, size: SegmentStep) {
+  require size + lanes <= addresses.size
+
+  var at: Size = 0
+  loop {
+    start = first +% u32(at)
+    for k in 0..lanes { addresses[at + k] = start +% u32(k) }
+    at += lanes
+    if at >= size { break }
+  }
+}
