@@ -3,10 +3,12 @@
 
 pub module
 
+import ./core/decoder
 import ./core/machine
 import ./core/packets
 import ./core/program
 import ./core/recorder
+import ./core/walk
 
 // The machine and its code.
 pub type Address = program.Address
@@ -27,3 +29,13 @@ pub type MarkerInterval = recorder.MarkerInterval
 pub type ImpossibleStep = recorder.ImpossibleStep
 pub type Position = packets.Position
 pub type Step = packets.Step
+
+// Decoding.
+pub type Decoder = decoder.Decoder
+pub type DecodeError = decoder.DecodeError
+pub type Piece = decoder.Piece
+pub type Stretch = walk.Stretch
+pub type Interrupt = walk.Interrupt
+pub type RecordedReturn = walk.RecordedReturn
+pub type Gap = decoder.Gap
+pub type GapCause = decoder.GapCause

@@ -1,0 +1,108 @@
+// Turns a trace back into the path that the machine took, with a gap wherever part of it was lost.
+
+must only panic explicitly
+
+import ./packets { Ending, Position, Step }
+import ./program { Address, Program }
+import ./scanner { Found, Scanner }
+import ./walk { Stretch, walk }
+
+// A path is a series of these, each of which starts at the step where the one before it stopped.
+// The last is an `end`, which says where the machine was when recording finished, or else a gap of
+// unknown length.
+pub type Piece = ran(Stretch) | gap(Gap) | end(Position)
+
+// `steps` is how many instructions are missing. It's none if the trace doesn't resume.
+pub data Gap { first_step: Step, steps: Step?, cause: GapCause }
+
+// Why a gap began. Either the recorder's buffer was full, or bytes that it sent didn't arrive
+// intact.
+pub type GapCause = overflow | damage
+
+// A case's number is the offset in the trace of the marker that showed the problem.
+pub type DecodeError = wrong_program(Int) | another_run(Int)
+
+DecodeError is Shown {
+  fn text(self) -> Text {
+    match self {
+      :wrong_program(offset) => "the trace at byte {offset} was recorded from different code"
+      :another_run(offset) => "the trace at byte {offset} doesn't come after what was before it"
+    }
+  }
+}
+
+// Decodes a trace as it arrives, so that neither it nor the path has to fit in memory.
+pub type Decoder {
+  program: Program,
+  scanner: Scanner,
+  pub readonly step: Step = 0,  // Where the next piece starts.
+  waiting: Stretch? = none,     // One that has been walked, and not yet returned.
+  last: LastSegment? = none,
+  has_skipped: Bool = false,
+  is_closed: Bool = false,
+  has_ended: Bool = false,
+} where if waiting is some(stretch) { step <= Int.max_value() - stretch.addresses.size }
+
+type LastSegment { next_address: Address, ending: Ending }
+
+pub fn Decoder.new(program: Program) -> Decoder { Decoder { program, scanner: Scanner.new() } }
+
+// Adds the trace's next bytes, which can be cut anywhere.
+pub fn Decoder.push(edit self, chunk: [u8]) { @scanner.push(chunk) }
+
+// Says that no more bytes will come, so that `next` can tell if the trace was cut off.
+pub fn Decoder.close(edit self) { @is_closed = true }
+
+// Returns the path's next piece, or none if that needs more bytes or the path is over. A stretch is
+// only returned once its seal has arrived, and has at most 2^20 addresses.
+pub fn Decoder.next(edit self) -> Piece? fails DecodeError {
+  loop {
+    if @waiting.take() is some(stretch) {
+      @step += stretch.addresses.size
+      return :ran(stretch)
+    }
+
+    if @last is some(last) and last.ending is :finished and not @has_ended {
+      @has_ended = true
+      return :end(Position { step: @step, address: last.next_address })
+    }
+
+    found = @scanner.next() else break
+    if @accept(found) is some(gap) { return :gap(gap) }
+  }
+
+  if @has_ended or not @is_closed { return none }
+  @has_ended = true
+  :gap(Gap { first_step: @step, steps: none, cause: @gap_cause() })
+}
+
+// Walks a segment, and leaves its path waiting. Returns the gap before it, if there is one.
+fn Decoder.accept(edit self, found: Found) -> Gap? fails DecodeError {
+  require @waiting is none
+
+  start = found.segment.start
+  if found.segment.fingerprint != @program.fingerprint { fail :wrong_program(found.offset) }
+
+  // Going on would join two runs into a path that neither took.
+  if @has_ended or start.step < @step { fail :another_run(found.offset) }
+  (stretch, end) = walk(@program, found.segment) else {
+    @has_skipped = true
+    return none
+  }
+
+  is_unbroken = not (found.follows_damage or @has_skipped) and @continues_at(start)
+  gap = Gap { first_step: @step, steps: start.step - @step, cause: @gap_cause() }
+  (@step, @has_skipped) = (start.step, false)
+  @last = LastSegment { next_address: end.address, ending: found.segment.ending }
+  if not (stretch.addresses.is_empty() and stretch.interrupts.is_empty()) { @waiting = stretch }
+  if is_unbroken { none } else { gap }
+}
+
+fn Decoder.continues_at(self, start: Position) -> Bool {
+  last = @last else return start.step == 0
+  last.ending is :continued and start == Position { step: @step, address: last.next_address }
+}
+
+fn Decoder.gap_cause(self) -> GapCause {
+  if @last?.ending == :overflowed { :overflow } else { :damage }
+}

@@ -1,0 +1,108 @@
+import ./recorder { Recorder }
+
+fn countdown() -> Program {
+  Program.new(100, [:add_constant(1, -1), :branch(:less, 0, 1, 100), :halt]) catch _ {
+    panic("it fits")
+  }
+}
+
+// Three segments, of which the first two go around the loop once, and the last leaves it.
+fn three_segments() -> List<List<u8>> {
+  var recorder = Recorder.new(countdown(), 100)
+  for at, next in [u32(101), 100, 101, 100, 101, 102, 103] {
+    if at == 2 or at == 4 { recorder.mark() }
+    recorder.ran(next) catch _ { panic("it's the program's path") }
+  }
+
+  recorder.finish().split_inclusive(0xfe).map(bytes => copy bytes)
+}
+
+fn Decoder.ready(edit self) -> List<Piece> {
+  var pieces = List<Piece>()
+  while @next() is some(piece) { pieces.push(piece) }
+  pieces
+}
+
+fn pieces_of(trace: [u8]) -> List<Piece> {
+  var decoder = Decoder.new(countdown())
+  decoder.push(trace)
+  decoder.close()
+  decoder.ready()
+}
+
+fn ran(first_step: Step, addresses: [Address]) -> Piece {
+  :ran(Stretch { first_step, addresses: copy addresses })
+}
+
+fn damage(first_step: Step, steps: Step?) -> Piece {
+  :gap(Gap { first_step, steps, cause: :damage })
+}
+
+const first = ran(0, [100, 101])
+const second = ran(2, [100, 101])
+const third = ran(4, [100, 101, 102])
+const end = Piece.end(Position { step: 7, address: 103 })
+
+test "an unbroken trace has no gaps, however it's cut into chunks" {
+  trace = three_segments().flatten()
+  var decoder = Decoder.new(countdown()), pieces = List<Piece>()
+  for chunk in trace.chunks(each(1, 2, 7, 31, 32, 1000)) {
+    decoder.push(chunk)
+    pieces.append(decoder.ready())
+  }
+
+  expect pieces == [first, second, third, end]
+  decoder.close()
+  expect decoder.next() is none
+}
+
+test "a segment that's missing is a gap, of a known length if the trace resumes" {
+  [a, b, c] = three_segments() else panic("there are three")
+  expect pieces_of(b + c) == [damage(0, 2), second, third, end]
+  expect pieces_of(a + c) == [first, damage(2, 2), third, end]
+  expect pieces_of(a + b) == [first, second, damage(4, none)]
+  expect pieces_of([]) == [damage(0, none)]
+}
+
+test "whichever bytes of a segment are lost, decoding resumes at the next marker" {
+  [a, b, c] = three_segments() else panic("there are three")
+  for from in 0..b.size {
+    for to in from + 1..=b.size {
+      expect pieces_of(concat([a, b[..from], b[to..], c])) == [first, damage(2, 2), third, end]
+    }
+  }
+}
+
+test "the start of one segment isn't joined to the end of the next" {
+  [a, b, c] = three_segments() else panic("there are three")
+  for cut in 8..a.size - 6 {
+    expect pieces_of(concat([a[..cut], b[cut..], c])) == [damage(0, 4), third, end]
+  }
+}
+
+test "stray bytes between segments are a gap with no instructions in it" {
+  [a, b, c] = three_segments() else panic("there are three")
+  stray = each(u8(0), 0xfe, 0xff)
+  expect pieces_of(concat([a, [stray], b, c, [stray]])) == [first, damage(2, 0), second, third, end]
+}
+
+test "a trace of other code is refused" {
+  var decoder = Decoder.new(Program.new(100, [:halt, :halt, :halt]))
+  decoder.push(concat(["noise", three_segments().flatten()]))
+  expect decoder.next() fails :wrong_program(5)
+}
+
+test "a second run is refused, with the offset at which it starts" {
+  [a, b, c] = three_segments() else panic("there are three")
+  earlier = each(a + b, a + b + c)
+  var decoder = Decoder.new(countdown())
+  decoder.push(earlier)
+  _ = decoder.ready()
+  decoder.push(a)
+  _ = decoder.next() catch error {
+    expect error == :another_run(earlier.size)
+    return
+  }
+
+  expect false
+}
