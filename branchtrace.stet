@@ -3,6 +3,7 @@
 
 pub module
 
+import system
 import ./core/decoder
 import ./core/machine
 import ./core/packets
@@ -39,3 +40,14 @@ pub type Interrupt = walk.Interrupt
 pub type RecordedReturn = walk.RecordedReturn
 pub type Gap = decoder.Gap
 pub type GapCause = decoder.GapCause
+pub type PathTooLong = decoder.PathTooLong
+
+// Decodes a whole trace. An unbroken one gives a single stretch, and then its end. Thirty bytes can
+// stand for a million instructions, so give a trace that you don't trust a `max_steps`.
+pub fn decode(
+  program: Program,
+  trace: [u8],
+  max_steps: Size = system.default_decode_limit,
+) -> List<Piece> fails DecodeError | PathTooLong {
+  decoder.decode(program, trace, max_steps)
+}

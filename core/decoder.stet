@@ -31,6 +31,39 @@ DecodeError is Shown {
   }
 }
 
+// The path has more than `max_steps` instructions.
+pub data PathTooLong { max_steps: Size }
+
+PathTooLong is Shown {
+  fn text(self) -> Text {
+    "the path has more instructions than max_steps, which is {@max_steps}"
+  }
+}
+
+// Decodes a whole trace, and joins the stretches that have no gap between them.
+pub fn decode(program: Program, trace: [u8], max_steps: Size) -> List<Piece>
+    fails DecodeError | PathTooLong {
+  var decoder = Decoder.new(program), pieces = List<Piece>(), steps_left = max_steps
+  decoder.push(trace)
+  decoder.close()
+  while decoder.next() is some(piece) {
+    if piece is :ran(stretch) {
+      if stretch.addresses.size > steps_left { fail PathTooLong { max_steps } }
+      steps_left -= stretch.addresses.size
+      if edit pieces.last() is some(:ran(earlier)) {
+        earlier.addresses.extend(stretch.addresses)
+        earlier.interrupts.extend(stretch.interrupts)
+        earlier.returns.extend(stretch.returns)
+        continue
+      }
+    }
+
+    pieces.push(piece)
+  }
+
+  pieces
+}
+
 // Decodes a trace as it arrives, so that neither it nor the path has to fit in memory.
 pub type Decoder {
   program: Program,

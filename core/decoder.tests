@@ -106,3 +106,10 @@ test "a second run is refused, with the offset at which it starts" {
 
   expect false
 }
+
+test "decoding a whole trace joins its stretches, up to a limit on their instructions" {
+  [a, b, c] = three_segments() else panic("there are three")
+  expect decode(countdown(), a + b + c, 7) == [ran(0, [100, 101, 100, 101, 100, 101, 102]), end]
+  expect decode(countdown(), a + b + c, 6) fails PathTooLong { max_steps: 6 }
+  expect decode(countdown(), a + c, 5) == [first, damage(2, 2), third, end]
+}
