@@ -42,8 +42,8 @@ pub type Gap = decoder.Gap
 pub type GapCause = decoder.GapCause
 pub type PathTooLong = decoder.PathTooLong
 
-// Decodes a whole trace. An unbroken one gives a single stretch, and then its end. Thirty bytes can
-// stand for a million instructions, so give a trace that you don't trust a `max_steps`.
+// Decodes a whole trace. An unbroken one gives a single stretch, and then its end. A few dozen
+// bytes can stand for a million instructions, so give a trace that you don't trust a `max_steps`.
 pub fn decode(
   program: Program,
   trace: [u8],

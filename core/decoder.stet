@@ -2,7 +2,7 @@
 
 must only panic explicitly
 
-import ./packets { Ending, Position, Step }
+import ./packets { Ending, Position, Segment, SegmentNumber, Step, number_after }
 import ./program { Address, Program }
 import ./scanner { Found, Scanner }
 import ./walk { Stretch, walk }
@@ -71,12 +71,11 @@ pub type Decoder {
   pub readonly step: Step = 0,  // Where the next piece starts.
   waiting: Stretch? = none,     // One that has been walked, and not yet returned.
   last: LastSegment? = none,
-  has_skipped: Bool = false,
   is_closed: Bool = false,
   has_ended: Bool = false,
 } where if waiting is some(stretch) { step <= Int.max_value() - stretch.addresses.size }
 
-type LastSegment { next_address: Address, ending: Ending }
+type LastSegment { number: SegmentNumber, next_address: Address, ending: Ending }
 
 pub fn Decoder.new(program: Program) -> Decoder { Decoder { program, scanner: Scanner.new() } }
 
@@ -113,27 +112,27 @@ pub fn Decoder.next(edit self) -> Piece? fails DecodeError {
 fn Decoder.accept(edit self, found: Found) -> Gap? fails DecodeError {
   require @waiting is none
 
-  start = found.segment.start
-  if found.segment.fingerprint != @program.fingerprint { fail :wrong_program(found.offset) }
+  segment = found.segment
+  if segment.fingerprint != @program.fingerprint { fail :wrong_program(found.offset) }
 
   // Going on would join two runs into a path that neither took.
-  if @has_ended or start.step < @step { fail :another_run(found.offset) }
-  (stretch, end) = walk(@program, found.segment) else {
-    @has_skipped = true
-    return none
-  }
+  if @has_ended or segment.start.step < @step { fail :another_run(found.offset) }
 
-  is_unbroken = not (found.follows_damage or @has_skipped) and @continues_at(start)
-  gap = Gap { first_step: @step, steps: start.step - @step, cause: @gap_cause() }
-  (@step, @has_skipped) = (start.step, false)
-  @last = LastSegment { next_address: end.address, ending: found.segment.ending }
+  // A segment that doesn't fit the code is damaged despite its checksum, so it's left out too.
+  (stretch, end) = try walk(@program, segment)
+  is_unbroken = @continues_with(segment)
+  gap = Gap { first_step: @step, steps: segment.start.step - @step, cause: @gap_cause() }
+  @step = segment.start.step
+  @last = LastSegment { number: segment.number, next_address: end.address, ending: segment.ending }
   if not (stretch.addresses.is_empty() and stretch.interrupts.is_empty()) { @waiting = stretch }
   if is_unbroken { none } else { gap }
 }
 
-fn Decoder.continues_at(self, start: Position) -> Bool {
-  last = @last else return start.step == 0
-  last.ending is :continued and start == Position { step: @step, address: last.next_address }
+fn Decoder.continues_with(self, segment: Segment) -> Bool {
+  last = @last else return segment.number == 0 and segment.start.step == 0
+  last.ending is :continued
+    and segment.number == number_after(last.number)
+    and segment.start == Position { step: @step, address: last.next_address }
 }
 
 fn Decoder.gap_cause(self) -> GapCause {

@@ -1,4 +1,5 @@
 import ./recorder { Recorder }
+import ./walk { Interrupt }
 
 fn countdown() -> Program {
   Program.new(100, [:add_constant(1, -1), :branch(:less, 0, 1, 100), :halt]) catch _ {
@@ -80,10 +81,32 @@ test "the start of one segment isn't joined to the end of the next" {
   }
 }
 
-test "stray bytes between segments are a gap with no instructions in it" {
+test "stray bytes between segments lose nothing" {
   [a, b, c] = three_segments() else panic("there are three")
   stray = each(u8(0), 0xfe, 0xff)
-  expect pieces_of(concat([a, [stray], b, c, [stray]])) == [first, damage(2, 0), second, third, end]
+  expect pieces_of(concat([a, [stray], b, c, [stray]])) == [first, second, third, end]
+}
+
+test "a lost segment is a gap, even if all it had was an interrupt that led nowhere new" {
+  var recorder = Recorder.new(countdown(), 100)
+  for _ in 0..2 {
+    recorder.interrupted(100)
+    recorder.mark()
+  }
+
+  trace = recorder.finish()
+  [a, b, c] = trace.split_inclusive(0xfe) else panic("there are three")
+  interrupt = Interrupt { step: 0, from: 100, handler: 100 }
+  interrupted = Piece.ran(Stretch { first_step: 0, addresses: [], interrupts: [interrupt] })
+  still_there = Piece.end(Position { step: 0, address: 100 })
+  expect pieces_of(concat([b, c])) == [damage(0, 0), interrupted, still_there]
+  expect pieces_of(concat([a, c])) == [interrupted, damage(0, 0), still_there]
+}
+
+test "segment numbers wrap without a gap" {
+  var recorder = Recorder.new(countdown(), 100)
+  for _ in 0..1 << 14 { recorder.mark() }
+  expect pieces_of(recorder.finish()) == [:end(Position { step: 0, address: 100 })]
 }
 
 test "a trace of other code is refused" {

@@ -2,7 +2,8 @@
 // marker, any number of packets, and a seal. numbers.stet describes wide and short numbers.
 //
 //   marker     0xff, then as wide numbers: the address of the next instruction (5 bytes), how many
-//              instructions have run (9), and the program's fingerprint (5)
+//              instructions have run (9), the program's fingerprint (5), and the segment's
+//              number (2)
 //   branches   0bbbbbbb, for seven conditional branches, lowest bit first, with 1 for taken
 //   target     an address, for an indirect jump or call
 //   interrupt  0xc0, a count, and the handler's address
@@ -30,7 +31,7 @@ const interrupt_byte: u8 = 0xc0
 const return_byte: u8 = 0xc1
 
 pub const branches_per_byte = 7
-pub const marker_size = 20
+pub const marker_size = 22
 pub const seal_size = 10
 pub const max_target_size = max_short_size
 pub const max_detour_size = 1 + 2 * max_short_size
@@ -42,6 +43,12 @@ pub const max_segment_steps = 1 << 20
 // A count of the instructions that have run, which also numbers the next one.
 pub type Step = Int where it >= 0
 pub type SegmentStep = Int where 0 <= it <= max_segment_steps
+
+// Segments are numbered from 0, and wrap. That shows the loss of one that had only interrupts,
+// which the steps wouldn't.
+pub type SegmentNumber = Int where 0 <= it < 1 << 14
+
+pub fn number_after(number: SegmentNumber) -> SegmentNumber { (number + 1) % (1 << 14) }
 
 // The instruction at `address` is next, and `step` others have run before it.
 pub data Position { step: Step, address: Address }
@@ -69,6 +76,7 @@ pub fn Writer.start(
   edit out: List<u8>,
   position: Position,
   fingerprint: u32,
+  number: SegmentNumber,
   bytes_wanted: Size,
 ) -> Writer {
   claim out.size == old out.size + marker_size
@@ -78,6 +86,7 @@ pub fn Writer.start(
   put_wide(edit out, position.address, 5)
   put_wide(edit out, u64(position.step), 9)
   put_wide(edit out, fingerprint, 5)
+  put_wide(edit out, u64(number), 2)
   Writer { bytes_wanted, checksum: crc32(0, out[from..]), last_address: position.address }
 }
 
@@ -140,6 +149,7 @@ fn Writer.account_for(edit self, written: [u8]) {
 pub data Segment {
   start: Position,
   fingerprint: u32,
+  number: SegmentNumber,
   steps: SegmentStep,
   ending: Ending,
   branches: List<u8> = [],
@@ -162,6 +172,7 @@ pub fn read_segment(bytes: [u8]) -> Segment? {
   var segment = Segment {
     start: Position { step, address: try u32.of(try read_wide(bytes, 1, 5)) },
     fingerprint: try u32.of(try read_wide(bytes, 15, 5)),
+    number: Int(try read_wide(bytes, 20, 2)),
     steps,
     ending: try Ending.all.get(bytes[seal + 3]),
   }

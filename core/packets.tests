@@ -1,7 +1,7 @@
 // Nine branches, with a target and both kinds of detour among them.
 fn sample() -> List<u8> {
   var bytes = List<u8>()
-  var writer = Writer.start(edit bytes, Position { step: 130, address: 0x1000 }, 0xffff_ffff, 0)
+  var writer = Writer.start(edit bytes, Position { step: 130, address: 0x1000 }, 0xffff_ffff, 3, 0)
   for is_taken in [true, true, false, true] { writer.branch(edit bytes, is_taken) }
   writer.target(edit bytes, 0x1003)
   for is_taken in [false, false, false, false, true] { writer.branch(edit bytes, is_taken) }
@@ -13,14 +13,14 @@ fn sample() -> List<u8> {
 
 test "the format, worked by hand" {
   expect sample() == concat([
-    [0xff, 0, 0x20, 0, 0, 0, 2, 1, 0, 0, 0, 0, 0, 0, 0, 0x7f, 0x7f, 0x7f, 0x7f, 0x0f],
+    [0xff, 0, 0x20, 0, 0, 0, 2, 1, 0, 0, 0, 0, 0, 0, 0, 0x7f, 0x7f, 0x7f, 0x7f, 0x0f, 3, 0],
     [0x83],
     [0b000_1011],
     [0xc0, 0x94, 0x01, 0x90, 0x02],
     [0xc1, 0x82, 0x81],
     [0b10],
     [1, 1, 0, 2],
-    [0x41, 0x0f, 0x3c, 0x7a, 0x0c],  // The checksum is from Python's zlib.
+    [0x4c, 0x36, 0x04, 0x1d, 0x04],  // The checksum is from Python's zlib.
     [0xfe],
   ])
 }
@@ -30,12 +30,13 @@ type Packet = branch(Bool) | target(Address) | detour(DetourKind, u8, Address)
 test "a segment reads back as it was written" (
   start: Position,
   fingerprint: u32,
+  number: SegmentNumber,
   packets: List<Packet>,
   ending: Ending,
 ) {
   var bytes = List<u8>(), branch_count = 0
-  var writer = Writer.start(edit bytes, start, fingerprint, 0)
-  var expected = Segment { start, fingerprint, steps: 0, ending }
+  var writer = Writer.start(edit bytes, start, fingerprint, number, 0)
+  var expected = Segment { start, fingerprint, number, steps: 0, ending }
   for packet in packets {
     match packet {
       :branch(is_taken) => {

@@ -3,7 +3,8 @@
 must only panic explicitly
 
 import ./packets {
-  Detour, DetourKind, Ending, Position, SegmentStep, Step, Writer, max_segment_steps,
+  Detour, DetourKind, Ending, Position, SegmentNumber, SegmentStep, Writer, max_segment_steps,
+  number_after,
 }
 import ./predictor { Predictor }
 import ./program { Address, Flow, Program }
@@ -24,7 +25,7 @@ ImpossibleStep is Shown {
 }
 
 // Predictions start again with each segment, so that it can be decoded without the earlier ones.
-type OpenSegment { writer: Writer, predictor: Predictor, steps: SegmentStep = 0 }
+type OpenSegment { writer: Writer, predictor: Predictor = Predictor.new(), steps: SegmentStep = 0 }
   where writer.last_detour <= steps
 
 pub type Recorder {
@@ -32,6 +33,7 @@ pub type Recorder {
   options: Options,
   pub readonly position: Position,
   segment: OpenSegment,
+  segment_number: SegmentNumber = 0,
   buffer: List<u8>,
 }
 
@@ -39,8 +41,8 @@ pub type Recorder {
 pub fn Recorder.new(program: Program, address: Address, options: Options = Options {}) -> Recorder {
   position = Position { step: 0, address }
   var buffer = List<u8>()
-  segment = OpenSegment.start(edit buffer, position, program, options)
-  Recorder { program, options, position, segment, buffer }
+  writer = Writer.start(edit buffer, position, program.fingerprint, 0, options.marker_interval)
+  Recorder { program, options, position, segment: OpenSegment { writer }, buffer }
 }
 
 // Records that the next instruction ran, and that the machine goes on from `next`.
@@ -66,7 +68,15 @@ pub fn Recorder.interrupted(edit self, handler: Address) {
 // last marker, so call this before something that might cut the trace off.
 pub fn Recorder.mark(edit self) {
   @segment.end(edit @buffer, :continued)
-  @segment = OpenSegment.start(edit @buffer, @position, @program, @options)
+  @segment_number = number_after(@segment_number)
+  writer = Writer.start(
+    edit @buffer,
+    @position,
+    @program.fingerprint,
+    @segment_number,
+    @options.marker_interval,
+  )
+  @segment = OpenSegment { writer }
 }
 
 // Ends the trace, and returns its bytes.
@@ -82,16 +92,6 @@ inline fn can_lead(flow: Flow, following: Address, next: Address) -> Bool {
     :jump(target) | :call(target) => next == target
     :jump_indirect | :call_indirect | :ret => true
   }
-}
-
-fn OpenSegment.start(
-  edit out: List<u8>,
-  position: Position,
-  program: Program,
-  options: Options,
-) -> OpenSegment {
-  writer = Writer.start(edit out, position, program.fingerprint, options.marker_interval)
-  OpenSegment { writer, predictor: Predictor.new() }
 }
 
 inline fn OpenSegment.ran(

@@ -8,7 +8,7 @@ must only panic explicitly
 import ./packets { Segment, marker_byte, read_segment, seal_byte }
 
 // `offset` is where the segment's marker is, counting from the trace's first byte.
-pub data Found { segment: Segment, offset: Int, follows_damage: Bool }
+pub data Found { segment: Segment, offset: Int }
 
 // The bytes before `start` have been dealt with, and there's no seal from there up to `searched`.
 pub type Scanner {
@@ -16,7 +16,6 @@ pub type Scanner {
   start: Size = 0,
   searched: Size = 0,
   discarded: Size = 0,  // How many bytes have been removed from the front.
-  has_skipped: Bool = false,
 } where start <= searched <= bytes.size
 
 pub fn Scanner.new() -> Scanner { Scanner {} }
@@ -43,11 +42,8 @@ pub fn Scanner.next(edit self) -> Found? {
     (@start, @searched) = (end, end)
     if @bytes[start..end].find_last(marker_byte) is some(skipped)
         and read_segment(@bytes[start + skipped..end]) is some(segment) {
-      follows_damage = replace(edit @has_skipped, false) or skipped > 0
-      return Found { segment, offset: @discarded + start + skipped, follows_damage }
+      return Found { segment, offset: @discarded + start + skipped }
     }
-
-    @has_skipped = true
   }
 
   @searched = @bytes.size

@@ -2,7 +2,13 @@ import ./packets { Detour, DetourKind }
 import ./program { Instruction }
 
 fn segment_of(steps: SegmentStep) -> Segment {
-  Segment { start: Position { step: 50, address: 0 }, fingerprint: 0, steps, ending: :continued }
+  Segment {
+    start: Position { step: 50, address: 0 },
+    fingerprint: 0,
+    number: 0,
+    steps,
+    ending: :continued,
+  }
 }
 
 test "bits, targets and predictions each steer the walk" {

@@ -1,0 +1,71 @@
+// The package's promises, tried through its public names on random runs.
+
+import branchtrace { Options, Piece, Recorder, decode }
+import random
+import ./runs { Run }
+
+type Interval = Int where 1 <= it <= 200
+
+// Returns a run of 1,000 events, and its trace.
+fn recorded(seed: u32, marker_interval: Interval) -> (Run, List<u8>) {
+  var run = Run.new(seed)
+  var recorder = Recorder.new(run.program, run.program.base, Options { marker_interval })
+  for _ in 0..1000 { run.advance(edit recorder) }
+  (run, recorder.finish())
+}
+
+test "an unbroken trace decodes to exactly what ran" (seed: u32, marker_interval: Interval) {
+  (run, trace) = recorded(seed, marker_interval)
+  pieces = decode(run.program, trace)
+  run.truth.expect_agrees_with(pieces)
+  [:ran(stretch), :end(end)] = pieces else panic("there's a gap")
+  expect stretch.addresses == run.truth.addresses and stretch.interrupts == run.truth.interrupts
+  expect end == run.truth.end
+}
+
+// How many instructions have run before a segment. It's in the marker's bytes 6 to 14.
+fn first_step_of(segment: [u8]) -> Int {
+  var step = 0
+  for byte in reverse segment[6..15] { step = step * 128 + byte }
+  step
+}
+
+fn has_step(pieces: [Piece], step: Int) -> Bool {
+  pieces.any(
+    piece => piece is :ran(stretch) and 0 <= step - stretch.first_step < stretch.addresses.size
+  )
+}
+
+test "damage costs just the segments that it touches, and nothing is invented" (
+  seed: u32,
+  marker_interval: Interval,
+) {
+  (run, trace) = recorded(seed, marker_interval)
+  segments = trace.split_inclusive(0xfe)
+  var rng = random.stream(seed, 1), damaged = List<u8>(), is_intact = List<Bool>()
+  for segment in segments {
+    var bytes = copy segment
+    at = rng.between(1, bytes.size - 2)
+    match rng.below(12) {
+      0 => bytes.clear()
+      1 => bytes.truncate(at)
+      2 => bytes.remove_range(0, at)
+      3 => bytes.remove_range(at, min(at + 1 + rng.below(4), bytes.size - 1))
+      4 => bytes[at] ^= u8(1 + rng.below(255))
+      5 => bytes.insert(at, u8(rng.below(0xfe)))
+      else => {}
+    }
+
+    damaged.extend(bytes)
+    is_intact.push(bytes == segment)
+  }
+
+  pieces = decode(run.program, damaged)
+  run.truth.expect_agrees_with(pieces)
+  starts = segments.map(first_step_of) + [run.truth.end.step]
+  for at in 0..segments.size {
+    if is_intact[at] {
+      for step in starts[at]..starts[at + 1] { expect has_step(pieces, step) }
+    }
+  }
+}

@@ -1,0 +1,114 @@
+// Random programs and random paths through them, for the tests beside this file. The path is chosen
+// here and not by a Machine, which would soon fault on code like this.
+
+import branchtrace { Address, Instruction, Interrupt, Piece, Position, Program, Recorder }
+import random { Rng }
+
+// What really happened.
+pub data Truth {
+  addresses: List<Address> = [],
+  interrupts: List<Interrupt> = [],
+  stray_returns: List<Int> = [],  // The steps of those that didn't go back to their caller.
+  end: Position,
+}
+
+pub type Run {
+  pub readonly program: Program,
+  pub readonly truth: Truth,
+  size: Int,
+  interrupt_chance: F64,
+  callers: List<Address> = [],
+  rng: Rng,
+}
+
+// The seed also picks the run's character: how long its blocks are, where its code is, whether its
+// calls nest deeply, and how often it's interrupted.
+pub fn Run.new(seed: u32) -> Run {
+  var rng = random.new(seed)
+  size = [4, 30, 300, 5000][rng.below(4)]
+  base = [0, 0x3_ff00, 0x7fff_fff0, 0xffff_ffff - size][rng.below(4)]
+  weights = [[0.0, 5.0, 60.0][rng.below(3)], 4.0, 0.3, 0.5, 1.0, 0.5, [0.5, 2.0, 4.0][rng.below(3)]]
+  var instructions = List<Instruction>()
+  for _ in 1..size {
+    target = u32(base + rng.below(size))
+    instructions.push(match rng.weighted(weights) else panic("the weights are positive") {
+      0 => :set(0, 0)
+      1 => :branch(:equal, 0, 1, target)
+      2 => :jump(target)
+      3 => :jump_indirect(0)
+      4 => :call(target)
+      5 => :call_indirect(0)
+      else => :ret
+    })
+  }
+
+  instructions.push(:jump_indirect(0))
+  Run {
+    program: Program.new(u32(base), instructions) catch _ { panic("it fits") },
+    truth: Truth { end: Position { step: 0, address: u32(base) } },
+    size,
+    interrupt_chance: [0.0, 0.01, 0.3][rng.below(3)],
+    rng,
+  }
+}
+
+// Runs one instruction or takes one interrupt, and tells the recorder.
+pub fn Run.advance(edit self, edit recorder: Recorder) {
+  Position { step, address } = @truth.end
+  anywhere = u32(Int(@program.base) + @rng.below(@size))
+  if @rng.chance(@interrupt_chance) {
+    @callers.push(address)
+    @truth.interrupts.push(Interrupt { step, from: address, handler: anywhere })
+    @truth.end.address = anywhere
+    recorder.interrupted(anywhere)
+    return
+  }
+
+  instruction = @program.instruction_at(address) else panic("the path stays in the code")
+  if instruction is :call(_) | :call_indirect(_) { @callers.push(address + 1) }
+  next = match instruction {
+    :branch(_, _, _, target) => if @rng.chance(0.5) { target } else { address + 1 }
+    :jump(target) | :call(target) => target
+    :jump_indirect(_) | :call_indirect(_) => anywhere
+    :ret => {
+      caller = @callers.pop()
+      to = if caller is some(back) and @rng.chance(0.9) { back } else { anywhere }
+      if caller != to { @truth.stray_returns.push(step) }
+      to
+    }
+    else => address + 1
+  }
+
+  @truth.addresses.push(address)
+  @truth.end = Position { step: step + 1, address: next }
+  recorder.ran(next) catch error { panic("{error}") }
+}
+
+// Expects the pieces to account for every step in order, and to say nothing that didn't happen.
+pub fn Truth.expect_agrees_with(self, pieces: [Piece]) {
+  var step = 0
+  for at, piece in pieces {
+    expect (at == pieces.size - 1) == (piece is :end(_) or piece is :gap(gap) and gap.steps is none)
+    match piece {
+      :ran(stretch) => {
+        end = step + stretch.addresses.size
+        expect stretch.first_step == step and stretch.addresses == @addresses[step..end]
+        expect stretch.interrupts.all(interrupt => @interrupts.has(interrupt))
+        expect stretch.interrupts.filter(interrupt => step < interrupt.step < end)
+          == @interrupts.filter(interrupt => step < interrupt.step < end)
+        expect @stray_returns.all(stray => {
+          not (step <= stray < end) or stretch.returns.any(recorded => recorded.step == stray)
+        })
+
+        step = end
+      }
+      :gap(gap) => {
+        expect gap.first_step == step
+        if gap.steps is some(steps) { step += steps }
+      }
+      :end(position) => expect position == @end and position.step == step
+    }
+  }
+
+  expect not pieces.is_empty()
+}
