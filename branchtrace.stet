@@ -26,6 +26,7 @@ pub const stack_pointer: Register = machine.stack_pointer
 // Recording.
 pub type Recorder = recorder.Recorder
 pub type Options = recorder.Options
+pub type BufferSize = recorder.BufferSize
 pub type MarkerInterval = recorder.MarkerInterval
 pub type ImpossibleStep = recorder.ImpossibleStep
 pub type Position = packets.Position

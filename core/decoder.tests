@@ -1,10 +1,16 @@
-import ./recorder { Recorder }
+import ./recorder { Options, Recorder }
 import ./walk { Interrupt }
 
 fn countdown() -> Program {
   Program.new(100, [:add_constant(1, -1), :branch(:less, 0, 1, 100), :halt]) catch _ {
     panic("it fits")
   }
+}
+
+fn trace_of(take recorder: Recorder) -> List<u8> {
+  var trace = List<u8>()
+  recorder.finish(edit trace)
+  trace
 }
 
 // Three segments, of which the first two go around the loop once, and the last leaves it.
@@ -15,7 +21,7 @@ fn three_segments() -> List<List<u8>> {
     recorder.ran(next) catch _ { panic("it's the program's path") }
   }
 
-  recorder.finish().split_inclusive(0xfe).map(bytes => copy bytes)
+  trace_of(recorder).split_inclusive(0xfe).map(bytes => copy bytes)
 }
 
 fn Decoder.ready(edit self) -> List<Piece> {
@@ -94,7 +100,7 @@ test "a lost segment is a gap, even if all it had was an interrupt that led nowh
     recorder.mark()
   }
 
-  trace = recorder.finish()
+  trace = trace_of(recorder)
   [a, b, c] = trace.split_inclusive(0xfe) else panic("there are three")
   interrupt = Interrupt { step: 0, from: 100, handler: 100 }
   interrupted = Piece.ran(Stretch { first_step: 0, addresses: [], interrupts: [interrupt] })
@@ -104,9 +110,9 @@ test "a lost segment is a gap, even if all it had was an interrupt that led nowh
 }
 
 test "segment numbers wrap without a gap" {
-  var recorder = Recorder.new(countdown(), 100)
-  for _ in 0..1 << 14 { recorder.mark() }
-  expect pieces_of(recorder.finish()) == [:end(Position { step: 0, address: 100 })]
+  var recorder = Recorder.new(countdown(), 100, Options { buffer_size: 1 << 20 })
+  for _ in 0..1 << 14 { expect recorder.mark() }
+  expect pieces_of(trace_of(recorder)) == [:end(Position { step: 0, address: 100 })]
 }
 
 test "a trace of other code is refused" {

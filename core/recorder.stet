@@ -2,16 +2,25 @@
 
 must only panic explicitly
 
+import hint
 import ./packets {
-  Detour, DetourKind, Ending, Position, SegmentNumber, SegmentStep, Writer, max_segment_steps,
-  number_after,
+  Detour, DetourKind, Ending, Position, SegmentNumber, SegmentStep, Writer, marker_size,
+  max_detour_size, max_ending_size, max_segment_steps, number_after,
 }
 import ./predictor { Predictor }
 import ./program { Address, Flow, Program }
 
+// The most that one instruction or interrupt sends, and the most that it takes to stop after it.
+const room_for_event = max_detour_size + max_ending_size
+
+// An empty buffer has to hold the end of one segment, a marker, and the room for an event.
+pub type BufferSize = Size where it >= 64
 pub type MarkerInterval = Size where it > 0
 
 pub data Options {
+  // How many bytes can wait for the trace port. When they run out, the recorder drops the path.
+  buffer_size: BufferSize = 256,
+
   // How many bytes of packets go between markers. Fewer make the trace longer, but mean that less
   // of the path is lost along with a damaged byte.
   marker_interval: MarkerInterval = 1024,
@@ -32,57 +41,117 @@ pub type Recorder {
   program: Program,
   options: Options,
   pub readonly position: Position,
-  segment: OpenSegment,
-  segment_number: SegmentNumber = 0,
-  buffer: List<u8>,
-}
+  segment: OpenSegment? = none,  // It's none from an overflow until the next marker.
+  next_number: SegmentNumber = 0,
+  buffer: List<u8> = [],
+  sent: Size = 0,  // How many bytes at the front of the buffer have been drained.
+} where sent <= buffer.size
+  // The buffer is never overfull, and always has room to seal what has been recorded.
+  claim @pending() + (if @segment is none { 0 } else { max_ending_size }) <= @options.buffer_size
 
 // Starts a trace of a machine that's about to run the instruction at `address`.
 pub fn Recorder.new(program: Program, address: Address, options: Options = Options {}) -> Recorder {
-  position = Position { step: 0, address }
-  var buffer = List<u8>()
-  writer = Writer.start(edit buffer, position, program.fingerprint, 0, options.marker_interval)
-  Recorder { program, options, position, segment: OpenSegment { writer }, buffer }
+  var recorder = Recorder { program, options, position: Position { step: 0, address } }
+  recorder.start_segment()
+  recorder
 }
+
+// How many bytes are waiting to be drained.
+pub inline fn Recorder.pending(self) -> Size { @buffer.size - @sent }
+
+// Whether the path is being dropped. That lasts from when the buffer fills until the first
+// instruction or interrupt after it has been emptied.
+pub fn Recorder.has_overflowed(self) -> Bool { @segment is none }
 
 // Records that the next instruction ran, and that the machine goes on from `next`.
 pub inline fn Recorder.ran(edit self, next: Address) fails ImpossibleStep {
   from = @position.address
   flow = @program.flow_at(from) else fail ImpossibleStep { from, to: next }
   if not can_lead(flow, from + 1, next) { fail ImpossibleStep { from, to: next } }
-  if @segment.is_long_enough() { @mark() }
-  @segment.ran(edit @buffer, flow, from + 1, next)
+  if not @is_ready() { @get_ready() }
+  if edit @segment is some(segment) { segment.ran(edit @buffer, flow, from + 1, next) }
   @position.step = @position.step.checked_add(1) else panic("no run has 2^63 instructions")
   @position.address = next
 }
 
 // Records that an interrupt came before the next instruction, and moved the machine to `handler`.
 pub fn Recorder.interrupted(edit self, handler: Address) {
-  if @segment.is_long_enough() { @mark() }
-  @segment.predictor.push(@position.address)
-  @segment.detour(edit @buffer, :interrupt, handler)
+  if not @is_ready() { @get_ready() }
+  if edit @segment is some(segment) {
+    segment.predictor.push(@position.address)
+    segment.detour(edit @buffer, :interrupt, handler)
+  }
+
   @position.address = handler
 }
 
-// Writes a marker now, without waiting for the interval. A decoder only trusts the path up to its
-// last marker, so call this before something that might cut the trace off.
-pub fn Recorder.mark(edit self) {
-  @segment.end(edit @buffer, :continued)
-  @segment_number = number_after(@segment_number)
+// Writes a marker now, without waiting for the interval, and returns whether there was room to. A
+// decoder only trusts the path up to its last marker, so call this before something that might cut
+// the trace off.
+pub fn Recorder.mark(edit self) -> ignorable Bool {
+  if @segment is none or @room() < max_ending_size + marker_size + room_for_event { return false }
+  @end_segment(:continued)
+  @start_segment()
+  true
+}
+
+// Plays the trace port's part: moves up to `max_bytes` of the oldest bytes from the buffer to
+// `out`.
+pub fn Recorder.drain(edit self, edit out: List<u8>, max_bytes: Size = Size.largest()) {
+  count = min(max_bytes, @pending())
+  out.extend(@buffer[@sent..@sent + count])
+  @sent += count
+
+  // Waiting until half of the bytes can go keeps the cost of moving the others linear.
+  if @sent >= @buffer.size / 2 {
+    @buffer.remove_range(0, @sent)
+    @sent = 0
+  }
+}
+
+// Ends the trace, and adds the rest of it to `out`. Nothing is running now, so there's time to send
+// the machine's last position even after an overflow.
+pub fn Recorder.finish(take self, edit out: List<u8>) {
+  @drain(edit out)
+  if @segment is none { @start_segment() }
+  @end_segment(:finished)
+  @drain(edit out)
+}
+
+inline fn Recorder.room(self) -> Int { @options.buffer_size - @pending() }
+
+// Whether the next instruction or interrupt can be recorded, or dropped, with nothing done first.
+// Tracing only resumes once the buffer is empty, or a busy port would carry little but markers.
+inline fn Recorder.is_ready(self) -> Bool {
+  segment = @segment else return @pending() > 0
+  not segment.is_long_enough() and @room() >= room_for_event
+}
+
+// Resumes tracing, writes the marker that's due, or overflows.
+fn Recorder.get_ready(edit self) {
+  proved require not @is_ready()
+
+  hint.no_inline()
+  if @segment is none { @start_segment() } else if not @mark() { @end_segment(:overflowed) }
+}
+
+fn Recorder.start_segment(edit self) {
+  proved require @room() >= marker_size + room_for_event
+
   writer = Writer.start(
     edit @buffer,
     @position,
     @program.fingerprint,
-    @segment_number,
+    @next_number,
     @options.marker_interval,
   )
   @segment = OpenSegment { writer }
+  @next_number = number_after(@next_number)
 }
 
-// Ends the trace, and returns its bytes.
-pub fn Recorder.finish(take self) -> List<u8> {
-  @segment.end(edit @buffer, :finished)
-  @buffer
+fn Recorder.end_segment(edit self, ending: Ending) {
+  if edit @segment is some(segment) { segment.writer.end(edit @buffer, segment.steps, ending) }
+  @segment = none
 }
 
 inline fn can_lead(flow: Flow, following: Address, next: Address) -> Bool {
@@ -120,10 +189,6 @@ inline fn OpenSegment.ran(
 
 fn OpenSegment.detour(edit self, edit out: List<u8>, kind: DetourKind, to: Address) {
   @writer.detour(edit out, Detour { kind, after: @steps, to })
-}
-
-fn OpenSegment.end(edit self, edit out: List<u8>, ending: Ending) {
-  @writer.end(edit out, @steps, ending)
 }
 
 inline fn OpenSegment.is_long_enough(self) -> Bool {

@@ -1,4 +1,4 @@
-import ./packets { Segment, marker_size, read_segment, seal_byte, seal_size }
+import ./packets { Segment, read_segment, seal_byte, seal_size }
 import ./program { Instruction }
 
 fn recorder_for(instructions: [Instruction], options: Options = Options {}) -> Recorder {
@@ -9,9 +9,15 @@ fn Recorder.follow(edit self, path: [Address]) {
   for next in path { @ran(next) }
 }
 
+fn Recorder.trace(take self) -> List<u8> {
+  var trace = List<u8>()
+  @finish(edit trace)
+  trace
+}
+
 // The packets of a trace that has just one segment.
 fn Recorder.packets(take self) -> List<u8> {
-  trace = @finish()
+  trace = @trace()
   copy trace[marker_size..trace.size - seal_size]
 }
 
@@ -56,7 +62,7 @@ test "a step that the code can't take is refused, and changes nothing" {
   instruction = each(Instruction.halt, :branch(:less, 0, 0, 7), :jump(7), :call(7))
   var recorder = recorder_for([instruction])
   expect recorder.ran(8) fails ImpossibleStep { from: 0x1000, to: 8 }
-  expect recorder.finish() == recorder_for([instruction]).finish()
+  expect recorder.trace() == recorder_for([instruction]).trace()
 }
 
 test "nothing can run outside the code" {
@@ -68,7 +74,7 @@ test "nothing can run outside the code" {
 test "markers come at the interval, with the full position" {
   var recorder = recorder_for([:branch(:less, 0, 1, 0x1000)], Options { marker_interval: 2 })
   for _ in 0..30 { recorder.ran(0x1000) }
-  segments = segments_of(recorder.finish())
+  segments = segments_of(recorder.trace())
   expect segments.map(segment => segment.start.step) == [0, 14, 28]
   expect segments.map(segment => segment.ending) == [:continued, :continued, :finished]
   expect segments.all(segment => segment.start.address == 0x1000)
@@ -77,7 +83,7 @@ test "markers come at the interval, with the full position" {
 test "a loop that sends no packets still gets markers" {
   var recorder = recorder_for([:jump(0x1000)])
   for _ in 0..max_segment_steps + 5 { recorder.ran(0x1000) }
-  expect segments_of(recorder.finish()).map(segment => segment.steps) == [max_segment_steps, 5]
+  expect segments_of(recorder.trace()).map(segment => segment.steps) == [max_segment_steps, 5]
 }
 
 test "predictions don't outlast a marker" {
@@ -85,6 +91,43 @@ test "predictions don't outlast a marker" {
   recorder.ran(0x1002)
   recorder.mark()
   recorder.ran(0x1001)
-  expect segments_of(recorder.finish())[1].detours
+  expect segments_of(recorder.trace())[1].detours
     == [Detour { kind: :unpredicted_return, after: 0, to: 0x1001 }]
+}
+
+// Each step sends a target of one byte.
+fn jumping_recorder() -> Recorder {
+  recorder_for([:jump_indirect(0)], Options { buffer_size: 64 })
+}
+
+test "a full buffer seals what it has, and tracing resumes once it's empty" {
+  var recorder = jumping_recorder(), trace = List<u8>()
+  for _ in 0..21 { recorder.ran(0x1000) }
+  expect not recorder.has_overflowed()
+  for _ in 21..30 { recorder.ran(0x1000) }
+  expect recorder.has_overflowed() and recorder.pending() == marker_size + 21 + seal_size
+
+  recorder.drain(edit trace, recorder.pending() - 1)
+  recorder.ran(0x1000)
+  expect recorder.has_overflowed() and not recorder.mark()
+
+  recorder.drain(edit trace)
+  recorder.ran(0x1000)
+  recorder.finish(edit trace)
+  expect segments_of(trace).map(segment => (segment.start.step, segment.steps, segment.ending))
+    == [(0, 21, :overflowed), (31, 1, :finished)]
+}
+
+test "a run that ends in an overflow still says where it ended" {
+  var recorder = jumping_recorder()
+  for _ in 0..99 { recorder.ran(0x1000) }
+  recorder.ran(0xbad)
+  [_, last] = segments_of(recorder.trace()) else panic("there are two")
+  expect last.start == Position { step: 100, address: 0xbad } and last.ending == :finished
+}
+
+test "asking for a marker that doesn't fit loses nothing" {
+  var recorder = jumping_recorder()
+  expect not recorder.mark()
+  expect recorder.trace() == jumping_recorder().trace()
 }

@@ -1,17 +1,24 @@
 // The package's promises, tried through its public names on random runs.
 
-import branchtrace { Options, Piece, Recorder, decode }
+import branchtrace { Gap, Options, Piece, Recorder, decode }
 import random
 import ./runs { Run }
 
 type Interval = Int where 1 <= it <= 200
 
-// Returns a run of 1,000 events, and its trace.
+// Returns a run of 1,000 events, and its trace. The buffer is the smallest, but the port keeps up.
 fn recorded(seed: u32, marker_interval: Interval) -> (Run, List<u8>) {
   var run = Run.new(seed)
-  var recorder = Recorder.new(run.program, run.program.base, Options { marker_interval })
-  for _ in 0..1000 { run.advance(edit recorder) }
-  (run, recorder.finish())
+  var recorder =
+    Recorder.new(run.program, run.program.base, Options { marker_interval, buffer_size: 64 })
+  var trace = List<u8>()
+  for _ in 0..1000 {
+    recorder.drain(edit trace)
+    run.advance(edit recorder)
+  }
+
+  recorder.finish(edit trace)
+  (run, trace)
 }
 
 test "an unbroken trace decodes to exactly what ran" (seed: u32, marker_interval: Interval) {
@@ -68,4 +75,31 @@ test "damage costs just the segments that it touches, and nothing is invented" (
       for step in starts[at]..starts[at + 1] { expect has_step(pieces, step) }
     }
   }
+}
+
+test "a slow port loses just what ran during an overflow, and says so" (
+  seed: u32,
+  marker_interval: Interval,
+  spare: u8,
+) {
+  buffer_size = 64 + Int(spare)
+  var run = Run.new(seed), rng = random.stream(seed, 1), trace = List<u8>(), dropped = List<Int>()
+  var recorder =
+    Recorder.new(run.program, run.program.base, Options { marker_interval, buffer_size })
+  burst = 1 + rng.below(40)
+  for _ in 0..1000 {
+    step = recorder.position.step
+    run.advance(edit recorder)
+    if recorder.has_overflowed() and recorder.position.step > step { dropped.push(step) }
+    expect recorder.pending() <= buffer_size
+    if rng.chance(0.05) { recorder.drain(edit trace, burst) }
+    if rng.chance(0.005) { recorder.mark() }
+  }
+
+  recorder.finish(edit trace)
+  pieces = decode(run.program, trace)
+  run.truth.expect_agrees_with(pieces)
+  expect pieces.last() is some(:end(_))
+  expect pieces.all(piece => piece is not :gap(Gap { cause: :damage, .. }))
+  for step in 0..run.truth.end.step { expect has_step(pieces, step) != dropped.has(step) }
 }
