@@ -9,6 +9,7 @@ import ./core/machine
 import ./core/packets
 import ./core/program
 import ./core/recorder
+import ./core/rig as rigs
 import ./core/walk
 
 // The machine and its code.
@@ -31,6 +32,15 @@ pub type MarkerInterval = recorder.MarkerInterval
 pub type ImpossibleStep = recorder.ImpossibleStep
 pub type Position = packets.Position
 pub type Step = packets.Step
+pub type Rig = rigs.Rig
+pub type Timer = rigs.Timer
+pub type Period = rigs.Period
+
+// Runs the machine until it stops, or for `max_steps` instructions, and returns the trace. To drive
+// the machine or the port yourself, use a Recorder.
+pub fn record(edit machine: Machine, max_steps: Size, rig: Rig = Rig {}) -> List<u8> {
+  rigs.record(edit machine, max_steps, rig)
+}
 
 // Decoding.
 pub type Decoder = decoder.Decoder
