@@ -77,8 +77,12 @@ pub type Program {
   // A checksum of the base and the flows, by which a decoder notices that it has the wrong code.
   pub readonly fingerprint: u32,
   instructions: Frozen<List<Instruction>>,
+  flows: Frozen<List<Flow>>,
   blocks: Frozen<List<Block>>,  // One starts at each instruction, since a jump can land anywhere.
-} where Int(base) + instructions.size <= u32.max_value() and blocks.size == instructions.size
+}
+  where Int(base) + instructions.size <= u32.max_value()
+    and flows.size == instructions.size
+    and blocks.size == instructions.size
   claim every at, block in @blocks { at + block.size <= @blocks.size }
 
 // Places the instructions at consecutive addresses, starting at `base`.
@@ -91,6 +95,7 @@ pub fn Program.new(base: Address, instructions: [Instruction]) -> Program fails 
     base,
     fingerprint: fingerprint_of(base, flows),
     instructions: Frozen.of(copy instructions),
+    flows: Frozen.of(copy flows),
     blocks: Frozen.of(blocks_of(flows)),
   }
 }
@@ -111,8 +116,7 @@ internal inline fn Program.block_at(self, address: Address) -> Block? {
 internal inline fn Program.flow_at(self, address: Address) -> Flow? {
   claim if result is not none { address < u32.max_value() }
 
-  block = try @block_at(address)
-  if block.size == 1 { block.exit } else { :onward }
+  try @flows.get(Int(address) - @base)
 }
 
 fn blocks_of(flows: [Flow]) -> List<Block> {

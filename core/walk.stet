@@ -22,7 +22,8 @@ pub data Interrupt { step: Step, from: Address, handler: Address }
 // marker, or that more than 31 others were nested in.
 pub data RecordedReturn { step: Step, predicted: Address?, to: Address }
 
-// Addresses are written this many at a time, so that most blocks take one store and no loop.
+// At least this many addresses are written at a time, so that most blocks take one store and no
+// loop.
 const lanes = 8
 
 // How far a walk has got, in the code and in each of the segment's lists.
@@ -101,7 +102,8 @@ simd fn advance(
       :onward => {}
       :branch(target) => {
         byte = try segment.branches.get(branches / branches_per_byte)
-        if (byte >> (branches % branches_per_byte)) & 1 == 1 { address = target }
+        is_taken = (byte >> (branches % branches_per_byte)) & 1 == 1
+        address = if is_taken { target } else { address }
         branches += 1
       }
       :jump(target) => address = target
@@ -129,11 +131,6 @@ simd fn advance(
 inline fn write_run(edit addresses: [Address], first: Address, size: SegmentStep) {
   require size + lanes <= addresses.size
 
-  var at: Size = 0
-  loop {
-    start = first +% u32(at)
-    for k in 0..lanes { addresses[at + k] = start +% u32(k) }
-    at += lanes
-    if at >= size { break }
-  }
+  for k in 0..lanes { addresses[k] = first +% u32(k) }
+  for at in lanes..size { addresses[at] = first +% u32(at) }
 }
