@@ -74,6 +74,7 @@ pub type Decoder {
   is_closed: Bool = false,
   has_ended: Bool = false,
 } where if waiting is some(stretch) { step <= Int.max_value() - stretch.addresses.size }
+  claim if @waiting is some(stretch) { stretch.first_step == @step }
 
 type LastSegment { number: SegmentNumber, next_address: Address, ending: Ending }
 
@@ -88,7 +89,15 @@ pub fn Decoder.close(edit self) { @is_closed = true }
 // Returns the path's next piece, or none if that needs more bytes or the path is over. A stretch is
 // only returned once its seal has arrived, and has at most 2^20 addresses.
 pub fn Decoder.next(edit self) -> Piece? fails DecodeError {
+  claim terminates
+  claim never panics
+
+  // Every step is in just one stretch or one gap, in order.
+  claim if succeeds { spans(result, old @step, @step) } else { @step == old @step }
+
   loop {
+    decreases @scanner.unsearched()
+
     if @waiting.take() is some(stretch) {
       @step += stretch.addresses.size
       return :ran(stretch)
@@ -106,6 +115,16 @@ pub fn Decoder.next(edit self) -> Piece? fails DecodeError {
   if @has_ended or not @is_closed { return none }
   @has_ended = true
   :gap(Gap { first_step: @step, steps: none, cause: @gap_cause() })
+}
+
+// Whether a piece accounts for exactly the steps from one up to another.
+pub spec fn spans(piece: Piece?, from: Int, to: Int) -> Bool {
+  match piece {
+    some(:ran(stretch)) => stretch.first_step == from and stretch.addresses.size == to - from
+    some(:gap(gap)) => gap.first_step == from and (gap.steps else 0) == to - from
+    some(:end(position)) => position.step == from and to == from
+    none => to == from
+  }
 }
 
 // Walks a segment, and leaves its path waiting. Returns the gap before it, if there is one.

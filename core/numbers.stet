@@ -41,6 +41,7 @@ pub fn put_short(edit out: List<u8>, number: u32) {
   claim old out.size < out.size <= old out.size + max_short_size
   claim out[..old out.size] == old out
   claim every at in old out.size..out.size { out[at] < 0xc0 }
+  claim read_short(out, old out.size) == (number, out.size)
 
   low = u8(number & 0xf)
   rest = u64(number >> 4)

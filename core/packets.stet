@@ -69,7 +69,13 @@ pub type Writer {
   pub readonly branch_count: Int = 0,
   last_address: Address,
   pub readonly last_detour: SegmentStep = 0,
-} where 0 <= branch_count < branches_per_byte
+} where 0 <= branch_count < branches_per_byte and branches < 0x80
+
+// No earlier byte was changed, and no new one could be mistaken for a marker or the end of a seal.
+pub spec fn only_packets_added(before: [u8], after: [u8]) -> Bool {
+  after.starts_with(before)
+    and every at in before.size..after.size { after[at] != marker_byte and after[at] != seal_byte }
+}
 
 // Writes the marker.
 pub fn Writer.start(
@@ -92,6 +98,7 @@ pub fn Writer.start(
 
 pub inline fn Writer.branch(edit self, edit out: List<u8>, is_taken: Bool) {
   claim out.size == old out.size + Int(old @branch_count == branches_per_byte - 1)
+  claim only_packets_added(old out, out)
 
   @branches |= u8(Int(is_taken)) << @branch_count
   if @branch_count == branches_per_byte - 1 { @put_branches(edit out) } else { @branch_count += 1 }
@@ -99,6 +106,7 @@ pub inline fn Writer.branch(edit self, edit out: List<u8>, is_taken: Bool) {
 
 pub fn Writer.target(edit self, edit out: List<u8>, address: Address) {
   claim old out.size < out.size <= old out.size + max_target_size
+  claim only_packets_added(old out, out)
 
   from = out.size
   put_short(edit out, address ^ @last_address)
@@ -109,6 +117,11 @@ pub fn Writer.target(edit self, edit out: List<u8>, address: Address) {
 pub fn Writer.detour(edit self, edit out: List<u8>, detour: Detour) {
   require detour.after >= @last_detour
   claim old out.size < out.size <= old out.size + max_detour_size
+  claim only_packets_added(old out, out)
+  claim out[old out.size] == if detour.kind is :interrupt { interrupt_byte } else { return_byte }
+  claim read_short(out, old out.size + 1) is some((count, middle))
+    and count == detour.after - old @last_detour
+    and read_short(out, middle) == (detour.to ^ old @last_address, out.size)
 
   from = out.size
   out.push(match detour.kind {

@@ -83,6 +83,7 @@ pub type Program {
   where Int(base) + instructions.size <= u32.max_value()
     and flows.size == instructions.size
     and blocks.size == instructions.size
+  claim every at, flow in @flows { flow == flow_of(@instructions[at]) }
   claim every at, block in @blocks { at + block.size <= @blocks.size }
 
 // Places the instructions at consecutive addresses, starting at `base`.

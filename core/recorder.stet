@@ -63,8 +63,38 @@ pub inline fn Recorder.pending(self) -> Size { @buffer.size - @sent }
 // instruction or interrupt after it has been emptied.
 pub fn Recorder.has_overflowed(self) -> Bool { @segment is none }
 
+// Where the latest call or interrupt that hasn't returned would go back to, if that's remembered.
+pub spec fn Recorder.predicted_return(self) -> Address? {
+  if @segment is some(segment) { segment.predictor.prediction(0) } else { none }
+}
+
 // Records that the next instruction ran, and that the machine goes on from `next`.
 pub inline fn Recorder.ran(edit self, next: Address) fails ImpossibleStep {
+  spec start = old @position
+  spec is_return = (old @program).instruction_at(start.address) == :ret
+  spec was_predicted = (old self).predicted_return() == next
+
+  claim if succeeds {
+    @position == Position { step: start.step + 1, address: next }
+  } else {
+    identical(self, old self)
+  }
+
+  // A return always can be recorded, and an unexpected one is, unless it falls in an overflow's
+  // gap.
+  claim if is_return { succeeds }
+  claim if is_return and not was_predicted and not @has_overflowed() { Writer.detour returned _ }
+
+  claim before Writer.detour(_, _, detour) {
+    detour.kind is :unpredicted_return and detour.to == next
+  }
+
+  // A predicted return sends nothing, if no marker is due.
+  claim if is_return and was_predicted and (old self).is_ready() { @buffer == old @buffer }
+
+  // Nothing is dropped while the port keeps up.
+  claim if succeeds and (old self).pending() == 0 { not @has_overflowed() }
+
   from = @position.address
   flow = @program.flow_at(from) else fail ImpossibleStep { from, to: next }
   if not can_lead(flow, from + 1, next) { fail ImpossibleStep { from, to: next } }
@@ -76,6 +106,8 @@ pub inline fn Recorder.ran(edit self, next: Address) fails ImpossibleStep {
 
 // Records that an interrupt came before the next instruction, and moved the machine to `handler`.
 pub fn Recorder.interrupted(edit self, handler: Address) {
+  claim if (old self).pending() == 0 { not @has_overflowed() }
+
   if not @is_ready() { @get_ready() }
   if edit @segment is some(segment) {
     segment.predictor.push(@position.address)
@@ -98,6 +130,11 @@ pub fn Recorder.mark(edit self) -> ignorable Bool {
 // Plays the trace port's part: moves up to `max_bytes` of the oldest bytes from the buffer to
 // `out`.
 pub fn Recorder.drain(edit self, edit out: List<u8>, max_bytes: Size = Size.largest()) {
+  spec waiting = (old @buffer)[old @sent..]
+  spec moved = min(max_bytes, waiting.size)
+
+  claim out == old out + waiting[..moved] and @buffer[@sent..] == waiting[moved..]
+
   count = min(max_bytes, @pending())
   out.extend(@buffer[@sent..@sent + count])
   @sent += count
