@@ -142,3 +142,11 @@ test "decoding a whole trace joins its stretches, up to a limit on their instruc
   expect decode(countdown(), a + b + c, 6) fails PathTooLong { max_steps: 6 }
   expect decode(countdown(), a + c, 5) == [first, damage(2, 2), third, end]
 }
+
+test "a failure says where the problem is, or which limit was reached" {
+  expect "{DecodeError.wrong_program(5)}" == "the trace at byte 5 was recorded from different code"
+  expect "{DecodeError.another_run(5)}"
+    == "the trace at byte 5 doesn't come after what was before it"
+  expect "{PathTooLong { max_steps: 6 }}"
+    == "the path has more instructions than max_steps, which is 6"
+}

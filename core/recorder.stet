@@ -2,7 +2,6 @@
 
 must only panic explicitly
 
-import hint
 import ./packets {
   Detour, DetourKind, Ending, Position, SegmentNumber, SegmentStep, Writer, marker_size,
   max_detour_size, max_ending_size, max_segment_steps, number_after,
@@ -168,7 +167,6 @@ inline fn Recorder.is_ready(self) -> Bool {
 fn Recorder.get_ready(edit self) {
   proved require not @is_ready()
 
-  hint.no_inline()
   if @segment is none { @start_segment() } else if not @mark() { @end_segment(:overflowed) }
 }
 

@@ -1,3 +1,4 @@
+import random
 import ./packets { Detour, DetourKind }
 import ./program { Instruction }
 
@@ -61,4 +62,91 @@ test "packets that don't fit the code give no path at all" {
   expect walk(halt, Segment { ..segment_of(1), detours: [detour] }) is none
   expect walk(ret, Segment { ..segment_of(0), detours: [detour] }) is none
   expect walk(ret, Segment { ..segment_of(2), detours: [detour, detour] }) is none
+}
+
+// What the plain walk found, and how many bits and targets it used.
+data PlainPath { stretch: Stretch, end: Position, bits: Int, targets: Int }
+
+// The plain version goes an instruction at a time, with no blocks, and keeps its callers in a list.
+fn plain_walk(program: Program, segment: Segment) -> PlainPath? {
+  var stretch = Stretch { first_step: segment.start.step, addresses: [] }
+  var address = segment.start.address, callers = List<Address>()
+  var bits = 0, targets = 0, detours = 0
+  loop {
+    if callers.size > 32 { callers.remove(0) }
+    step = stretch.first_step + stretch.addresses.size
+    detour = segment.detours[detours..].first_where(next => next.after == stretch.addresses.size)
+    if detour is some(Detour { kind: :interrupt, to, .. }) {
+      stretch.interrupts.push(Interrupt { step, from: address, handler: to })
+      callers.push(address)
+      (address, detours) = (to, detours + 1)
+      continue
+    }
+
+    if stretch.addresses.size == segment.steps { break }
+    instruction = try program.instruction_at(address)
+    stretch.addresses.push(address)
+    if detour is some(Detour { to, .. }) {
+      if instruction is not :ret { return none }
+      stretch.returns.push(RecordedReturn { step, predicted: callers.pop(), to })
+      (address, detours) = (to, detours + 1)
+      continue
+    }
+
+    if instruction is :call(_) | :call_indirect(_) { callers.push(address + 1) }
+    address = match instruction {
+      :branch(_, _, _, target) => {
+        is_taken = (try segment.branches.get(bits / 7) >> (bits % 7)) & 1 == 1
+        bits += 1
+        if is_taken { target } else { address + 1 }
+      }
+      :jump_indirect(_) | :call_indirect(_) => {
+        targets += 1
+        try segment.targets.get(targets - 1)
+      }
+      :jump(target) | :call(target) => target
+      :ret => try callers.pop()
+      else => address + 1
+    }
+  }
+
+  if detours < segment.detours.size { return none }
+  end = Position { step: stretch.first_step + segment.steps, address }
+  PlainPath { stretch, end, bits, targets }
+}
+
+// The packets are arbitrary, as a forged segment's could be, so both walks often refuse them.
+test "the walk agrees with a plain version" (seed: u32) {
+  var rng = random.new(seed)
+  for _ in 0..20 {
+    size = 1 + rng.below(30)
+    anywhere = List.filled_by(200, _ => u32(rng.below(size)))
+    program = Program.new(0, anywhere[..size].map(target => match rng.below(9) {
+      0 => Instruction.branch(:less, 0, 0, target)
+      1 => :jump(target)
+      2 => :jump_indirect(0)
+      3 => :call(target)
+      4 => :call_indirect(0)
+      5 => :ret
+      else => :halt
+    }))
+
+    steps = rng.below(100)
+    var segment = Segment { ..segment_of(steps), targets: copy anywhere[100..] }
+    segment.branches = rng.bytes(15).map(byte => byte & 0x7f)
+    var after = rng.below(60)
+    while after <= steps {
+      kind: DetourKind = if rng.chance(0.8) { :interrupt } else { :unpredicted_return }
+      segment.detours.push(Detour { kind, after, to: u32(rng.below(size)) })
+      after += rng.below(30)
+    }
+
+    if plain_walk(program, segment) is some(plain) {
+      segment.branches.truncate(plain.bits.ceil_div(7))
+      segment.targets.truncate(plain.targets)
+      expect walk(program, segment) == (plain.stretch, plain.end)
+    } else {
+      expect walk(program, segment) is none
+    }
+  }
 }

@@ -1,6 +1,6 @@
 // The package's promises, tried through its public names on random runs.
 
-import branchtrace { Gap, Options, Piece, Recorder, decode }
+import branchtrace { Gap, Options, Piece, Program, Recorder, decode }
 import random
 import ./runs { Run }
 
@@ -102,4 +102,15 @@ test "a slow port loses just what ran during an overflow, and says so" (
   expect pieces.last() is some(:end(_))
   expect pieces.all(piece => piece is not :gap(Gap { cause: :damage, .. }))
   for step in 0..run.truth.end.step { expect has_step(pieces, step) != dropped.has(step) }
+}
+
+test "returns from deeper than the predictions reach are recorded, and decode exactly" {
+  program = Program.new(0, [:branch(:less, 0, 1, 2), :call(0), :ret])
+  depth = each(31, 32, 33, 100)
+  path = [u32(0), 1].repeat(depth) + [0] + [u32(2)].repeat(depth)
+  var recorder = Recorder.new(program, 0, Options { buffer_size: 1000 }), trace = List<u8>()
+  for next in path[1..] + [2] { recorder.ran(next) }
+  recorder.finish(edit trace)
+  [:ran(stretch), :end(_)] = decode(program, trace) else panic("there's a gap")
+  expect stretch.addresses == path and stretch.returns.size == max(depth - 32, 0)
 }
