@@ -75,7 +75,8 @@ fn plain_walk(program: Program, segment: Segment) -> PlainPath? {
   loop {
     if callers.size > 32 { callers.remove(0) }
     step = stretch.first_step + stretch.addresses.size
-    detour = segment.detours[detours..].first_where(next => next.after == stretch.addresses.size)
+    detour = segment.detours[detours..].first_items(1)
+      .first_where(next => next.after == stretch.addresses.size)
     if detour is some(Detour { kind: :interrupt, to, .. }) {
       stretch.interrupts.push(Interrupt { step, from: address, handler: to })
       callers.push(address)
@@ -113,6 +114,18 @@ fn plain_walk(program: Program, segment: Segment) -> PlainPath? {
   if detours < segment.detours.size { return none }
   end = Position { step: stretch.first_step + segment.steps, address }
   PlainPath { stretch, end, bits, targets }
+}
+
+test "both walks refuse an interrupt that's listed after a return that it came before" {
+  program = Program.new(0, [:ret, :jump(1)])
+  detours: List<Detour> = [
+    Detour { kind: :unpredicted_return, after: 0, to: 1 },
+    Detour { kind: :interrupt, after: 0, to: 1 },
+    Detour { kind: :interrupt, after: 2, to: 1 },
+  ]
+
+  segment = Segment { ..segment_of(3), detours }
+  expect walk(program, segment) is none and plain_walk(program, segment) is none
 }
 
 // The packets are arbitrary, as a forged segment's could be, so both walks often refuse them.
