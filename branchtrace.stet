@@ -3,6 +3,8 @@
 
 pub module
 
+must only panic explicitly
+
 import system
 import ./core/decoder
 import ./core/machine

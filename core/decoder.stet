@@ -43,10 +43,14 @@ PathTooLong is Shown {
 // Decodes a whole trace, and joins the stretches that have no gap between them.
 pub fn decode(program: Program, trace: [u8], max_steps: Size) -> List<Piece>
     fails DecodeError | PathTooLong {
+  claim terminates
+
   var decoder = Decoder.new(program), pieces = List<Piece>(), steps_left = max_steps
   decoder.push(trace)
   decoder.close()
   while decoder.next() is some(piece) {
+    decreases decoder.work_left()
+
     if piece is :ran(stretch) {
       if stretch.addresses.size > steps_left { fail PathTooLong { max_steps } }
       steps_left -= stretch.addresses.size
@@ -95,6 +99,9 @@ pub fn Decoder.next(edit self) -> Piece? fails DecodeError {
   // Every step is in just one stretch or one gap, in order.
   claim if succeeds { spans(result, old @step, @step) } else { @step == old @step }
 
+  // A loop that asks for pieces until there are none comes to an end.
+  claim if succeeds and result is not none { 0 <= @work_left() < (old self).work_left() }
+
   loop {
     decreases @scanner.unsearched()
 
@@ -115,6 +122,11 @@ pub fn Decoder.next(edit self) -> Piece? fails DecodeError {
   if @has_ended or not @is_closed { return none }
   @has_ended = true
   :gap(Gap { first_step: @step, steps: none, cause: @gap_cause() })
+}
+
+// A limit on the pieces still to come. A segment gives at most a gap and a stretch.
+pub spec fn Decoder.work_left(self) -> Int {
+  2 * @scanner.unsearched() + Int(@waiting is not none) + Int(not @has_ended)
 }
 
 // Whether a piece accounts for exactly the steps from one up to another.

@@ -148,6 +148,8 @@ pub fn Writer.end(edit self, edit out: List<u8>, steps: SegmentStep, ending: End
 }
 
 fn Writer.put_branches(edit self, edit out: List<u8>) {
+  claim only_packets_added(old out, out)
+
   out.push(@branches)
   @account_for([@branches])
   (@branches, @branch_count) = (0, 0)
