@@ -6,12 +6,33 @@
   whether any were lost. They're reported as a gap, and never guessed at.
 - **Does "lost packets" cover loss after the recorder, as well as overflow?** It's taken to cover
   both, so the packets between two markers carry a checksum, and are used whole or not at all.
+- **Does "always recorded" reach a return that happens during an overflow?** It's taken not to,
+  since the recorder never stalls the machine. Such a return is inside a marked gap. A caller who
+  can stall loses nothing by draining the buffer before each step.
 
 ## Rules that must always hold
 1. An unbroken trace decodes to exactly the instructions that ran, in order.
 2. The decoder never shows me an instruction that didn't run, whatever was lost.
 3. Whatever is missing is marked as a gap, and the path picks up again at the next marker.
-4. A return to an unexpected address is always recorded.
+4. A return to an unexpected address is always recorded, or else is inside a marked gap.
 5. A conditional branch costs about a bit, and a predictable return costs nothing.
 6. The recorder never holds more unsent bytes than its buffer has room for.
 7. No trace, however damaged, can crash or hang the decoder.
+
+## Other rules
+- Returns are predicted from the newest 32 calls and interrupts since the last marker. Any other
+  return is recorded, with no `predicted` address.
+- A `halt` counts as having run. An instruction that faults doesn't, and the path's end is its
+  address, even if that's outside the code.
+- A run that finishes during an overflow still reports its last address and its number of steps.
+- A gap has 0 steps if only interrupts were lost. Its cause is whatever began it, and a capture that
+  starts late or is cut off counts as damage.
+- Stray bytes between a seal and a marker, or at either end of a trace, are ignored.
+- Decoding fails if the trace is of code with another base or other control flow. Code that differs
+  only in its arithmetic takes the same trace to the same path, so it's accepted.
+- A trace holds one run. Decoding fails, with the byte's offset, at a marker that goes back in steps
+  or comes after the end. A second run that shows neither sign is taken to follow a gap.
+- The recorder refuses a step that the code can't take, and records nothing of it.
+- The recorder's buffer has at least 64 bytes, and it overflows when fewer than 22 are free, or when
+  a marker is due and fewer than 55 are.
+- Interrupts can't be masked and may nest, and a handler ends with an ordinary `ret`.
