@@ -17,7 +17,7 @@
 4. A return to an unexpected address is always recorded, or else is inside a marked gap.
 5. A conditional branch costs about a bit, and a predictable return costs nothing.
 6. The recorder never holds more unsent bytes than its buffer has room for.
-7. No trace, however damaged, can crash or hang the decoder.
+7. No trace, however damaged, can crash or hang the decoder, or make a streaming one hold ever more.
 
 ## Other rules
 - Returns are predicted from the newest 32 calls and interrupts since the last marker. Any other
@@ -28,6 +28,7 @@
 - A gap has 0 steps if only interrupts were lost. Its cause is whatever began it, and a capture that
   starts late or is cut off counts as damage.
 - Stray bytes between a seal and a marker, or at either end of a trace, are ignored.
+- A `marker_interval` over 2^24 bytes counts as 2^24, and a longer segment counts as damage.
 - Decoding fails if the trace is of code with another base or other control flow. Code that differs
   only in its arithmetic takes the same trace to the same path, so it's accepted.
 - A trace holds one run. Decoding fails, with the byte's offset, at a marker that goes back in steps

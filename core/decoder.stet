@@ -2,7 +2,7 @@
 
 must only panic explicitly
 
-import ./packets { Ending, Position, Segment, SegmentNumber, Step, number_after }
+import ./packets { Ending, Position, Segment, SegmentNumber, Step, max_segment_size, number_after }
 import ./program { Address, Program }
 import ./scanner { Found, Scanner }
 import ./walk { Stretch, walk }
@@ -85,7 +85,11 @@ type LastSegment { number: SegmentNumber, next_address: Address, ending: Ending 
 pub fn Decoder.new(program: Program) -> Decoder { Decoder { program, scanner: Scanner.new() } }
 
 // Adds the trace's next bytes, which can be cut anywhere.
-pub fn Decoder.push(edit self, chunk: [u8]) { @scanner.push(chunk) }
+pub fn Decoder.push(edit self, chunk: [u8]) {
+  claim @scanner.held() <= 2 * (old @scanner).needed() + chunk.size
+
+  @scanner.push(chunk)
+}
 
 // Says that no more bytes will come, so that `next` can tell if the trace was cut off.
 pub fn Decoder.close(edit self) { @is_closed = true }
@@ -101,6 +105,9 @@ pub fn Decoder.next(edit self) -> Piece? fails DecodeError {
 
   // A loop that asks for pieces until there are none comes to an end.
   claim if succeeds and result is not none { 0 <= @work_left() < (old self).work_left() }
+
+  // With the claim on `push`, this limits the bytes that are held, however many stray ones come.
+  claim if succeeds and result is none { @scanner.needed() < max_segment_size }
 
   loop {
     decreases @scanner.unsearched()

@@ -40,6 +40,11 @@ pub const max_ending_size = 1 + seal_size  // The last few branches, and the sea
 // Even a loop that sends no packets gets markers, and a few bytes can't stand for an endless path.
 pub const max_segment_steps = 1 << 20
 
+// A segment's size has a limit too, so that a decoder knows when to stop waiting for a seal. That
+// many instructions can't send this much, so it takes a storm of interrupts to reach it.
+pub const max_marker_interval = 1 << 24
+pub const max_segment_size = marker_size + max_marker_interval + max_detour_size + max_ending_size
+
 // A count of the instructions that have run, which also numbers the next one.
 pub type Step = Int where it >= 0
 pub type SegmentStep = Int where 0 <= it <= max_segment_steps
@@ -176,7 +181,7 @@ pub data Segment {
 pub fn read_segment(bytes: [u8]) -> Segment? {
   claim if result is some(segment) { segment.start.step + segment.steps <= Int.max_value() }
 
-  if bytes.size < marker_size + seal_size { return none }
+  if not (marker_size + seal_size <= bytes.size <= max_segment_size) { return none }
   if bytes[0] != marker_byte or bytes[bytes.size - 1] != seal_byte { return none }
   seal = bytes.size - seal_size
   if try read_wide(bytes, seal + 4, 5) != crc32(0, bytes[..seal + 4]) { return none }

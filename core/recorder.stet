@@ -4,7 +4,7 @@ must only panic explicitly
 
 import ./packets {
   Detour, DetourKind, Ending, Position, SegmentNumber, SegmentStep, Writer, marker_size,
-  max_detour_size, max_ending_size, max_segment_steps, number_after,
+  max_detour_size, max_ending_size, max_marker_interval, max_segment_steps, number_after,
 }
 import ./predictor { Predictor }
 import ./program { Address, Flow, Program }
@@ -21,7 +21,7 @@ pub data Options {
   buffer_size: BufferSize = 256,
 
   // How many bytes of packets go between markers. Fewer make the trace longer, but mean that less
-  // of the path is lost along with a damaged byte.
+  // of the path is lost along with a damaged byte. More than 2^24 counts as 2^24.
   marker_interval: MarkerInterval = 1024,
 }
 
@@ -178,7 +178,7 @@ fn Recorder.start_segment(edit self) {
     @position,
     @program.fingerprint,
     @next_number,
-    @options.marker_interval,
+    min(@options.marker_interval, max_marker_interval),
   )
   @segment = OpenSegment { writer }
   @next_number = number_after(@next_number)

@@ -5,7 +5,7 @@
 
 must only panic explicitly
 
-import ./packets { Segment, marker_byte, read_segment, seal_byte }
+import ./packets { Segment, marker_byte, max_segment_size, read_segment, seal_byte }
 
 // `offset` is where the segment's marker is, counting from the trace's first byte.
 pub data Found { segment: Segment, offset: Int }
@@ -22,7 +22,13 @@ pub fn Scanner.new() -> Scanner { Scanner {} }
 
 pub spec fn Scanner.unsearched(self) -> Int { @bytes.size - @searched }
 
+// How many bytes it holds, and how many of those it still needs.
+pub spec fn Scanner.held(self) -> Int { @bytes.size }
+pub spec fn Scanner.needed(self) -> Int { @bytes.size - @start }
+
 pub fn Scanner.push(edit self, chunk: [u8]) {
+  claim @held() <= 2 * (old self).needed() + chunk.size
+
   // Waiting until half of the bytes can go keeps the cost of moving the others linear.
   if @start >= @bytes.size / 2 {
     @discarded = Size.of(@discarded + @start) else panic("no trace has 2^56 bytes")
@@ -36,6 +42,7 @@ pub fn Scanner.push(edit self, chunk: [u8]) {
 // Returns none if it needs more bytes.
 pub fn Scanner.next(edit self) -> Found? {
   claim if result is not none { 0 <= @unsearched() < (old self).unsearched() }
+  claim if result is none { @needed() < max_segment_size }
 
   while @bytes[@searched..].find(seal_byte) is some(distance) {
     (start, end) = (@start, @searched + distance + 1)
@@ -46,6 +53,15 @@ pub fn Scanner.next(edit self) -> Found? {
     }
   }
 
-  @searched = @bytes.size
+  @skip_stray_bytes()
   none
+}
+
+// With no seal in sight, only the last marker can begin a segment, and only if it's recent enough.
+fn Scanner.skip_stray_bytes(edit self) {
+  if @bytes[@searched..].find_last(marker_byte) is some(distance) { @start = @searched + distance }
+  @searched = @bytes.size
+  if @bytes.get(@start) != marker_byte or @searched - @start >= max_segment_size {
+    @start = @searched
+  }
 }

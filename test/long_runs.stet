@@ -8,6 +8,7 @@ fn main() {
   program = Program.new(0, [:branch(:less, 0, 1, 0), :jump(0)])
   long_backlog(program)
   endless_noise(program)
+  interrupt_storm(program)
   Console.print("ok")
 }
 
@@ -42,4 +43,26 @@ fn endless_noise(program: Program) {
       fail Wrong { what: "the path after a run of {byte}" }
     }
   }
+}
+
+// Interrupts alone fill the longest segment that there can be, and the decoder has to wait for it.
+fn interrupt_storm(program: Program) {
+  count = 3_000_000
+  var recorder = Recorder.new(program, 0, Options { marker_interval: 1 << 40 }), trace = List<u8>()
+  for at in 0..count {
+    recorder.interrupted(u32(at % 2) << 31)
+    recorder.drain(edit trace)
+  }
+
+  recorder.finish(edit trace)
+  var decoder = Decoder.new(program), sizes = List<Int>()
+  for chunk in trace.chunks(4096) {
+    decoder.push(chunk)
+    while decoder.next() is some(piece) {
+      if piece is :gap(_) { fail Wrong { what: "a gap among the interrupts" } }
+      if piece is :ran(stretch) { sizes.push(stretch.interrupts.size) }
+    }
+  }
+
+  if sizes.size != 2 or sizes.sum() != count { fail Wrong { what: "the interrupts, {sizes}" } }
 }
