@@ -62,5 +62,8 @@ pub fn decode(
   trace: [u8],
   max_steps: Size = system.default_decode_limit,
 ) -> List<Piece> fails DecodeError | PathTooLong {
+  claim terminates
+  claim never panics
+
   decoder.decode(program, trace, max_steps)
 }

@@ -4,7 +4,7 @@ must only panic explicitly
 
 import ./packets { Ending, Position, Segment, SegmentNumber, Step, max_segment_size, number_after }
 import ./program { Address, Program }
-import ./scanner { Found, Scanner }
+import ./scanner { Found, Scanner, trace_is_too_long }
 import ./walk { Stretch, walk }
 
 // A path is a series of these, each of which starts at the step where the one before it stopped.
@@ -44,6 +44,7 @@ PathTooLong is Shown {
 pub fn decode(program: Program, trace: [u8], max_steps: Size) -> List<Piece>
     fails DecodeError | PathTooLong {
   claim terminates
+  claim never panics
 
   var decoder = Decoder.new(program), pieces = List<Piece>(), steps_left = max_steps
   decoder.push(trace)
@@ -82,17 +83,27 @@ pub type Decoder {
 
 type LastSegment { number: SegmentNumber, next_address: Address, ending: Ending }
 
-pub fn Decoder.new(program: Program) -> Decoder { Decoder { program, scanner: Scanner.new() } }
+pub fn Decoder.new(program: Program) -> Decoder {
+  claim never panics
+
+  Decoder { program, scanner: Scanner.new() }
+}
 
 // Adds the trace's next bytes, which can be cut anywhere.
 pub fn Decoder.push(edit self, chunk: [u8]) {
+  claim terminates
+  claim never panics except [trace_is_too_long]
   claim @scanner.held() <= 2 * (old @scanner).needed() + chunk.size
 
   @scanner.push(chunk)
 }
 
 // Says that no more bytes will come, so that `next` can tell if the trace was cut off.
-pub fn Decoder.close(edit self) { @is_closed = true }
+pub fn Decoder.close(edit self) {
+  claim never panics
+
+  @is_closed = true
+}
 
 // Returns the path's next piece, or none if that needs more bytes or the path is over. A stretch is
 // only returned once its seal has arrived, and has at most 2^20 addresses.

@@ -27,17 +27,20 @@ pub spec fn Scanner.held(self) -> Int { @bytes.size }
 pub spec fn Scanner.needed(self) -> Int { @bytes.size - @start }
 
 pub fn Scanner.push(edit self, chunk: [u8]) {
+  claim never panics except [trace_is_too_long]
   claim @held() <= 2 * (old self).needed() + chunk.size
 
   // Waiting until half of the bytes can go keeps the cost of moving the others linear.
   if @start >= @bytes.size / 2 {
-    @discarded = Size.of(@discarded + @start) else panic("no trace has 2^56 bytes")
+    @discarded = Size.of(@discarded + @start) else trace_is_too_long()
     @bytes.remove_range(0, @start)
     (@start, @searched) = (0, @searched - @start)
   }
 
   @bytes.extend(chunk)
 }
+
+pub fn trace_is_too_long() -> never { panic("no trace has 2^56 bytes") }
 
 // Returns none if it needs more bytes.
 pub fn Scanner.next(edit self) -> Found? {
