@@ -22,6 +22,7 @@
 must not panic
 
 import crc { crc32 }
+import ../model/format { Contents, Packets, unpacked }
 import ./numbers { max_short_size, put_short, put_wide, read_short, read_wide }
 import ./program { Address }
 
@@ -175,6 +176,17 @@ pub data Segment {
   branches: List<u8> = [],
   targets: List<Address> = [],
   detours: List<Detour> = [],
+}
+
+pub spec fn Segment.contents(self) -> Contents {
+  Contents {
+    start: @start,
+    fingerprint: @fingerprint,
+    number: @number,
+    steps: @steps,
+    ending: @ending,
+    packets: Packets { bits: unpacked(@branches), targets: @targets, detours: @detours },
+  }
 }
 
 // Reads the bytes from a marker to a seal. Returns none if they're damaged.

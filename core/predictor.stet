@@ -17,13 +17,31 @@ pub spec fn Predictor.prediction(self, earlier: Int) -> Address? {
   if 0 <= earlier < @depth { @ring[(@top - earlier + max_depth) % max_depth] } else { none }
 }
 
+// All of its predictions, newest first.
+pub spec fn Predictor.callers(self) -> [Address] {
+  opaque
+
+  claim result.size == @depth
+  claim every earlier in 0..@depth { result[earlier] == @prediction(earlier) }
+
+  range_list(0, @depth).map(earlier => @ring[(@top - earlier + max_depth) % max_depth])
+}
+
+pub spec fn with_caller(callers: [Address], address: Address) -> [Address] {
+  [address] + callers[..min(callers.size, max_depth - 1)]
+}
+
+pub spec fn without_caller(callers: [Address]) -> [Address] { callers[min(callers.size, 1)..] }
+
 pub fn Predictor.new() -> Predictor {
+  claim result.callers() == []
   claim every earlier: Int { result.prediction(earlier) is none }
 
   Predictor {}
 }
 
 pub inline fn Predictor.push(edit self, address: Address) {
+  claim @callers() == with_caller((old self).callers(), address)
   claim @prediction(0) == address
   claim every earlier in 1..max_depth { @prediction(earlier) == (old self).prediction(earlier - 1) }
 
@@ -33,6 +51,8 @@ pub inline fn Predictor.push(edit self, address: Address) {
 }
 
 pub inline fn Predictor.pop(edit self) -> Address? {
+  claim result == (old self).callers().first()
+    and @callers() == without_caller((old self).callers())
   claim result == (old self).prediction(0)
   claim every earlier in 0..max_depth { @prediction(earlier) == (old self).prediction(earlier + 1) }
 

@@ -84,7 +84,15 @@ pub type Program {
     and flows.size == instructions.size
     and blocks.size == instructions.size
   claim every at, flow in @flows { flow == flow_of(@instructions[at]) }
-  claim every at, block in @blocks { at + block.size <= @blocks.size }
+  claim every at, block in @blocks { is_block_at(@flows, at, block) }
+
+spec fn is_block_at(flows: [Flow], at: Int, block: Block) -> Bool {
+  end = at + block.size
+  0 <= at
+    and end <= flows.size
+    and flows[end - 1] == block.exit
+    and every inside in at..end - 1 { flows[inside] is :onward }
+}
 
 // Places the instructions at consecutive addresses, starting at `base`.
 pub fn Program.new(base: Address, instructions: [Instruction]) -> Program fails ProgramTooLong {
@@ -108,14 +116,25 @@ pub fn Program.instruction_at(self, address: Address) -> Instruction? {
   try @instructions.get(Int(address) - @base)
 }
 
+// The flow of the instruction at an address, worked out afresh.
+internal spec fn Program.flow(self, address: Int) -> Flow? {
+  flow_of(try @instructions.get(address - @base))
+}
+
 internal inline fn Program.block_at(self, address: Address) -> Block? {
   claim if result is some(block) { Int(address) + block.size <= u32.max_value() }
+  claim (result is none) == (@flow(address) is none)
+  claim if result is some(block) {
+    last = address + block.size - 1
+    @flow(last) == block.exit and every inside in Int(address)..last { @flow(inside) == :onward }
+  }
 
   try @blocks.get(Int(address) - @base)
 }
 
 internal inline fn Program.flow_at(self, address: Address) -> Flow? {
   claim if result is not none { address < u32.max_value() }
+  claim result == @flow(address)
 
   try @flows.get(Int(address) - @base)
 }
@@ -123,11 +142,17 @@ internal inline fn Program.flow_at(self, address: Address) -> Flow? {
 fn blocks_of(flows: [Flow]) -> List<Block> {
   require flows.size <= u32.max_value()
   claim result.size == flows.size
-  claim every at, block in result { at + block.size <= flows.size }
+  claim every at, block in result { is_block_at(flows, at, block) }
 
   var blocks = List.filled(flows.size, Block { size: 1, exit: :onward })
   var end = flows.size, exit = Flow.onward
   for at, flow in reverse flows {
+    invariant at <= end <= flows.size and blocks.size == flows.size
+    invariant every inside in at..end - 1 { flows[inside] is :onward }
+    invariant exit == if at < end { flows[end - 1] } else { :onward }
+    invariant at < end or at == flows.size
+    invariant every done in at..flows.size { is_block_at(flows, done, blocks[done]) }
+
     if flow is not :onward { (end, exit) = (at + 1, flow) }
     blocks[at] = Block { size: u32(end - at), exit }
   }

@@ -2,9 +2,11 @@
 
 must not panic
 
+import ../model/format { Packets, bit_is_in_its_byte }
+import ../model/path { Place, runs_in_parts }
 import ./packets { Position, Segment, SegmentStep, Step, branches_per_byte }
 import ./predictor { Predictor }
-import ./program { Address, Program }
+import ./program { Address, Block, Program }
 
 // A part of the path with nothing missing from it.
 pub data Stretch {
@@ -33,6 +35,18 @@ type Cursor {
   branches: SegmentStep = 0,
   targets: SegmentStep = 0,
 } where branches <= steps and targets <= steps
+
+spec fn Cursor.place(self, predictor: Predictor, addresses: [Address]) -> Place {
+  require @steps <= addresses.size
+
+  Place {
+    address: @address,
+    addresses: addresses[..@steps],
+    callers: predictor.callers(),
+    bits: @branches,
+    targets: @targets,
+  }
+}
 
 // Returns the segment's path and the position after it, or none if its packets don't fit the code.
 internal fn walk(program: Program, segment: Segment) -> (Stretch, Position)? {
@@ -86,14 +100,36 @@ simd fn advance(
   edit addresses: [Address],
 ) -> Cursor? {
   require limit + lanes <= addresses.size
+  spec packets = segment.contents().packets
+  spec start = from.place(old predictor, old addresses)
+
   claim if result is some(cursor) { cursor.steps == limit }
+  claim if from.steps <= limit {
+    start.run_to(program, packets, limit)
+      == if result is some(cursor) { cursor.place(predictor, addresses) } else { none }
+  }
 
   if from.steps > limit { return none }
   var address = from.address, steps = from.steps, branches = from.branches, targets = from.targets
   while steps < limit {
+    spec here = Place {
+      address,
+      addresses: addresses[..steps],
+      callers: predictor.callers(),
+      bits: branches,
+      targets,
+    }
+
+    invariant from.steps <= steps <= limit
+    invariant start.run_to(program, packets, limit) == here.run_to(program, packets, limit)
+
+    proof runs_in_parts(here, program, packets, steps + 1, limit)
     block = try program.block_at(address)
     size = min(Int(block.size), limit - steps)
+    proof runs_straight(here, program, packets, min(size, block.size - 1))
+    proof runs_in_parts(here, program, packets, steps + size, limit)
     write_run(edit addresses[steps..], address, size)
+    prove addresses[..steps + size] == here.addresses + consecutive(address, size)
     steps += size
     address += u32(size)
     if size < block.size { break }
@@ -101,6 +137,7 @@ simd fn advance(
     match block.exit {
       :onward => {}
       :branch(target) => {
+        proof if branches < packets.bits.size { bit_is_in_its_byte(segment.branches, branches) }
         byte = try segment.branches.get(branches / branches_per_byte)
         is_taken = (byte >> (branches % branches_per_byte)) & 1 == 1
         address = if is_taken { target } else { address }
@@ -130,7 +167,31 @@ simd fn advance(
 // Writes `size` consecutive addresses. The spare ones after them may wrap, and are never kept.
 inline fn write_run(edit addresses: [Address], first: Address, size: SegmentStep) {
   require size + lanes <= addresses.size
+  claim every at in 0..size { addresses[at] == first +% u32(at) }
 
   for k in 0..lanes { addresses[k] = first +% u32(k) }
   for at in lanes..size { addresses[at] = first +% u32(at) }
+}
+
+spec fn consecutive(first: Address, size: Int) -> [Address] {
+  require size >= 0 and first + size <= u32.max_value()
+  claim result.size == size and every at in 0..size { result[at] == first + at }
+
+  if size == 0 { [] } else { consecutive(first, size - 1) + [u32(first + size - 1)] }
+}
+
+// Instructions that only go onward run one after another, and use no packets.
+proof fn runs_straight(from: Place, program: Program, packets: Packets, size: Int) {
+  require size >= 0 and from.address + size <= u32.max_value()
+  require every address in Int(from.address)..from.address + size {
+    program.flow(address) == :onward
+  }
+
+  claim from.run_to(program, packets, from.addresses.size + size) == Place {
+    ..from,
+    address: u32(from.address + size),
+    addresses: from.addresses + consecutive(from.address, size),
+  }
+
+  if size > 0 { runs_straight(from, program, packets, size - 1) }
 }
