@@ -3,10 +3,12 @@
 must not panic
 
 import ../model/format { Packets, bit_is_in_its_byte }
-import ../model/path { Place, runs_in_parts }
+import ../model/path {
+  Path, Place, Progress, detours_come_in_time, runs_in_parts, through_detours, walk_of,
+}
 import ./packets { Position, Segment, SegmentStep, Step, branches_per_byte }
 import ./predictor { Predictor }
-import ./program { Address, Block, Program }
+import ./program { Address, Program }
 
 // A part of the path with nothing missing from it.
 pub data Stretch {
@@ -14,6 +16,15 @@ pub data Stretch {
   addresses: List<Address>,  // `addresses[i]` is where the instruction of step `first_step + i` is.
   interrupts: List<Interrupt> = [],
   returns: List<RecordedReturn> = [],
+}
+
+pub spec fn path_of(stretch: Stretch) -> Path {
+  Path {
+    first_step: stretch.first_step,
+    addresses: stretch.addresses,
+    interrupts: stretch.interrupts,
+    returns: stretch.returns,
+  }
 }
 
 // The interrupt came just before `step`, when the instruction at `from` was about to run.
@@ -56,11 +67,30 @@ internal fn walk(program: Program, segment: Segment) -> (Stretch, Position)? {
       and found.1.step == segment.start.step + segment.steps
   }
 
+  // It gives just what the plain walk through the program's instructions does.
+  claim (result is none) == (walk_of(program, segment.contents()) is none)
+  claim if result is some((stretch, position))
+      and walk_of(program, segment.contents()) is some(end) {
+    path_of(stretch) == end.path() and position.address == end.place.address
+  }
+
+  spec packets = segment.contents().packets
+  proof unfold walk_of(program, segment.contents())
   first_step = segment.start.step
   if first_step > Int.max_value() - segment.steps { return none }
   var stretch = Stretch { first_step, addresses: List.filled(segment.steps + lanes, u32(0)) }
   var cursor = Cursor { address: segment.start.address }, predictor = Predictor.new()
-  for detour in segment.detours {
+  for count, detour in segment.detours {
+    invariant stretch.first_step == first_step and stretch.addresses.size == segment.steps + lanes
+    invariant cursor.steps <= segment.steps
+    invariant through_detours(program, segment.start, packets, count) == Progress {
+      start: segment.start,
+      place: cursor.place(predictor, stretch.addresses),
+      interrupts: stretch.interrupts,
+      returns: stretch.returns,
+    }
+
+    proof detours_come_in_time(program, segment.start, packets, count + 1)
     if detour.after > segment.steps { return none }
     cursor =
       try advance(program, segment, cursor, detour.after, edit predictor, edit stretch.addresses)

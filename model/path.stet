@@ -1,7 +1,7 @@
 // The path that a segment stands for, worked out from the program's instructions one at a time.
 
 import ../core/packets { Detour, Position }
-import ../core/predictor { with_caller }
+import ../core/predictor { with_caller, without_caller }
 import ../core/program { Address, Program }
 import ../core/walk { Interrupt, RecordedReturn }
 import ./format { Contents, Packets }
@@ -50,6 +50,121 @@ pub spec fn Place.run_to(self, program: Program, packets: Packets, steps: Int) -
   if steps < @addresses.size { return none }
   if steps == @addresses.size { return self }
   (try @run_to(program, packets, steps - 1)).next(program, packets)
+}
+
+// A walk that takes detours too. `start` is its marker's position.
+pub spec data Progress {
+  start: Position,
+  place: Place,
+  interrupts: List<Interrupt> = [],
+  returns: List<RecordedReturn> = [],
+}
+
+pub spec fn Progress.at(start: Position) -> Progress {
+  Progress { start, place: Place { address: start.address } }
+}
+
+// The number of the instruction that's next.
+pub spec fn Progress.step(self) -> Int { @start.step + @place.addresses.size }
+
+pub spec fn Progress.run_to(self, program: Program, packets: Packets, steps: Int) -> Progress? {
+  Progress { ..self, place: try @place.run_to(program, packets, steps) }
+}
+
+// Takes an interrupt, or runs a return that wasn't predicted.
+pub spec fn Progress.detoured(self, program: Program, detour: Detour) -> Progress? {
+  step = @step()
+  Place { address, addresses, callers, .. } = @place
+  if step > Int.max_value() { return none }
+  match detour.kind {
+    :interrupt => Progress {
+      ..self,
+      place: Place { ..@place, address: detour.to, callers: with_caller(callers, address) },
+      interrupts: @interrupts + [Interrupt { step, from: address, handler: detour.to }],
+    }
+    :unpredicted_return => {
+      if program.instruction_at(address) != :ret { return none }
+      Progress {
+        ..self,
+        place: Place {
+          ..@place,
+          address: detour.to,
+          addresses: addresses + [address],
+          callers: without_caller(callers),
+        },
+        returns: @returns + [RecordedReturn { step, predicted: callers.first(), to: detour.to }],
+      }
+    }
+  }
+}
+
+// Walks from a marker until it has taken `count` detours.
+pub spec fn through_detours(
+  program: Program,
+  start: Position,
+  packets: Packets,
+  count: Int,
+) -> Progress? {
+  require 0 <= count <= packets.detours.size
+  claim if result is some(progress) { progress.start == start }
+
+  if count == 0 { return Progress.at(start) }
+  detour = packets.detours[count - 1]
+  before = try through_detours(program, start, packets, count - 1)
+  (try before.run_to(program, packets, detour.after)).detoured(program, detour)
+}
+
+// Walks from a marker through all of the detours, until `steps` instructions have run.
+pub spec fn walked(program: Program, start: Position, packets: Packets, steps: Int) -> Progress? {
+  (try through_detours(program, start, packets, packets.detours.size)).run_to(
+    program, packets, steps,
+  )
+}
+
+// A Stretch, of any length.
+pub spec data Path {
+  first_step: Int,
+  addresses: List<Address> = [],
+  interrupts: List<Interrupt> = [],
+  returns: List<RecordedReturn> = [],
+}
+
+pub spec fn Progress.path(self) -> Path {
+  Path {
+    first_step: @start.step,
+    addresses: @place.addresses,
+    interrupts: @interrupts,
+    returns: @returns,
+  }
+}
+
+// Walks a whole segment. It's none unless the code uses up the packets, apart from any padding.
+pub spec fn walk_of(program: Program, segment: Contents) -> Progress? {
+  opaque
+
+  claim if result is some(end) {
+    end.start == segment.start
+      and end.place.addresses.size == segment.steps
+      and end.step() <= Int.max_value()
+  }
+
+  packets = segment.packets
+  end = try walked(program, segment.start, packets, segment.steps)
+  if end.step() > Int.max_value() or end.place.targets != packets.targets.size { return none }
+  if not (0 <= packets.bits.size - end.place.bits < 7) { return none }
+  end
+}
+
+// A walk that finishes got through each of its detours in time.
+pub proof fn detours_come_in_time(program: Program, start: Position, packets: Packets, count: Int) {
+  require 0 <= count <= packets.detours.size
+  decreases packets.detours.size - count
+  claim if through_detours(program, start, packets, packets.detours.size) is some(end) {
+    through_detours(program, start, packets, count) is some(middle)
+      and middle.place.addresses.size <= end.place.addresses.size
+  }
+
+  if count < packets.detours.size { detours_come_in_time(program, start, packets, count + 1) }
 }
 
 // Running in two parts is the same as running in one.
