@@ -9,6 +9,8 @@
 
 must not panic
 
+import ../model/format { short_at, wide }
+
 pub const max_short_size = 5
 
 // Nine bytes hold any Int that isn't negative.
@@ -25,10 +27,13 @@ pub inline fn put_wide(edit out: List<u8>, number: u64, width: Width) {
 // Returns none unless all of the bytes are there, and can be part of a wide number.
 pub inline fn read_wide(bytes: [u8], at: Size, width: Width) -> u64? {
   claim if result is not none { at + width <= bytes.size }
+  claim if at + width <= bytes.size { result == wide(bytes[at..at + width]) }
 
   if at + width > bytes.size { return none }
   var number: u64 = 0
   for i in 0..width {
+    invariant wide(bytes[at..at + i]) == Int(number)
+
     byte = bytes[at + i]
     if byte >= 0x80 { return none }
     number |= u64(byte) << (7 * i)
@@ -62,6 +67,7 @@ pub fn put_short(edit out: List<u8>, number: u32) {
 // Returns the short number at an offset, and the offset after it.
 pub fn read_short(bytes: [u8], at: Size) -> (u32, Size)? {
   claim if result is some(found) { at < found.1 <= bytes.size }
+  claim result == short_at(bytes, at)
 
   first = try bytes.get(at)
   (rest, size) = match first >> 4 {

@@ -22,7 +22,7 @@
 must not panic
 
 import crc { crc32 }
-import ../model/format { Contents, Packets, unpacked }
+import ../model/format { Contents, Marker, Packets, Reading, contents_of, marker_of, unpacked }
 import ./numbers { max_short_size, put_short, put_wide, read_short, read_wide }
 import ./program { Address }
 
@@ -180,9 +180,7 @@ pub data Segment {
 
 pub spec fn Segment.contents(self) -> Contents {
   Contents {
-    start: @start,
-    fingerprint: @fingerprint,
-    number: @number,
+    marker: Marker { start: @start, fingerprint: @fingerprint, number: @number },
     steps: @steps,
     ending: @ending,
     packets: Packets { bits: unpacked(@branches), targets: @targets, detours: @detours },
@@ -192,6 +190,12 @@ pub spec fn Segment.contents(self) -> Contents {
 // Reads the bytes from a marker to a seal. Returns none if they're damaged.
 pub fn read_segment(bytes: [u8]) -> Segment? {
   claim if result is some(segment) { segment.start.step + segment.steps <= Int.max_value() }
+  claim contents_of(bytes) == if result is some(segment) { segment.contents() } else { none }
+
+  proof {
+    unfold contents_of(bytes)
+    if bytes.size >= marker_size { unfold marker_of(bytes[..marker_size]) }
+  }
 
   if not (marker_size + seal_size <= bytes.size <= max_segment_size) { return none }
   if bytes[0] != marker_byte or bytes[bytes.size - 1] != seal_byte { return none }
@@ -211,7 +215,20 @@ pub fn read_segment(bytes: [u8]) -> Segment? {
 
   packets = bytes[marker_size..seal]
   var at: Size = 0, address = segment.start.address, after: SegmentStep = 0
+  spec opened = segment
+  prove marker_of(bytes[..marker_size]) == segment.contents().marker
   while at < packets.size {
+    invariant segment == Segment {
+      ..opened,
+      branches: segment.branches,
+      targets: segment.targets,
+      detours: segment.detours,
+    }
+
+    invariant at <= packets.size and after <= steps
+    invariant Reading { address: opened.start.address }.to_end(packets)
+      == Reading { at, address, after, packets: segment.contents().packets }.to_end(packets)
+
     first = packets[at]
     if first < 0x80 {
       segment.branches.push(first)

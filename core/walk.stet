@@ -91,10 +91,21 @@ internal fn walk(program: Program, segment: Segment) -> (Stretch, Position)? {
     }
 
     proof detours_come_in_time(program, segment.start, packets, count + 1)
+    spec before = cursor.place(predictor, stretch.addresses)
     if detour.after > segment.steps { return none }
     cursor =
       try advance(program, segment, cursor, detour.after, edit predictor, edit stretch.addresses)
     step = first_step + detour.after
+    spec reached = Progress {
+      start: segment.start,
+      place: cursor.place(predictor, stretch.addresses),
+      interrupts: stretch.interrupts,
+      returns: stretch.returns,
+    }
+
+    prove before.run_to(program, packets, detour.after) == reached.place
+    prove through_detours(program, segment.start, packets, count + 1)
+      == reached.detoured(program, detour)
     match detour.kind {
       :interrupt => {
         predictor.push(cursor.address)
@@ -133,7 +144,7 @@ simd fn advance(
   spec packets = segment.contents().packets
   spec start = from.place(old predictor, old addresses)
 
-  claim if result is some(cursor) { cursor.steps == limit }
+  claim if result is some(cursor) { from.steps <= limit and cursor.steps == limit }
   claim if from.steps <= limit {
     start.run_to(program, packets, limit)
       == if result is some(cursor) { cursor.place(predictor, addresses) } else { none }

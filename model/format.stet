@@ -1,6 +1,10 @@
 // What a trace's bytes mean, for claims to refer to. core/packets.stet describes the format.
 
-import ../core/packets { Detour, Ending, Position, SegmentNumber, SegmentStep }
+import crc { crc32_of }
+import ../core/packets {
+  Detour, DetourKind, Ending, Position, SegmentNumber, SegmentStep, max_segment_size,
+  max_segment_steps,
+}
 import ../core/program { Address }
 
 // What a segment's packets say, with a bit for each branch and for any padding after the last.
@@ -10,14 +14,103 @@ pub spec data Packets {
   detours: List<Detour> = [],
 }
 
+pub data Marker { start: Position, fingerprint: u32, number: SegmentNumber }
+
 // All that a segment says.
-pub spec data Contents {
-  start: Position,
-  fingerprint: u32,
-  number: SegmentNumber,
-  steps: SegmentStep,
-  ending: Ending,
-  packets: Packets,
+pub spec data Contents { marker: Marker, packets: Packets, steps: SegmentStep, ending: Ending }
+
+// The wide number that these bytes spell.
+pub spec fn wide(bytes: [u8]) -> Int? {
+  claim (result is none) == bytes.any(byte => byte >= 0x80)
+  claim if result is some(number) { 0 <= number < 1 << (7 * bytes.size) }
+
+  last = bytes.last() else return 0
+  if last >= 0x80 { return none }
+  try wide(bytes[..bytes.size - 1]) + (Int(last) << (7 * (bytes.size - 1)))
+}
+
+// The short number at an offset, and the offset after it.
+pub spec fn short_at(bytes: [u8], at: Int) -> (u32, Int)? {
+  opaque
+
+  claim if result is some((_, end)) { 0 <= at < end <= bytes.size }
+
+  first = try bytes.get(at)
+  if not (0x80 <= first < 0xc0) { return none }
+  end = at + if first < 0x90 { 1 } else if first < 0xa0 { 2 } else if first < 0xb0 { 3 } else { 5 }
+  if end > bytes.size { return none }
+  (u32(try wide(bytes[at + 1..end]) * 16 + first % 16), end)
+}
+
+// How far the packets have been read, and what later ones are relative to.
+pub spec data Reading {
+  at: Int = 0,
+  address: Address,
+  after: SegmentStep = 0,
+  packets: Packets = Packets {},
+}
+
+// Reads one packet.
+pub spec fn Reading.next(self, bytes: [u8]) -> Reading? {
+  claim if result is some(next) { 0 <= @at < next.at <= bytes.size and next.after >= @after }
+
+  first = try bytes.get(@at)
+  if first < 0x80 {
+    packets = Packets { ..@packets, bits: @packets.bits + bits_of(first) }
+    return Reading { ..self, at: @at + 1, packets }
+  }
+
+  if first < 0xc0 {
+    (change, at) = try short_at(bytes, @at)
+    address = @address ^ change
+    packets = Packets { ..@packets, targets: @packets.targets + [address] }
+    return Reading { ..self, at, address, packets }
+  }
+
+  if first > 0xc1 { return none }
+  kind: DetourKind = if first == 0xc0 { :interrupt } else { :unpredicted_return }
+  (count, middle) = try short_at(bytes, @at + 1)
+  (change, at) = try short_at(bytes, middle)
+  if @after + count > max_segment_steps { return none }
+  detour = Detour { kind, after: @after + count, to: @address ^ change }
+  packets = Packets { ..@packets, detours: @packets.detours + [detour] }
+  Reading { at, address: detour.to, after: detour.after, packets }
+}
+
+// Reads all of the packets that are left.
+pub spec fn Reading.to_end(self, bytes: [u8]) -> Reading? {
+  decreases bytes.size - @at
+  claim if result is some(end) { end.at == bytes.size and end.after >= @after }
+
+  if @at == bytes.size { return self }
+  (try @next(bytes)).to_end(bytes)
+}
+
+pub spec fn marker_of(bytes: [u8]) -> Marker? {
+  opaque
+
+  if bytes.size != 22 or bytes[0] != 0xff { return none }
+  address = try wide(bytes[1..6])
+  step = try wide(bytes[6..15])
+  fingerprint = try wide(bytes[15..20])
+  number = try wide(bytes[20..22])
+  if address > u32.max_value() or fingerprint > u32.max_value() { return none }
+  Marker { start: Position { step, address: u32(address) }, fingerprint: u32(fingerprint), number }
+}
+
+// What the bytes from a marker to a seal say. It's none if they're damaged.
+pub spec fn contents_of(bytes: [u8]) -> Contents? {
+  opaque
+
+  if not (32 <= bytes.size <= max_segment_size) or bytes[bytes.size - 1] != 0xfe { return none }
+  seal = bytes.size - 10
+  if try wide(bytes[seal + 4..seal + 9]) != crc32_of(0, bytes[..seal + 4]) { return none }
+  marker = try marker_of(bytes[..22])
+  read = try Reading { address: marker.start.address }.to_end(bytes[22..seal])
+  steps = try wide(bytes[seal..seal + 3])
+  if not (read.after <= steps <= max_segment_steps) { return none }
+  if marker.start.step + steps > Int.max_value() { return none }
+  Contents { marker, packets: read.packets, steps, ending: try Ending.all.get(bytes[seal + 3]) }
 }
 
 pub spec fn bits_of(byte: u8) -> [Bool] {

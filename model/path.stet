@@ -143,13 +143,13 @@ pub spec fn walk_of(program: Program, segment: Contents) -> Progress? {
   opaque
 
   claim if result is some(end) {
-    end.start == segment.start
+    end.start == segment.marker.start
       and end.place.addresses.size == segment.steps
       and end.step() <= Int.max_value()
   }
 
   packets = segment.packets
-  end = try walked(program, segment.start, packets, segment.steps)
+  end = try walked(program, segment.marker.start, packets, segment.steps)
   if end.step() > Int.max_value() or end.place.targets != packets.targets.size { return none }
   if not (0 <= packets.bits.size - end.place.bits < 7) { return none }
   end
