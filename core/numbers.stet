@@ -20,8 +20,13 @@ pub inline fn put_wide(edit out: List<u8>, number: u64, width: Width) {
   require (number >> (7 * width)) == 0
   claim out.size == old out.size + width and out[..old out.size] == old out
   claim every at in old out.size..out.size { out[at] < 0x80 }
+  claim wide(out[old out.size..]) == Int(number)
 
-  for i in 0..width { out.push(u8((number >> (7 * i)) & 0x7f)) }
+  for i in 0..width {
+    invariant wide(out[old out.size..]) == Int(number) % (1 << (7 * i))
+
+    out.push(u8((number >> (7 * i)) & 0x7f))
+  }
 }
 
 // Returns none unless all of the bytes are there, and can be part of a wide number.
@@ -47,6 +52,7 @@ pub fn put_short(edit out: List<u8>, number: u32) {
   claim out[..old out.size] == old out
   claim every at in old out.size..out.size { out[at] < 0xc0 }
   claim read_short(out, old out.size) == (number, out.size)
+  claim short_at(out, old out.size) == (number, out.size)
 
   low = u8(number & 0xf)
   rest = u64(number >> 4)

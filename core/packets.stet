@@ -21,8 +21,11 @@
 
 must not panic
 
-import crc { crc32 }
-import ../model/format { Contents, Marker, Packets, Reading, contents_of, marker_of, unpacked }
+import crc { crc32, crc32_of, crc32_of_concatenation }
+import ../model/format {
+  Contents, Marker, Packets, Reading, bits_of, contents_of, is_segment, marker_of, unpacked,
+}
+import ../model/writing { adds_packet, adds_seal, is_open_segment, short_moves }
 import ./numbers { max_short_size, put_short, put_wide, read_short, read_wide }
 import ./program { Address }
 
@@ -75,7 +78,41 @@ pub type Writer {
   pub readonly branch_count: Int = 0,
   last_address: Address,
   pub readonly last_detour: SegmentStep = 0,
+  pub readonly marker: ProofOnly<Marker>,
+  pub readonly written: ProofOnly<List<u8>>,
+  sent: ProofOnly<Packets> = proof_only(Packets {}),  // All but the branches that are waiting.
 } where 0 <= branch_count < branches_per_byte and branches < 0x80
+
+// All that it has been given.
+pub spec fn Writer.packets(self) -> Packets {
+  Packets { ..@sent, bits: @sent.bits + bits_of(@branches)[..@branch_count] }
+}
+
+// What has been written reads back as the marker and the packets that were sent.
+pub spec fn Writer.is_sound(self) -> Bool {
+  is_open_segment(@written, @marker, @reading())
+    and @checksum == crc32_of(0, @written)
+    and @branches >> @branch_count == 0
+    and @sent.bits.size % branches_per_byte == 0
+}
+
+spec fn Writer.reading(self) -> Reading {
+  Reading {
+    at: @written.size - marker_size,
+    address: @last_address,
+    after: @last_detour,
+    packets: @sent,
+  }
+}
+
+// It has gone on with the same segment, by the bytes that were added to `out`.
+pub spec fn Writer.carries_on(self, earlier: Writer, before: [u8], out: [u8]) -> Bool {
+  out.starts_with(before)
+    and @written == earlier.written + out[before.size..]
+    and @marker == earlier.marker
+    and @bytes_wanted == max(earlier.bytes_wanted - (out.size - before.size), 0)
+    and (not earlier.is_sound() or @is_sound())
+}
 
 // No earlier byte was changed, and no new one could be mistaken for a marker or the end of a seal.
 pub spec fn only_packets_added(before: [u8], after: [u8]) -> Bool {
@@ -92,36 +129,77 @@ pub fn Writer.start(
   bytes_wanted: Size,
 ) -> Writer {
   claim out.size == old out.size + marker_size
+  claim result.is_sound() and out == old out + result.written and result.packets() == Packets {}
+  claim result.marker == Marker { start: position, fingerprint, number }
+  claim result.bytes_wanted == bytes_wanted and result.last_detour == 0
 
   from = out.size
   out.push(marker_byte)
   put_wide(edit out, position.address, 5)
+  spec address_bytes = out[from + 1..]
   put_wide(edit out, u64(position.step), 9)
+  spec step_bytes = out[from + 6..]
   put_wide(edit out, fingerprint, 5)
+  spec fingerprint_bytes = out[from + 15..]
   put_wide(edit out, u64(number), 2)
-  Writer { bytes_wanted, checksum: crc32(0, out[from..]), last_address: position.address }
+  spec marker = Marker { start: position, fingerprint, number }
+  spec written = out[from..]
+  prove written[1..6] == address_bytes and written[6..15] == step_bytes
+  prove written[15..20] == fingerprint_bytes and written[20..22] == out[from + 20..]
+  prove marker_of(written) == marker by { unfold marker_of(written) }
+  prove written[..marker_size] == written
+  proof unfold is_open_segment(written, marker, Reading { address: position.address })
+  Writer {
+    bytes_wanted,
+    checksum: crc32(0, out[from..]),
+    last_address: position.address,
+    marker: proof_only(marker),
+    written: proof_only(written),
+  }
 }
 
 pub inline fn Writer.branch(edit self, edit out: List<u8>, is_taken: Bool) {
   claim out.size == old out.size + Int(old @branch_count == branches_per_byte - 1)
+  spec earlier = (old self).packets()
+
   claim only_packets_added(old out, out)
+  claim @carries_on(old self, old out, out) and @last_detour == old @last_detour
+  claim if (old self).is_sound() {
+    @packets() == Packets { ..earlier, bits: earlier.bits + [is_taken] }
+  }
 
   @branches |= u8(Int(is_taken)) << @branch_count
+  prove if (old self).is_sound() {
+    bits_of(@branches)[..@branch_count + 1] == bits_of(old @branches)[..@branch_count] + [is_taken]
+  }
+
   if @branch_count == branches_per_byte - 1 { @put_branches(edit out) } else { @branch_count += 1 }
 }
 
 pub fn Writer.target(edit self, edit out: List<u8>, address: Address) {
   claim old out.size < out.size <= old out.size + max_target_size
+  spec earlier = (old self).packets()
+
   claim only_packets_added(old out, out)
+  claim @carries_on(old self, old out, out) and @last_detour == old @last_detour
+  claim @packets() == Packets { ..earlier, targets: earlier.targets + [address] }
 
   from = out.size
   put_short(edit out, address ^ @last_address)
   @last_address = address
+  @sent = proof_only(Packets { ..@sent, targets: @sent.targets + [address] })
   @account_for(out[from..])
+  proof if (old self).is_sound() {
+    adds_packet(old @written, @marker, (old self).reading(), out, from, @reading())
+  }
 }
 
 pub fn Writer.detour(edit self, edit out: List<u8>, detour: Detour) {
   require detour.after >= @last_detour
+  spec earlier = (old self).packets()
+
+  claim @carries_on(old self, old out, out) and @last_detour == detour.after
+  claim @packets() == Packets { ..earlier, detours: earlier.detours + [detour] }
   claim old out.size < out.size <= old out.size + max_detour_size
   claim only_packets_added(old out, out)
   claim out[old out.size] == if detour.kind is :interrupt { interrupt_byte } else { return_byte }
@@ -136,32 +214,78 @@ pub fn Writer.detour(edit self, edit out: List<u8>, detour: Detour) {
   })
 
   put_short(edit out, u32(detour.after - @last_detour))
+  spec counted = out
   put_short(edit out, detour.to ^ @last_address)
+  proof short_moves(counted, from + 1, out, from + 1)
   (@last_detour, @last_address) = (detour.after, detour.to)
+  @sent = proof_only(Packets { ..@sent, detours: @sent.detours + [detour] })
   @account_for(out[from..])
+  proof if (old self).is_sound() {
+    adds_packet(old @written, @marker, (old self).reading(), out, from, @reading())
+  }
 }
 
 // Writes any branches that are waiting, and the seal.
 pub fn Writer.end(edit self, edit out: List<u8>, steps: SegmentStep, ending: Ending) {
   claim old out.size + seal_size <= out.size <= old out.size + max_ending_size
+  claim out.starts_with(old out)
+
+  // The segment reads back as all that the writer was given.
+  claim if (old self).can_end(steps) {
+    is_segment(old @written + out[old out.size..], Contents {
+      marker: old @marker,
+      packets: (old self).packets().padded(),
+      steps,
+      ending,
+    })
+  }
 
   if @branch_count > 0 { @put_branches(edit out) }
+  prove if (old self).is_sound() { @sent == (old self).packets().padded() }
   from = out.size
   put_wide(edit out, u64(steps), 3)
+  spec step_bytes = out[from..]
   put_wide(edit out, u64(Int(ending)), 1)
+  spec checked = out[from..]
   put_wide(edit out, crc32(@checksum, out[from..]), 5)
+  spec checksum_bytes = out[from + 4..]
   out.push(seal_byte)
+  proof if (old self).can_end(steps) {
+    seal = out[from..]
+    prove seal[..3] == step_bytes and seal[..4] == checked and seal[4..9] == checksum_bytes
+    crc32_of_concatenation(0, @written, checked)
+    adds_seal(@written, @reading(), seal, Contents {
+      marker: @marker,
+      packets: @sent,
+      steps,
+      ending,
+    })
+
+    prove @written + seal == old @written + out[old out.size..]
+  }
+}
+
+pub spec fn Writer.can_end(self, steps: Int) -> Bool {
+  @is_sound()
+    and @written.size + max_ending_size <= max_segment_size
+    and @last_detour <= steps <= Int.max_value() - @marker.start.step
 }
 
 fn Writer.put_branches(edit self, edit out: List<u8>) {
   claim only_packets_added(old out, out)
 
   out.push(@branches)
+  @sent = proof_only(Packets { ..@sent, bits: @sent.bits + bits_of(@branches) })
   @account_for([@branches])
   (@branches, @branch_count) = (0, 0)
+  proof if is_open_segment(old @written, @marker, (old self).reading()) {
+    adds_packet(old @written, @marker, (old self).reading(), [old @branches], 0, @reading())
+  }
 }
 
 fn Writer.account_for(edit self, written: [u8]) {
+  proof crc32_of_concatenation(0, @written, written)
+  @written = proof_only(@written + written)
   @checksum = crc32(@checksum, written)
   @bytes_wanted = max(@bytes_wanted - written.size, 0)
 }

@@ -14,6 +14,11 @@ pub spec data Packets {
   detours: List<Detour> = [],
 }
 
+// Fills up the last byte of branches.
+pub spec fn Packets.padded(self) -> Packets {
+  Packets { ..self, bits: @bits + range_list(0, (7 - @bits.size % 7) % 7).map(_ => false) }
+}
+
 pub data Marker { start: Position, fingerprint: u32, number: SegmentNumber }
 
 // All that a segment says.
@@ -98,9 +103,23 @@ pub spec fn marker_of(bytes: [u8]) -> Marker? {
   Marker { start: Position { step, address: u32(address) }, fingerprint: u32(fingerprint), number }
 }
 
+// None of the bytes begins a marker or ends a seal.
+pub spec fn has_no_delimiter(bytes: [u8]) -> Bool {
+  every byte in bytes { byte < 0xfe }
+}
+
+// The bytes are one sound segment, which says this.
+pub spec fn is_segment(bytes: [u8], contents: Contents) -> Bool {
+  contents_of(bytes) == contents and has_no_delimiter(bytes[1..bytes.size - 1])
+}
+
 // What the bytes from a marker to a seal say. It's none if they're damaged.
 pub spec fn contents_of(bytes: [u8]) -> Contents? {
   opaque
+
+  claim if result is not none {
+    32 <= bytes.size <= max_segment_size and bytes[0] == 0xff and bytes[bytes.size - 1] == 0xfe
+  }
 
   if not (32 <= bytes.size <= max_segment_size) or bytes[bytes.size - 1] != 0xfe { return none }
   seal = bytes.size - 10
