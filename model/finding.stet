@@ -1,0 +1,99 @@
+// Which sound segments there are in some bytes, whatever else is among them.
+
+import ../core/packets { marker_byte, max_segment_size, seal_byte }
+import ./format { Contents, contents_of, is_segment }
+
+// Each sound segment in the bytes, in order.
+pub spec fn segments_in(bytes: [u8]) -> [Contents] {
+  if bytes.is_empty() { return [] }
+  segments_in(bytes[..bytes.size - 1]) + segment_ending(bytes)
+}
+
+// The segment that the last byte completes, if there's one.
+pub spec fn segment_ending(bytes: [u8]) -> [Contents] {
+  start = bytes.find_last(marker_byte) else return []
+  if bytes[start..bytes.size - 1].has(seal_byte) { return [] }
+  if contents_of(bytes[start..]) is some(contents) { [contents] } else { [] }
+}
+
+// No segment that starts in these bytes could end after them.
+pub spec fn is_between_segments(bytes: [u8]) -> Bool {
+  start = bytes.find_last(marker_byte) else return true
+  bytes[start..].has(seal_byte) or bytes.size - start >= max_segment_size
+}
+
+pub proof fn later_bytes_lose_nothing(before: [u8], more: [u8]) {
+  claim segments_in(before).is_prefix_of(segments_in(before + more))
+
+  if more.size > 0 {
+    later_bytes_lose_nothing(before, more[..more.size - 1])
+    prove (before + more)[..before.size + more.size - 1] == before + more[..more.size - 1]
+  }
+}
+
+pub proof fn only_seals_add(before: [u8], more: [u8]) {
+  require not more.has(seal_byte)
+  claim segments_in(before + more) == segments_in(before)
+
+  if more.size > 0 {
+    only_seals_add(before, more[..more.size - 1])
+    prove (before + more)[..before.size + more.size - 1] == before + more[..more.size - 1]
+  }
+}
+
+// The bytes up to the next seal can be searched by themselves.
+pub proof fn next_seal_adds(before: [u8], more: [u8]) {
+  require more.last() == seal_byte, not more[..more.size - 1].has(seal_byte)
+  require is_between_segments(before) or more.has(marker_byte)
+  claim segments_in(before + more) == segments_in(before) + segment_ending(more)
+  claim is_between_segments(before + more)
+
+  whole = before + more
+  only_seals_add(before, more[..more.size - 1])
+  prove whole[..whole.size - 1] == before + more[..more.size - 1]
+  prove whole[whole.size - 1] == seal_byte
+  if more.find_last(marker_byte) is some(start) {
+    prove whole[before.size + start] == marker_byte
+    prove whole.find_last(marker_byte) == before.size + start
+    prove whole[before.size + start..] == more[start..]
+    prove whole[before.size + start..whole.size - 1] == more[start..more.size - 1]
+  } else {
+    prove whole.find_last(marker_byte) == before.find_last(marker_byte)
+    prove segment_ending(whole) == []
+  }
+}
+
+// A segment whose bytes arrive intact is found, whatever came before it.
+pub proof fn intact_segment_is_found(before: [u8], bytes: [u8], contents: Contents) {
+  require is_segment(bytes, contents)
+  claim segments_in(before + bytes) == segments_in(before) + [contents]
+
+  prove every at in 1..bytes.size - 1 {
+    bytes[at] == bytes[1..bytes.size - 1][at - 1] and bytes[at] < 0xfe
+  }
+
+  prove bytes.find_last(marker_byte) == 0
+
+  next_seal_adds(before, bytes)
+}
+
+pub proof fn stray_bytes_begin_nothing(before: [u8], more: [u8]) {
+  require if more.find_last(marker_byte) is some(start) {
+    more.size - start >= max_segment_size
+  } else {
+    is_between_segments(before)
+  }
+
+  claim is_between_segments(before + more)
+
+  whole = before + more
+  if more.find_last(marker_byte) is some(start) {
+    prove whole[before.size + start] == marker_byte
+    prove whole.find_last(marker_byte) == before.size + start
+  } else {
+    prove whole.find_last(marker_byte) == before.find_last(marker_byte)
+    if before.find_last(marker_byte) is some(start) {
+      prove whole[start..] == before[start..] + more
+    }
+  }
+}
