@@ -2,15 +2,25 @@
 
 must only panic explicitly
 
+import ../model/decoding { Decoding, Part, decoding, decoding_of, later_segments_only_add }
+import ../model/finding { segments_in }
 import ./packets { Ending, Position, Segment, SegmentNumber, Step, max_segment_size, number_after }
 import ./program { Address, Program }
-import ./scanner { Found, Scanner, trace_is_too_long }
-import ./walk { Stretch, walk }
+import ./scanner { Found, Scanner, found_come_first, trace_is_too_long }
+import ./walk { Stretch, path_of, walk }
 
 // A path is a series of these, each of which starts at the step where the one before it stopped.
 // The last is an `end`, which says where the machine was when recording finished, or else a gap of
 // unknown length.
 pub type Piece = ran(Stretch) | gap(Gap) | end(Position)
+
+pub spec fn part_of(piece: Piece) -> Part {
+  match piece {
+    :ran(stretch) => :ran(path_of(stretch))
+    :gap(gap) => :gap(gap)
+    :end(position) => :end(position)
+  }
+}
 
 // `steps` is how many instructions are missing. It's none if the trace doesn't resume.
 pub data Gap { first_step: Step, steps: Step?, cause: GapCause }
@@ -78,13 +88,45 @@ pub type Decoder {
   last: LastSegment? = none,
   is_closed: Bool = false,
   has_ended: Bool = false,
+  given: ProofOnly<List<Part>> = proof_only([]),  // Every piece that `next` has returned.
 } where if waiting is some(stretch) { step <= Int.max_value() - stretch.addresses.size }
   claim if @waiting is some(stretch) { stretch.first_step == @step }
 
-type LastSegment { number: SegmentNumber, next_address: Address, ending: Ending }
+pub data LastSegment { number: SegmentNumber, next_address: Address, ending: Ending }
+
+// What the segments that it has read stand for, and what all that it has been pushed does.
+spec fn Decoder.read(self) -> Decoding { decoding(@program, @scanner.found()) }
+spec fn Decoder.whole(self) -> Decoding { decoding_of(@program, @scanner.received()) }
+
+// Each call keeps this true, unless bytes are pushed after `close`.
+spec fn Decoder.is_sound(self) -> Bool {
+  @holds(@read())
+    and (not @is_cut_off() or (@is_closed and @scanner.found() == segments_in(@scanner.received())))
+}
+
+spec fn Decoder.is_cut_off(self) -> Bool { @has_ended and @last?.ending != :finished }
+
+// The pieces that it has given, and those that it's about to, are just those of `read`.
+spec fn Decoder.holds(self, read: Decoding) -> Bool {
+  stretch: List<Part> = if @waiting is some(next) { [:ran(path_of(next))] } else { [] }
+  finish: List<Part> = if @last is some(last) and last.ending is :finished and not @has_ended {
+    [:end(Position { step: read.step, address: last.next_address })]
+  } else {
+    []
+  }
+
+  @last == read.last
+    and @step + (if @waiting is some(next) { next.addresses.size } else { 0 }) == read.step
+    and if @has_ended {
+      @waiting is none and @given == read.closed()
+    } else {
+      @given + stretch + finish == read.parts
+    }
+}
 
 pub fn Decoder.new(program: Program) -> Decoder {
   claim never panics
+  claim result.is_sound() and result.given == [] and result.scanner.received() == []
 
   Decoder { program, scanner: Scanner.new() }
 }
@@ -94,6 +136,8 @@ pub fn Decoder.push(edit self, chunk: [u8]) {
   claim terminates
   claim never panics except [trace_is_too_long]
   claim @scanner.held() <= 2 * (old @scanner).needed() + chunk.size
+  claim @scanner.received() == (old @scanner).received() + chunk and @given == old @given
+  claim if (old self).is_sound() and not @is_closed { @is_sound() }
 
   @scanner.push(chunk)
 }
@@ -101,6 +145,7 @@ pub fn Decoder.push(edit self, chunk: [u8]) {
 // Says that no more bytes will come, so that `next` can tell if the trace was cut off.
 pub fn Decoder.close(edit self) {
   claim never panics
+  claim if (old self).is_sound() { @is_sound() }
 
   @is_closed = true
 }
@@ -120,26 +165,66 @@ pub fn Decoder.next(edit self) -> Piece? fails DecodeError {
   // With the claim on `push`, this limits the bytes that are held, however many stray ones come.
   claim if succeeds and result is none { @scanner.needed() < max_segment_size }
 
+  // The pieces are just those that the bytes stand for, in order, however those were cut up.
+  claim @given
+    == old @given + if succeeds and result is some(piece) { [part_of(piece)] } else { [] }
+  claim @scanner.received() == (old @scanner).received() and @is_closed == old @is_closed
+  claim identical(@program, old @program)
+  claim if (old self).is_sound() { @is_sound() and @given.is_prefix_of(@whole().closed()) } by {
+    @read_comes_first()
+  }
+
+  claim if (old self).is_sound() and succeeds and result is none {
+    @read() == @whole() and @given == if @is_closed { @whole().closed() } else { @whole().parts }
+  }
+
+  // It fails just at a segment of another program or another run.
+  claim if (old self).is_sound() { @read().refusals == (old self).read().refusals + Int(fails) }
+
   loop {
+    invariant @given == old @given and @work_left() <= (old self).work_left()
+    invariant @scanner.received() == (old @scanner).received()
+    invariant if (old self).is_sound() {
+      @is_sound() and @read().refusals == (old self).read().refusals
+    }
+
     decreases @scanner.unsearched()
 
     if @waiting.take() is some(stretch) {
       @step += stretch.addresses.size
-      return :ran(stretch)
+      return @give(:ran(stretch))
     }
 
     if @last is some(last) and last.ending is :finished and not @has_ended {
       @has_ended = true
-      return :end(Position { step: @step, address: last.next_address })
+      return @give(:end(Position { step: @step, address: last.next_address }))
     }
 
+    spec earlier = @read()
     found = @scanner.next() else break
-    if @accept(found) is some(gap) { return :gap(gap) }
+    proof found_come_first(@scanner)
+    prove @read() == earlier.after(@program, found.segment.contents())
+    proof unfold earlier.after(@program, found.segment.contents())
+    if @accept(found) is some(gap) { return @give(:gap(gap)) }
   }
 
   if @has_ended or not @is_closed { return none }
   @has_ended = true
-  :gap(Gap { first_step: @step, steps: none, cause: @gap_cause() })
+  @give(:gap(Gap { first_step: @step, steps: none, cause: @gap_cause() }))
+}
+
+// Notes a piece for the proofs, on its way to the caller.
+inline fn Decoder.give(edit self, take piece: Piece) -> Piece {
+  @given = proof_only(@given + [part_of(piece)])
+  piece
+}
+
+proof fn Decoder.read_comes_first(self) {
+  claim @read().parts.is_prefix_of(@whole().parts)
+  claim @read().step <= @whole().step and @read().refusals <= @whole().refusals
+
+  found_come_first(@scanner)
+  later_segments_only_add(@program, @scanner.found(), segments_in(@scanner.received()))
 }
 
 // A limit on the pieces still to come. A segment gives at most a gap and a stretch.

@@ -72,6 +72,7 @@ pub fn trace_is_too_long() -> never { panic("no trace has 2^56 bytes") }
 // Returns none if it needs more bytes.
 pub fn Scanner.next(edit self) -> Found? {
   claim if result is not none { 0 <= @unsearched() < (old self).unsearched() }
+  claim 0 <= @unsearched() <= (old self).unsearched()
   claim if result is none { @needed() < max_segment_size }
   claim @received() == (old self).received()
 

@@ -1,0 +1,97 @@
+// The path that a series of segments stands for, with its gaps.
+
+import ../core/decoder { Gap, GapCause, LastSegment }
+import ../core/packets { Position }
+import ../core/program { Program }
+import ./finding { segments_in }
+import ./format { Contents, Marker }
+import ./path { Path, walk_of }
+
+// A Piece, of any length.
+pub spec type Part = ran(Path) | gap(Gap) | end(Position)
+
+// What some segments have given, and how many were refused as being of another program or run.
+pub spec data Decoding {
+  parts: List<Part> = [],
+  step: Int = 0,
+  last: LastSegment? = none,
+  refusals: Int = 0,
+} where 0 <= step <= Int.max_value() and refusals >= 0
+
+pub spec fn Decoding.is_finished(self) -> Bool { @last?.ending == :finished }
+
+// Whether nothing is missing between the segments so far and this marker.
+pub spec fn Decoding.leads_to(self, marker: Marker) -> Bool {
+  marker.start.step == @step
+    and if @last is some(last) {
+      last.ending is :continued
+        and marker.number == (last.number + 1) % 16_384
+        and marker.start.address == last.next_address
+    } else {
+      marker.number == 0 and @step == 0
+    }
+}
+
+pub spec fn Decoding.gap_cause(self) -> GapCause {
+  if @last?.ending == :overflowed { :overflow } else { :damage }
+}
+
+// A path with nothing in it isn't shown.
+pub spec fn parts_for(path: Path) -> [Part] {
+  if path.addresses.is_empty() and path.interrupts.is_empty() { [] } else { [:ran(path)] }
+}
+
+// Takes in one more segment.
+pub spec fn Decoding.after(self, program: Program, segment: Contents) -> Decoding {
+  opaque
+
+  claim @parts.is_prefix_of(result.parts) and @step <= result.step and @refusals <= result.refusals
+
+  Marker { start, fingerprint, number } = segment.marker
+  if fingerprint != program.fingerprint or @is_finished() or start.step < @step {
+    return Decoding { ..self, refusals: @refusals + 1 }
+  }
+
+  end = walk_of(program, segment) else return self
+  missing = Gap { first_step: @step, steps: start.step - @step, cause: @gap_cause() }
+  gap: List<Part> = if @leads_to(segment.marker) { [] } else { [:gap(missing)] }
+  stop = Position { step: end.step(), address: end.place.address }
+  finish: List<Part> = if segment.ending is :finished { [:end(stop)] } else { [] }
+  Decoding {
+    ..self,
+    parts: @parts + gap + parts_for(end.path()) + finish,
+    step: stop.step,
+    last: LastSegment { number, next_address: stop.address, ending: segment.ending },
+  }
+}
+
+pub spec fn decoding(program: Program, segments: [Contents]) -> Decoding {
+  last = segments.last() else return Decoding {}
+  decoding(program, segments[..segments.size - 1]).after(program, last)
+}
+
+// All of the parts, if no more segments will come.
+pub spec fn Decoding.closed(self) -> [Part] {
+  if @is_finished() { return @parts }
+  @parts + [:gap(Gap { first_step: @step, steps: none, cause: @gap_cause() })]
+}
+
+pub spec fn decoding_of(program: Program, trace: [u8]) -> Decoding {
+  decoding(program, segments_in(trace))
+}
+
+pub proof fn later_segments_only_add(program: Program, some_of: [Contents], all: [Contents]) {
+  require some_of.is_prefix_of(all)
+  decreases all.size
+
+  spec (early, late) = (decoding(program, some_of), decoding(program, all))
+  claim early.parts.is_prefix_of(late.parts)
+    and early.step <= late.step
+    and early.refusals <= late.refusals
+
+  if some_of.size < all.size {
+    later_segments_only_add(program, some_of, all[..all.size - 1])
+  } else {
+    prove some_of == all
+  }
+}
