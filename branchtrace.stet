@@ -13,6 +13,7 @@ import ./core/program
 import ./core/recorder
 import ./core/rig as rigs
 import ./core/walk
+import ./model/decoding { decoding_of, joined }
 
 // The machine and its code.
 pub type Address = program.Address
@@ -62,8 +63,16 @@ pub fn decode(
   trace: [u8],
   max_steps: Size = system.default_decode_limit,
 ) -> List<Piece> fails DecodeError | PathTooLong {
+  spec whole = decoding_of(program, trace)
+
   claim terminates
   claim never panics
+  claim if succeeds {
+    decoder.parts_of(result) == joined(whole.closed()) and whole.refusals == 0
+  }
+
+  claim if fails DecodeError(_) { whole.refusals > 0 }
+  claim if fails PathTooLong(_) { whole.step > max_steps }
 
   decoder.decode(program, trace, max_steps)
 }

@@ -2,7 +2,7 @@
 
 must only panic explicitly
 
-import ../model/decoding { Decoding, Part, decoding, decoding_of, later_segments_only_add }
+import ../model/decoding { Decoding, Part, decoding, decoding_of, joined, later_segments_only_add }
 import ../model/finding { segments_in }
 import ./packets { Ending, Position, Segment, SegmentNumber, Step, max_segment_size, number_after }
 import ./program { Address, Program }
@@ -21,6 +21,8 @@ pub spec fn part_of(piece: Piece) -> Part {
     :end(position) => :end(position)
   }
 }
+
+pub spec fn parts_of(pieces: [Piece]) -> [Part] { pieces.map(piece => part_of(piece)) }
 
 // `steps` is how many instructions are missing. It's none if the trace doesn't resume.
 pub data Gap { first_step: Step, steps: Step?, cause: GapCause }
@@ -53,13 +55,26 @@ PathTooLong is Shown {
 // Decodes a whole trace, and joins the stretches that have no gap between them.
 pub fn decode(program: Program, trace: [u8], max_steps: Size) -> List<Piece>
     fails DecodeError | PathTooLong {
+  spec whole = decoding_of(program, trace)
+
   claim terminates
   claim never panics
+
+  // It keeps every piece that the bytes stand for, and only fails if it has cause to.
+  claim if succeeds {
+    parts_of(result) == joined(whole.closed()) and whole.refusals == 0
+  }
+
+  claim if fails DecodeError(_) { whole.refusals > 0 }
+  claim if fails PathTooLong(_) { whole.step > max_steps }
 
   var decoder = Decoder.new(program), pieces = List<Piece>(), steps_left = max_steps
   decoder.push(trace)
   decoder.close()
   while decoder.next() is some(piece) {
+    invariant decoder.is_sound() and decoder.is_closed and identical(decoder.program, program)
+    invariant decoder.scanner.received() == trace and decoder.read().refusals == 0
+    invariant parts_of(pieces) == joined(decoder.given) and steps_left >= max_steps - decoder.step
     decreases decoder.work_left()
 
     if piece is :ran(stretch) {
@@ -180,6 +195,9 @@ pub fn Decoder.next(edit self) -> Piece? fails DecodeError {
 
   // It fails just at a segment of another program or another run.
   claim if (old self).is_sound() { @read().refusals == (old self).read().refusals + Int(fails) }
+  claim @read().refusals <= @whole().refusals and @read().step <= @whole().step by {
+    @read_comes_first()
+  }
 
   loop {
     invariant @given == old @given and @work_left() <= (old self).work_left()

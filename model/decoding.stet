@@ -80,6 +80,17 @@ pub spec fn decoding_of(program: Program, trace: [u8]) -> Decoding {
   decoding(program, segments_in(trace))
 }
 
+// Joins the paths that have nothing between them.
+pub spec fn joined(parts: [Part]) -> [Part] {
+  last = parts.last() else return []
+  earlier = joined(parts[..parts.size - 1])
+  if last is :ran(more) and earlier.last() is some(:ran(path)) {
+    earlier[..earlier.size - 1] + [:ran(path.then(more))]
+  } else {
+    earlier + [last]
+  }
+}
+
 pub proof fn later_segments_only_add(program: Program, some_of: [Contents], all: [Contents]) {
   require some_of.is_prefix_of(all)
   decreases all.size

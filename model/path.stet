@@ -129,6 +129,15 @@ pub spec data Path {
   returns: List<RecordedReturn> = [],
 }
 
+pub spec fn Path.then(self, more: Path) -> Path {
+  Path {
+    first_step: @first_step,
+    addresses: @addresses + more.addresses,
+    interrupts: @interrupts + more.interrupts,
+    returns: @returns + more.returns,
+  }
+}
+
 pub spec fn Progress.path(self) -> Path {
   Path {
     first_step: @start.step,
