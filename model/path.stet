@@ -129,6 +129,10 @@ pub spec data Path {
   returns: List<RecordedReturn> = [],
 }
 
+pub spec fn Path.end_step(self) -> Int { @first_step + @addresses.size }
+
+pub spec fn Path.has_step(self, step: Int) -> Bool { @first_step <= step < @end_step() }
+
 pub spec fn Path.then(self, more: Path) -> Path {
   Path {
     first_step: @first_step,

@@ -1,0 +1,217 @@
+// Which packets a segment gets for each instruction and interrupt, and why they lead a walk along
+// the path that really ran.
+
+import ../core/packets { Detour, Position, SegmentStep, max_segment_steps }
+import ../core/predictor { with_caller, without_caller }
+import ../core/program { Address, Program }
+import ../core/walk { Interrupt, RecordedReturn }
+import ./format { Marker, Packets }
+import ./path { Path, Place, Progress, through_detours, walked }
+import ./run { Run, is_possible, joins_truly, stays_true }
+
+// A segment that's being recorded.
+pub spec data Draft {
+  marker: Marker,
+  packets: Packets = Packets {},
+  steps: SegmentStep = 0,
+  callers: List<Address> = [],
+}
+
+// The instruction at `from` ran, and the machine went on to `next`.
+pub spec fn Draft.ran(self, program: Program, from: Address, next: Address) -> Draft {
+  require @steps < max_segment_steps
+
+  Packets { bits, targets, detours } = @packets
+  instruction = program.instruction_at(from)
+  packets = match instruction {
+    some(:branch(_, _, _, target)) => Packets { ..@packets, bits: bits + [next == target] }
+    some(:jump_indirect(_) | :call_indirect(_)) => Packets { ..@packets, targets: targets + [next] }
+    some(:ret) if @callers.first() != next => Packets {
+      ..@packets,
+      detours: detours + [Detour { kind: :unpredicted_return, after: @steps, to: next }],
+    }
+    else => @packets
+  }
+
+  callers = match instruction {
+    some(:call(_) | :call_indirect(_)) => with_caller(@callers, u32(from + 1))
+    some(:ret) => without_caller(@callers)
+    else => @callers
+  }
+
+  Draft { ..self, packets, steps: @steps + 1, callers }
+}
+
+pub spec fn Draft.interrupted(self, from: Address, handler: Address) -> Draft {
+  detour = Detour { kind: :interrupt, after: @steps, to: handler }
+  packets = Packets { ..@packets, detours: @packets.detours + [detour] }
+  Draft { ..self, packets, callers: with_caller(@callers, from) }
+}
+
+pub spec fn Draft.walk(self, program: Program) -> Progress? {
+  walked(program, @marker.start, @packets, @steps)
+}
+
+// A walk uses up the packets, and arrives where the run is now, by the way that it really went.
+pub spec fn Draft.tracks(self, program: Program, run: Run) -> Bool {
+  opaque
+
+  claim if result {
+    @marker.start.step + @steps == run.addresses.size and @walk(program) is not none
+  }
+
+  progress = @walk(program) else return false
+  progress.place.bits == @packets.bits.size
+    and progress.place.targets == @packets.targets.size
+    and progress.place.callers == @callers
+    and progress.place.address == run.address
+    and progress.step() == run.addresses.size
+    and @callers.is_prefix_of(run.callers)
+    and run.bears_out(progress.path())
+}
+
+pub proof fn tracks_from_marker(program: Program, run: Run, marker: Marker) {
+  require marker.start.step == run.addresses.size, marker.start.address == run.address
+  claim Draft { marker }.tracks(program, run)
+  claim Draft { marker }.walk(program) == Progress.at(marker.start)
+
+  unfold Draft { marker }.tracks(program, run)
+  unfold run.bears_out(Progress.at(marker.start).path())
+}
+
+pub proof fn tracks_instruction(program: Program, run: Run, draft: Draft, next: Address) {
+  require draft.tracks(program, run), draft.steps < max_segment_steps
+  require is_possible(program, run.address, next), run.addresses.size <= Int.max_value()
+
+  spec later = draft.ran(program, run.address, next)
+  claim later.tracks(program, run.ran(program, next))
+  claim later.walk(program)?.interrupts == draft.walk(program)?.interrupts
+
+  unfold draft.tracks(program, run)
+  unfold later.tracks(program, run.ran(program, next))
+  if draft.walk(program) is some(before) {
+    step = Path { first_step: before.step(), addresses: [run.address] }
+    stays_true(run, run.ran(program, next), before.path())
+    if program.instruction_at(run.address) == :ret and draft.callers.first() != next {
+      detour = Detour { kind: :unpredicted_return, after: draft.steps, to: next }
+      walks_detour(program, draft, detour)
+      listed = Path {
+        ..step,
+        returns: [
+          RecordedReturn { step: before.step(), predicted: draft.callers.first(), to: next },
+        ],
+      }
+
+      prove run.ran(program, next).bears_out(listed) by {
+        unfold run.ran(program, next).bears_out(listed)
+      }
+
+      joins_truly(run.ran(program, next), before.path(), listed)
+      prove later.walk(program) is some(after) and after.path() == before.path().then(listed)
+    } else {
+      walks_on(program, draft, later.packets)
+      prove run.ran(program, next).bears_out(step) by {
+        unfold run.ran(program, next).bears_out(step)
+      }
+
+      joins_truly(run.ran(program, next), before.path(), step)
+      prove later.walk(program) is some(after) and after.path() == before.path().then(step)
+    }
+  }
+}
+
+pub proof fn tracks_interrupt(program: Program, run: Run, draft: Draft, handler: Address) {
+  require draft.tracks(program, run), run.addresses.size <= Int.max_value()
+
+  spec later = draft.interrupted(run.address, handler)
+  spec interrupt = Interrupt { step: run.position().step, from: run.address, handler }
+  claim later.tracks(program, run.interrupted(handler))
+  claim draft.walk(program) is some(before)
+    and later.walk(program) is some(after)
+    and after.interrupts == before.interrupts + [interrupt]
+
+  unfold draft.tracks(program, run)
+  unfold later.tracks(program, run.interrupted(handler))
+  walks_detour(program, draft, Detour { kind: :interrupt, after: draft.steps, to: handler })
+  if draft.walk(program) is some(before) {
+    listed = Path { first_step: before.step(), interrupts: [interrupt] }
+    stays_true(run, run.interrupted(handler), before.path())
+    prove run.interrupted(handler).bears_out(listed) by {
+      unfold run.interrupted(handler).bears_out(listed)
+    }
+
+    joins_truly(run.interrupted(handler), before.path(), listed)
+    prove later.walk(program) is some(after) and after.path() == before.path().then(listed)
+  }
+}
+
+// More bits and targets leave the walk so far as it was, and steer its next instruction.
+pub proof fn walks_on(program: Program, draft: Draft, packets: Packets) {
+  require begins(draft.packets, packets), packets.detours == draft.packets.detours
+  claim if draft.walk(program) is some(before) {
+    walked(program, draft.marker.start, packets, draft.steps) == before
+      and walked(program, draft.marker.start, packets, draft.steps + 1)
+        == if before.place.next(program, packets) is some(place) {
+          Progress { ..before, place }
+        } else {
+          none
+        }
+  }
+
+  count = packets.detours.size
+  same_detours(program, draft.marker.start, draft.packets, packets, count)
+  if through_detours(program, draft.marker.start, packets, count) is some(from) {
+    same_run(program, from.place, draft.packets, packets, draft.steps)
+  }
+}
+
+proof fn walks_detour(program: Program, draft: Draft, detour: Detour) {
+  require detour.after == draft.steps
+
+  spec packets = Packets { ..draft.packets, detours: draft.packets.detours + [detour] }
+  spec steps = draft.steps + Int(detour.kind is :unpredicted_return)
+  claim if draft.walk(program) is some(before) {
+    walked(program, draft.marker.start, packets, steps) == before.detoured(program, detour)
+  }
+
+  count = draft.packets.detours.size
+  same_detours(program, draft.marker.start, draft.packets, packets, count)
+  if through_detours(program, draft.marker.start, packets, count) is some(from) {
+    same_run(program, from.place, draft.packets, packets, draft.steps)
+  }
+}
+
+pub spec fn begins(early: Packets, late: Packets) -> Bool {
+  early.bits.is_prefix_of(late.bits)
+    and early.targets.is_prefix_of(late.targets)
+    and early.detours.is_prefix_of(late.detours)
+}
+
+proof fn same_run(program: Program, from: Place, early: Packets, late: Packets, steps: Int) {
+  require begins(early, late)
+  claim if from.run_to(program, early, steps) is some(place) {
+    from.run_to(program, late, steps) == place
+  }
+
+  if steps > from.addresses.size { same_run(program, from, early, late, steps - 1) }
+}
+
+proof fn same_detours(
+  program: Program,
+  start: Position,
+  early: Packets,
+  late: Packets,
+  count: Int,
+) {
+  require begins(early, late), 0 <= count <= early.detours.size
+  claim if through_detours(program, start, early, count) is some(progress) {
+    through_detours(program, start, late, count) == progress
+  }
+
+  if count > 0 {
+    same_detours(program, start, early, late, count - 1)
+    if through_detours(program, start, early, count - 1) is some(from) {
+      same_run(program, from.place, early, late, early.detours[count - 1].after)
+    }
+  }
+}
