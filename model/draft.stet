@@ -1,11 +1,11 @@
 // Which packets a segment gets for each instruction and interrupt, and why they lead a walk along
 // the path that really ran.
 
-import ../core/packets { Detour, Position, SegmentStep, max_segment_steps }
+import ../core/packets { Detour, Ending, Position, SegmentStep, max_segment_steps }
 import ../core/predictor { with_caller, without_caller }
 import ../core/program { Address, Program }
 import ../core/walk { Interrupt, RecordedReturn }
-import ./format { Marker, Packets }
+import ./format { Contents, Marker, Packets }
 import ./path { Path, Place, Progress, through_detours, walked }
 import ./run { Run, is_possible, joins_truly, stays_true }
 
@@ -46,6 +46,10 @@ pub spec fn Draft.interrupted(self, from: Address, handler: Address) -> Draft {
   detour = Detour { kind: :interrupt, after: @steps, to: handler }
   packets = Packets { ..@packets, detours: @packets.detours + [detour] }
   Draft { ..self, packets, callers: with_caller(@callers, from) }
+}
+
+pub spec fn Draft.sealed(self, ending: Ending) -> Contents {
+  Contents { marker: @marker, packets: @packets.padded(), steps: @steps, ending }
 }
 
 pub spec fn Draft.walk(self, program: Program) -> Progress? {

@@ -24,6 +24,10 @@ pub data Marker { start: Position, fingerprint: u32, number: SegmentNumber }
 // All that a segment says.
 pub spec data Contents { marker: Marker, packets: Packets, steps: SegmentStep, ending: Ending }
 
+pub spec fn Contents.end_step(self) -> Int { @marker.start.step + @steps }
+
+pub spec fn Contents.has_step(self, step: Int) -> Bool { @marker.start.step <= step < @end_step() }
+
 // The wide number that these bytes spell.
 pub spec fn wide(bytes: [u8]) -> Int? {
   claim (result is none) == bytes.any(byte => byte >= 0x80)
