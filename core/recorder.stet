@@ -2,6 +2,13 @@
 
 must only panic explicitly
 
+import ../model/draft { Draft }
+import ../model/finding { intact_segment_is_found, segments_in }
+import ../model/format { is_segment }
+import ../model/recording {
+  Recording, ends_validly, interrupts_validly, opens_validly, runs_validly, starts_valid,
+}
+import ../model/run { Run, is_possible }
 import ./packets {
   Detour, DetourKind, Ending, Position, SegmentNumber, SegmentStep, Writer, marker_size,
   max_detour_size, max_ending_size, max_marker_interval, max_segment_steps, number_after,
@@ -36,6 +43,29 @@ ImpossibleStep is Shown {
 type OpenSegment { writer: Writer, predictor: Predictor = Predictor.new(), steps: SegmentStep = 0 }
   where writer.last_detour <= steps
 
+spec fn OpenSegment.draft(self) -> Draft {
+  Draft {
+    marker: @writer.marker,
+    packets: @writer.packets(),
+    steps: @steps,
+    callers: @predictor.callers(),
+  }
+}
+
+// Only the packet that makes a segment long enough can take it past the interval.
+spec fn OpenSegment.is_sound(self) -> Bool {
+  overrun = if @writer.bytes_wanted == 0 { max_detour_size } else { 0 }
+  @writer.is_sound()
+    and @writer.written.size + @writer.bytes_wanted <= marker_size + max_marker_interval + overrun
+}
+
+// It has added at most one packet to `out`, and is still sound.
+spec fn OpenSegment.carries_on(self, earlier: OpenSegment, before: [u8], out: [u8]) -> Bool {
+  @is_sound()
+    and @writer.carries_on(earlier.writer, before, out)
+    and out.size <= before.size + max_detour_size
+}
+
 pub type Recorder {
   program: Program,
   options: Options,
@@ -44,13 +74,50 @@ pub type Recorder {
   next_number: SegmentNumber = 0,
   buffer: List<u8> = [],
   sent: Size = 0,  // How many bytes at the front of the buffer have been drained.
+  recording: ProofOnly<Recording>,
+  sealed: ProofOnly<List<u8>> = proof_only([]),  // The bytes of every segment that has been sealed.
+  drained: ProofOnly<List<u8>> = proof_only([]),
 } where sent <= buffer.size
   // The buffer is never overfull, and always has room to seal what has been recorded.
   claim @pending() + (if @segment is none { 0 } else { max_ending_size }) <= @options.buffer_size
+  // What it has written is a true record of all that it has been told.
+  claim @recording.is_valid(@program) and segments_in(@sealed) == @recording.sealed
+  claim @recording.run.addresses.size == @position.step
+    and @recording.run.address == @position.address
+  claim @recording.next_number == @next_number
+  claim match @segment {
+    some(segment) => segment.is_sound() and @recording.draft == segment.draft()
+    none => @recording.draft is none
+  }
+  claim @drained + @buffer[@sent..] == @sealed + (@segment?.writer.written else [])
+
+// For other modules' claims. As methods, these would be part of the package's interface.
+pub spec fn recording_of(recorder: Recorder) -> Recording { recorder.recording }
+pub spec fn drained_from(recorder: Recorder) -> [u8] { recorder.drained }
+pub spec fn program_of(recorder: Recorder) -> Program { recorder.program }
+
+// The run has gone on to `run`, and the recorder has noted whether it's dropping the path.
+spec fn Recorder.has_noted(self, earlier: Recorder, run: Run) -> Bool {
+  @recording.run == run
+    and @recording.has_overflowed == (earlier.recording.has_overflowed or @has_overflowed())
+    and @drained == earlier.drained
+}
 
 // Starts a trace of a machine that's about to run the instruction at `address`.
 pub fn Recorder.new(program: Program, address: Address, options: Options = Options {}) -> Recorder {
-  var recorder = Recorder { program, options, position: Position { step: 0, address } }
+  claim result.recording.run == Run { address } and not result.recording.has_overflowed
+  claim result.recording.dropped == []
+    and result.drained == []
+    and identical(result.program, program)
+
+  proof starts_valid(program, address)
+  var recorder = Recorder {
+    program,
+    options,
+    position: Position { step: 0, address },
+    recording: proof_only(Recording { run: Run { address } }),
+  }
+
   recorder.start_segment()
   recorder
 }
@@ -79,6 +146,14 @@ pub inline fn Recorder.ran(edit self, next: Address) fails ImpossibleStep {
     identical(self, old self)
   }
 
+  // It takes any step that the code can, and adds it to the run that the trace is true to.
+  claim succeeds == is_possible(old @program, start.address, next)
+  claim if succeeds {
+    @has_noted(old self, (old @recording).run.ran(@program, next))
+      and @recording.dropped
+        == old @recording.dropped + if @has_overflowed() { [start.step] } else { [] }
+  }
+
   // A return always can be recorded, and an unexpected one is, unless it falls in an overflow's
   // gap.
   claim if is_return { succeeds }
@@ -98,28 +173,47 @@ pub inline fn Recorder.ran(edit self, next: Address) fails ImpossibleStep {
   flow = @program.flow_at(from) else fail ImpossibleStep { from, to: next }
   if not can_lead(flow, from + 1, next) { fail ImpossibleStep { from, to: next } }
   if not @is_ready() { @get_ready() }
-  if edit @segment is some(segment) { segment.ran(edit @buffer, flow, from + 1, next) }
+  if edit @segment is some(segment) {
+    spec (before, earlier) = (@buffer, segment)
+    segment.ran(edit @buffer, flow, from + 1, next)
+    prove segment.carries_on(earlier, before, @buffer)
+    prove segment.draft() == earlier.draft().ran(@program, from, next) by { cases flow }
+    prove @buffer[@sent..] == before[@sent..] + @buffer[before.size..]
+  }
+
   @position.step = @position.step.checked_add(1) else panic("no run has 2^63 instructions")
   @position.address = next
+  proof runs_validly(@recording, @program, next)
+  @recording = proof_only(@recording.ran(@program, next))
 }
 
 // Records that an interrupt came before the next instruction, and moved the machine to `handler`.
 pub fn Recorder.interrupted(edit self, handler: Address) {
   claim if (old self).pending() == 0 { not @has_overflowed() }
+  claim @has_noted(old self, (old @recording).run.interrupted(handler))
+  claim @recording.dropped == old @recording.dropped
 
   if not @is_ready() { @get_ready() }
   if edit @segment is some(segment) {
+    spec (before, earlier) = (@buffer, segment)
     segment.predictor.push(@position.address)
     segment.detour(edit @buffer, :interrupt, handler)
+    prove segment.carries_on(earlier, before, @buffer)
+    prove segment.draft() == earlier.draft().interrupted(@position.address, handler)
+    prove @buffer[@sent..] == before[@sent..] + @buffer[before.size..]
   }
 
   @position.address = handler
+  proof interrupts_validly(@recording, @program, handler)
+  @recording = proof_only(@recording.interrupted(handler))
 }
 
 // Writes a marker now, without waiting for the interval, and returns whether there was room to. A
 // decoder only trusts the path up to its last marker, so call this before something that might cut
 // the trace off.
 pub fn Recorder.mark(edit self) -> ignorable Bool {
+  claim @recording.is_like(old @recording) and @drained == old @drained
+
   if @segment is none or @room() < max_ending_size + marker_size + room_for_event { return false }
   @end_segment(:continued)
   @start_segment()
@@ -133,9 +227,11 @@ pub fn Recorder.drain(edit self, edit out: List<u8>, max_bytes: Size = Size.larg
   spec moved = min(max_bytes, waiting.size)
 
   claim out == old out + waiting[..moved] and @buffer[@sent..] == waiting[moved..]
+  claim @drained == old @drained + waiting[..moved] and @recording == old @recording
 
   count = min(max_bytes, @pending())
   out.extend(@buffer[@sent..@sent + count])
+  @drained = proof_only(@drained + @buffer[@sent..@sent + count])
   @sent += count
 
   // Waiting until half of the bytes can go keeps the cost of moving the others linear.
@@ -148,10 +244,40 @@ pub fn Recorder.drain(edit self, edit out: List<u8>, max_bytes: Size = Size.larg
 // Ends the trace, and adds the rest of it to `out`. Nothing is running now, so there's time to send
 // the machine's last position even after an overflow.
 pub fn Recorder.finish(take self, edit out: List<u8>) {
+  // With what was drained earlier, the bytes are a whole and true trace of the run.
+  claim out.starts_with(old out)
+  claim @recording.finished(@program).has_trace(@program, @drained + out[old out.size..])
+
   @drain(edit out)
   if @segment is none { @start_segment() }
-  @end_segment(:finished)
   @drain(edit out)
+  spec from = out.size
+  spec open = self
+  if edit @segment is some(segment) { segment.writer.end(edit out, segment.steps, :finished) }
+  proof open.seals(:finished, out[from..])
+}
+
+// Sealing the open segment with these bytes adds it to those that a decoder will find.
+proof fn Recorder.seals(self, ending: Ending, seal: [u8]) {
+  spec later = @recording.ended(@program, ending)
+  claim if @segment is some(segment) {
+    segment.writer.can_end(segment.steps)
+      and (if ending is :finished { later.is_complete(@program) } else { later.is_valid(@program) })
+      and (not is_segment(segment.writer.written + seal, segment.draft().sealed(ending))
+        or segments_in(@sealed + (segment.writer.written + seal)) == later.sealed)
+  }
+
+  if @segment is some(segment) {
+    unfold @recording.is_valid(@program)
+    ends_validly(@recording, @program, ending)
+    if is_segment(segment.writer.written + seal, segment.draft().sealed(ending)) {
+      intact_segment_is_found(
+        @sealed,
+        segment.writer.written + seal,
+        segment.draft().sealed(ending),
+      )
+    }
+  }
 }
 
 inline fn Recorder.room(self) -> Int { @options.buffer_size - @pending() }
@@ -166,12 +292,15 @@ inline fn Recorder.is_ready(self) -> Bool {
 // Resumes tracing, writes the marker that's due, or overflows.
 fn Recorder.get_ready(edit self) {
   proved require not @is_ready()
+  claim @is_ready() and @has_noted(old self, (old @recording).run)
+  claim @recording.dropped == old @recording.dropped and @position == old @position
+  claim if (old self).pending() == 0 { not @has_overflowed() }
 
   if @segment is none { @start_segment() } else if not @mark() { @end_segment(:overflowed) }
 }
 
 fn Recorder.start_segment(edit self) {
-  proved require @room() >= marker_size + room_for_event
+  proved require @segment is none and @room() >= marker_size + room_for_event
 
   writer = Writer.start(
     edit @buffer,
@@ -182,10 +311,19 @@ fn Recorder.start_segment(edit self) {
   )
   @segment = OpenSegment { writer }
   @next_number = number_after(@next_number)
+  proof opens_validly(@recording, @program)
+  @recording = proof_only(@recording.opened(@program))
 }
 
 fn Recorder.end_segment(edit self, ending: Ending) {
+  proved require @segment is not none and ending is not :finished
+
+  spec open = self
   if edit @segment is some(segment) { segment.writer.end(edit @buffer, segment.steps, ending) }
+  spec seal = @buffer[open.buffer.size..]
+  proof open.seals(ending, seal)
+  @sealed = proof_only(@sealed + ((open.segment?.writer.written else []) + seal))
+  @recording = proof_only(@recording.ended(@program, ending))
   @segment = none
 }
 
@@ -206,6 +344,9 @@ inline fn OpenSegment.ran(
   next: Address,
 ) {
   require @steps < max_segment_steps
+  claim if (old self).is_sound() and old @writer.bytes_wanted > 0 {
+    @carries_on(old self, old out, out)
+  }
 
   match flow {
     :onward | :jump(_) => {}

@@ -4,6 +4,7 @@ import ../core/packets { Ending, SegmentNumber, max_segment_steps }
 import ../core/program { Address, Program }
 import ./decoding { Part, decoding, joined, parts_for }
 import ./draft { Draft, tracks_from_marker, tracks_instruction, tracks_interrupt, walks_on }
+import ./finding { segments_in }
 import ./format { Contents, Marker }
 import ./path { Path, walk_of }
 import ./run { Run, is_possible, joins_truly, stays_true }
@@ -204,6 +205,17 @@ pub spec fn Recording.ended(self, program: Program, ending: Ending) -> Recording
   }
 }
 
+pub spec fn Recording.finished(self, program: Program) -> Recording {
+  claim result.is_like(self)
+
+  (if @draft is none { @opened(program) } else { self }).ended(program, :finished)
+}
+
+// They differ only in where the segments begin and end.
+pub spec fn Recording.is_like(self, other: Recording) -> Bool {
+  @run == other.run and @has_overflowed == other.has_overflowed and @dropped == other.dropped
+}
+
 pub proof fn ends_validly(recording: Recording, program: Program, ending: Ending) {
   require recording.is_valid(program), recording.draft is not none
 
@@ -252,4 +264,9 @@ proof fn joins_on(parts: [Part], shown: Path, more: Path, run: Run) {
   }
 
   prove if more.addresses.is_empty() { more.returns.is_empty() } by { unfold run.bears_out(more) }
+}
+
+// The bytes are a whole trace of this recording.
+pub spec fn Recording.has_trace(self, program: Program, trace: [u8]) -> Bool {
+  @is_complete(program) and segments_in(trace) == @sealed
 }
