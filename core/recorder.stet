@@ -94,6 +94,7 @@ pub type Recorder {
 // For other modules' claims. As methods, these would be part of the package's interface.
 pub spec fn recording_of(recorder: Recorder) -> Recording { recorder.recording }
 pub spec fn drained_from(recorder: Recorder) -> [u8] { recorder.drained }
+pub spec fn options_of(recorder: Recorder) -> Options { recorder.options }
 pub spec fn program_of(recorder: Recorder) -> Program { recorder.program }
 
 // The run has gone on to `run`, and the recorder has noted whether it's dropping the path.

@@ -56,6 +56,22 @@ pub spec fn Run.interrupted(self, handler: Address) -> Run {
   }
 }
 
+// An instruction ran and the machine went on to an address, or an interrupt took it to one.
+pub type Event = ran(Address) | interrupted(Address)
+
+// A step that the code can't take is left out.
+pub spec fn Run.after(self, program: Program, event: Event) -> Run {
+  match event {
+    :ran(next) => if is_possible(program, @address, next) { @ran(program, next) } else { self }
+    :interrupted(handler) => @interrupted(handler)
+  }
+}
+
+pub spec fn run_after(program: Program, address: Address, events: [Event]) -> Run {
+  last = events.last() else return Run { address }
+  run_after(program, address, events[..events.size - 1]).after(program, last)
+}
+
 // The path says nothing that didn't happen, and lists each of its returns that went astray.
 pub spec fn Run.bears_out(self, path: Path) -> Bool {
   opaque

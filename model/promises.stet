@@ -1,0 +1,103 @@
+// What a trace of a run decodes to, whether it arrives whole or not.
+
+import ../core/program { Program }
+import ./decoding { Part, decoding, decoding_of, joined }
+import ./finding { segments_in }
+import ./format { Contents }
+import ./recording { Recording, are_in_order, is_true_to }
+import ./run { Run, joins_truly }
+
+// The parts are exactly the run's instructions and interrupts, with no gap, and then its end.
+pub spec fn is_whole_run(parts: [Part], run: Run) -> Bool {
+  match parts {
+    [:end(position)] => position == run.position() and run.addresses == [] and run.interrupts == []
+    [:ran(path), :end(position)] => position == run.position()
+      and path.addresses == run.addresses
+      and path.interrupts == run.interrupts
+      and run.bears_out(path)
+    else => false
+  }
+}
+
+// No part says anything that didn't happen, and each return that went astray in one is listed.
+pub spec fn invents_nothing(parts: [Part], run: Run) -> Bool {
+  every part in parts {
+    match part {
+      :ran(path) => run.bears_out(path)
+      :gap(_) => true
+      :end(position) => position == run.position()
+    }
+  }
+}
+
+pub spec fn are_true_to(segments: [Contents], program: Program, run: Run) -> Bool {
+  every segment in segments { is_true_to(segment, program, run) }
+}
+
+// Each of the trace's segments is true to the run, and they're in order.
+pub spec fn is_true_trace(trace: [u8], program: Program, run: Run) -> Bool {
+  are_true_to(segments_in(trace), program, run) and are_in_order(segments_in(trace))
+}
+
+// The trace decodes to the whole run.
+pub spec fn is_whole_trace(trace: [u8], program: Program, run: Run) -> Bool {
+  whole = decoding_of(program, trace)
+  whole.refusals == 0
+    and whole.step == run.addresses.size
+    and is_whole_run(joined(whole.closed()), run)
+}
+
+pub proof fn recorded_trace(recording: Recording, program: Program, trace: [u8]) {
+  require recording.has_trace(program, trace)
+  claim is_true_trace(trace, program, recording.run)
+  claim recording.has_overflowed or is_whole_trace(trace, program, recording.run)
+}
+
+// In any order, and however many are lost or repeated, true segments decode to nothing false.
+pub proof fn true_segments_invent_nothing(segments: [Contents], program: Program, run: Run) {
+  require are_true_to(segments, program, run)
+
+  spec parts = decoding(program, segments).closed()
+  claim invents_nothing(parts, run) and invents_nothing(joined(parts), run)
+
+  decodes_truly(segments, program, run)
+  joins_all_truly(parts, run)
+}
+
+// A path that comes straight after another starts where that one stopped.
+spec fn paths_meet(parts: [Part]) -> Bool {
+  every at in 1..parts.size {
+    if parts[at - 1] is :ran(path) and parts[at] is :ran(more) {
+      more.first_step == path.end_step()
+    }
+  }
+}
+
+proof fn decodes_truly(segments: [Contents], program: Program, run: Run) {
+  require are_true_to(segments, program, run)
+
+  spec read = decoding(program, segments)
+  claim invents_nothing(read.parts, run) and paths_meet(read.parts)
+  claim if read.parts.last() is some(:ran(path)) { path.end_step() == read.step }
+
+  if segments.last() is some(last) {
+    decodes_truly(segments[..segments.size - 1], program, run)
+    unfold decoding(program, segments[..segments.size - 1]).after(program, last)
+  }
+}
+
+proof fn joins_all_truly(parts: [Part], run: Run) {
+  require invents_nothing(parts, run), paths_meet(parts)
+  claim invents_nothing(joined(parts), run)
+  claim if joined(parts).last() is some(:ran(path)) {
+    parts.last() is some(:ran(last)) and last.end_step() == path.end_step()
+  }
+
+  if parts.last() is some(last) {
+    earlier = parts[..parts.size - 1]
+    joins_all_truly(earlier, run)
+    if last is :ran(more) and joined(earlier).last() is some(:ran(path)) {
+      joins_truly(run, path, more)
+    }
+  }
+}
