@@ -6,9 +6,11 @@ import ./branchtrace {
 }
 import ./core/decoder { parts_of }
 import ./core/recorder { drained_from, options_of, program_of, recording_of }
-import ./model/finding { segments_in }
+import ./model/finding { is_found_anywhere, segments_in }
+import ./model/format { Contents, is_segment }
 import ./model/promises {
-  invents_nothing, is_true_trace, is_whole_run, is_whole_trace, recorded_trace,
+  invents_nothing, is_left_of, losing_some_keeps_order, shows_step, true_segments_are_shown,
+  is_true_trace, is_whole_run, is_whole_trace, lacks_only, recorded_trace,
   true_segments_invent_nothing,
 }
 import ./model/run { Event, Run, run_after }
@@ -32,23 +34,26 @@ spec fn Session.keeps_up(self) -> Bool {
   every turn in @turns { turn.port_bytes >= @options.buffer_size }
 }
 
-pub data Recorded { trace: List<u8>, has_overflowed: Bool }
+// `dropped` has the steps that ran during an overflow.
+pub data Recorded { trace: List<u8>, has_overflowed: Bool, dropped: List<Int> }
 
 pub fn Session.record(self) -> Recorded {
   spec run = @run()
 
   claim is_true_trace(result.trace, @program, run) and run.addresses.size <= @turns.size
   claim result.has_overflowed or is_whole_trace(result.trace, @program, run)
+  claim lacks_only(result.trace, result.dropped, run)
 
   // There's no overflow if the port keeps up.
   claim if @keeps_up() { not result.has_overflowed }
 
   var recorder = Recorder.new(@program, @address, @options), trace = List<u8>()
-  var has_overflowed = false
+  var has_overflowed = false, dropped = List<Int>()
   for count, turn in @turns {
     invariant recording_of(recorder).run == @run_before(count)
       and @run_before(count).addresses.size <= count
     invariant recording_of(recorder).has_overflowed == has_overflowed
+    invariant recording_of(recorder).dropped == dropped
     invariant drained_from(recorder) == trace and identical(program_of(recorder), @program)
     invariant options_of(recorder) == @options
     invariant if @keeps_up() { not has_overflowed }
@@ -57,7 +62,10 @@ pub fn Session.record(self) -> Recorded {
     recorder.drain(edit trace, turn.port_bytes)
     prove @run_before(count + 1) == @run_before(count).after(@program, turn.event)
     match turn.event {
-      :ran(next) => recorder.ran(next) catch _ { continue }
+      :ran(next) => {
+        recorder.ran(next) catch _ { continue }
+        if recorder.has_overflowed() { dropped.push(recorder.position.step - 1) }
+      }
       :interrupted(handler) => recorder.interrupted(handler)
     }
 
@@ -67,7 +75,7 @@ pub fn Session.record(self) -> Recorded {
   spec recording = recording_of(recorder).finished(@program)
   recorder.finish(edit trace)
   proof recorded_trace(recording, @program, trace)
-  Recorded { trace, has_overflowed }
+  Recorded { trace, has_overflowed, dropped }
 }
 
 // An unbroken trace decodes to exactly what ran. It returns none after an overflow.
@@ -89,5 +97,45 @@ pub proof fn nothing_is_invented(session: Session, arrived: [u8], max_steps: Siz
     invents_nothing(parts_of(pieces), session.run())
   } by {
     true_segments_invent_nothing(segments_in(arrived), session.program, session.run())
+  }
+}
+
+// If the trace arrives as it was sent, all that's missing is what ran during an overflow.
+pub fn decode_overflowed(session: Session) -> (List<Piece>, List<Int>)
+    fails DecodeError | PathTooLong {
+  claim succeeds
+  claim if succeeds and result is (pieces, dropped) {
+    invents_nothing(parts_of(pieces), session.run())
+      and every step in 0..session.run().addresses.size {
+        dropped.has(step) or shows_step(parts_of(pieces), step)
+      }
+  }
+
+  recorded = session.record()
+  proof true_segments_invent_nothing(segments_in(recorded.trace), session.program, session.run())
+  proof true_segments_are_shown(segments_in(recorded.trace), session.program, session.run())
+  (decode(session.program, recorded.trace, max_steps: session.turns.size), recorded.dropped)
+}
+
+// Decoding resumes at the next marker. Whatever was lost or garbled around it, a segment that
+// arrives intact has each of its steps shown, unless segments were forged, repeated or reordered.
+pub proof fn intact_segment_is_shown(
+  session: Session,
+  arrived: [u8],
+  from: Size,
+  to: Size,
+  segment: Contents,
+) {
+  require from <= to <= arrived.size, is_segment(arrived[from..to], segment)
+  claim if session.record() returns sent
+      and is_left_of(segments_in(arrived), segments_in(sent.trace)) {
+    decode(session.program, arrived, max_steps: session.turns.size) returns pieces
+      and every step in segment.marker.start.step..segment.end_step() {
+        shows_step(parts_of(pieces), step)
+      }
+  } by {
+    is_found_anywhere(arrived, from, to, segment)
+    losing_some_keeps_order(segments_in(arrived), segments_in(session.record().trace))
+    true_segments_are_shown(segments_in(arrived), session.program, session.run())
   }
 }

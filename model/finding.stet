@@ -97,3 +97,13 @@ pub proof fn stray_bytes_begin_nothing(before: [u8], more: [u8]) {
     }
   }
 }
+
+pub proof fn is_found_anywhere(bytes: [u8], from: Int, to: Int, contents: Contents) {
+  require 0 <= from <= to <= bytes.size, is_segment(bytes[from..to], contents)
+  claim segments_in(bytes).has(contents)
+
+  intact_segment_is_found(bytes[..from], bytes[from..to], contents)
+  later_bytes_lose_nothing(bytes[..from] + bytes[from..to], bytes[to..])
+  prove bytes[..from] + bytes[from..to] + bytes[to..] == bytes
+  prove segments_in(bytes)[segments_in(bytes[..from]).size] == contents
+}

@@ -34,9 +34,28 @@ pub spec fn are_true_to(segments: [Contents], program: Program, run: Run) -> Boo
   every segment in segments { is_true_to(segment, program, run) }
 }
 
+pub spec fn shows_step(parts: [Part], step: Int) -> Bool {
+  any part in parts { part is :ran(path) and path.has_step(step) }
+}
+
+// Whether `kept` is `all` with any of its items left out.
+pub spec fn is_left_of(kept: [Contents], all: [Contents]) -> Bool {
+  last = kept.last() else return true
+  if all.is_empty() { return false }
+  is_left_of(kept, all[..all.size - 1])
+    or (last == all[all.size - 1] and is_left_of(kept[..kept.size - 1], all[..all.size - 1]))
+}
+
 // Each of the trace's segments is true to the run, and they're in order.
 pub spec fn is_true_trace(trace: [u8], program: Program, run: Run) -> Bool {
   are_true_to(segments_in(trace), program, run) and are_in_order(segments_in(trace))
+}
+
+// Each of the run's other steps is in one of the trace's segments.
+pub spec fn lacks_only(trace: [u8], dropped: [Int], run: Run) -> Bool {
+  every step in 0..run.addresses.size {
+    dropped.has(step) or any segment in segments_in(trace) { segment.has_step(step) }
+  }
 }
 
 // The trace decodes to the whole run.
@@ -50,6 +69,7 @@ pub spec fn is_whole_trace(trace: [u8], program: Program, run: Run) -> Bool {
 pub proof fn recorded_trace(recording: Recording, program: Program, trace: [u8]) {
   require recording.has_trace(program, trace)
   claim is_true_trace(trace, program, recording.run)
+  claim lacks_only(trace, recording.dropped, recording.run)
   claim recording.has_overflowed or is_whole_trace(trace, program, recording.run)
 }
 
@@ -62,6 +82,65 @@ pub proof fn true_segments_invent_nothing(segments: [Contents], program: Program
 
   decodes_truly(segments, program, run)
   joins_all_truly(parts, run)
+}
+
+pub proof fn losing_some_keeps_order(kept: [Contents], all: [Contents]) {
+  require is_left_of(kept, all), are_in_order(all)
+  decreases all.size
+  claim are_in_order(kept) and every segment in kept { all.has(segment) }
+
+  if kept.size > 0 {
+    earlier = all[..all.size - 1]
+    losing_some_keeps_order(
+      if is_left_of(kept, earlier) { kept } else { kept[..kept.size - 1] },
+      earlier,
+    )
+  }
+}
+
+// True segments that come in order are all accepted, and each of their steps is shown.
+pub proof fn true_segments_are_shown(segments: [Contents], program: Program, run: Run) {
+  require are_true_to(segments, program, run), are_in_order(segments)
+
+  spec read = decoding(program, segments)
+  claim read.refusals == 0 and read.step <= run.addresses.size by {
+    decodes_in_order(segments, program, run, 0)
+  }
+
+  claim every step in 0..run.addresses.size {
+    if any segment in segments { segment.has_step(step) } {
+      shows_step(joined(read.closed()), step)
+    }
+  } by {
+    decodes_in_order(segments, program, run, step)
+    decodes_truly(segments, program, run)
+    joining_shows_step(read.closed(), run, step)
+  }
+}
+
+proof fn decodes_in_order(segments: [Contents], program: Program, run: Run, step: Int) {
+  require are_true_to(segments, program, run), are_in_order(segments)
+
+  spec read = decoding(program, segments)
+  claim read.refusals == 0 and read.step <= run.addresses.size
+  claim read.step == (segments.last()?.end_step() else 0)
+    and read.last?.ending == segments.last()?.ending
+  claim if any segment in segments { segment.has_step(step) } { shows_step(read.parts, step) }
+
+  if segments.last() is some(last) {
+    decodes_in_order(segments[..segments.size - 1], program, run, step)
+    unfold decoding(program, segments[..segments.size - 1]).after(program, last)
+  }
+}
+
+proof fn joining_shows_step(parts: [Part], run: Run, step: Int) {
+  require invents_nothing(parts, run), paths_meet(parts)
+  claim if shows_step(parts, step) { shows_step(joined(parts), step) }
+
+  if parts.size > 0 {
+    joining_shows_step(parts[..parts.size - 1], run, step)
+    joins_all_truly(parts[..parts.size - 1], run)
+  }
 }
 
 // A path that comes straight after another starts where that one stopped.

@@ -1,0 +1,21 @@
+// A claim with a condition that no real trace met would say nothing, so these run the real calls.
+
+fn jumps(port_bytes: Size) -> Session {
+  program = Program.new(0, [:jump_indirect(0), :halt]) catch _ { panic("it fits") }
+  events = List.filled(40, Event.ran(0)) + [:ran(1), :ran(7), :ran(2)]  // The halt can't lead to 7.
+  turns = events.map(event => Turn { port_bytes, asks_for_marker: false, event })
+  Session { program, address: 0, options: Options { buffer_size: 64 }, turns }
+}
+
+test "a session whose port keeps up decodes to its whole path" {
+  some([:ran(stretch), :end(end)]) = decode_unbroken(jumps(64)) else panic("there's a gap")
+  expect stretch.addresses == List.filled(41, u32(0)) + [1] and end.address == 2
+}
+
+test "a session whose port carries nothing keeps the steps from before its overflow" {
+  expect decode_unbroken(jumps(0)) is none
+  (pieces, dropped) = decode_overflowed(jumps(0))
+  [:ran(stretch), :gap(gap), :end(_)] = pieces else panic("there's one gap")
+  expect stretch.addresses.size == 21 and gap.steps == 21
+  expect dropped == List.filled_by(21, at => 21 + at)
+}
