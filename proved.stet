@@ -2,10 +2,12 @@
 // file has no `pub module` line, so users can't import it.
 
 import ./branchtrace {
-  Address, DecodeError, Options, PathTooLong, Piece, Program, Recorder, decode,
+  Address, DecodeError, Machine, Options, PathTooLong, Piece, Program, Recorder, Rig, Timer, decode,
+  record,
 }
 import ./core/decoder { parts_of }
 import ./core/recorder { drained_from, options_of, program_of, recording_of }
+import ./core/rig { run_since }
 import ./model/finding { is_found_anywhere, segments_in }
 import ./model/format { Contents, is_segment }
 import ./model/promises {
@@ -14,6 +16,19 @@ import ./model/promises {
   true_segments_invent_nothing,
 }
 import ./model/run { Event, Run, run_after }
+
+// A machine's trace, through a port that keeps up, decodes to exactly what the machine did.
+pub fn record_and_decode(
+  edit machine: Machine,
+  max_steps: Size,
+  timer: Timer?,
+  options: Options,
+) -> List<Piece> fails DecodeError | PathTooLong {
+  claim succeeds and is_whole_run(parts_of(result), run_since(old machine, machine))
+
+  program = machine.program
+  decode(program, record(edit machine, max_steps, Rig { timer, options }), max_steps)
+}
 
 // The port takes up to `port_bytes`, the caller may ask for a marker, and then the event happens.
 pub data Turn { port_bytes: Size, asks_for_marker: Bool, event: Event }

@@ -19,3 +19,10 @@ test "a session whose port carries nothing keeps the steps from before its overf
   expect stretch.addresses.size == 21 and gap.steps == 21
   expect dropped == List.filled_by(21, at => 21 + at)
 }
+
+test "a machine's run is recorded and decoded, interrupts and all" {
+  var machine = Machine.new(Program.new(0, [:set(0, 0), :set(0, 0), :halt, :ret]), 4)
+  pieces = record_and_decode(edit machine, 100, Timer { period: 2, handler: 3 }, Options {})
+  [:ran(stretch), :end(end)] = pieces else panic("there's a gap")
+  expect stretch.addresses == [0, 1, 3, 2] and stretch.interrupts.size == 1 and end.address == 3
+}

@@ -3,6 +3,7 @@
 // Calls and interrupts keep their return addresses on a stack in that memory, so a stray store can
 // send a return astray, as it can on a real processor.
 
+import ../model/run { Event, is_possible }
 import ./program { Address, Comparison, Instruction, Operation, Program, Register }
 
 // This register holds the place of the stack's newest word. The stack grows down from the end of
@@ -18,7 +19,11 @@ pub type Machine {
   pub readonly stop: Stop? = none,
   pub registers: [u32; 16],
   pub memory: List<u32>,
+  history: ProofOnly<List<Event>> = proof_only([]),
 }
+
+// Each instruction that it has run, and each interrupt that it has taken.
+pub spec fn history_of(machine: Machine) -> [Event] { machine.history }
 
 // Makes a machine that starts at the program's first instruction, with its memory cleared.
 pub fn Machine.new(program: Program, memory_words: u32) -> Machine {
@@ -30,18 +35,33 @@ pub fn Machine.new(program: Program, memory_words: u32) -> Machine {
 // Runs one instruction, and returns whether it ran. A `halt` runs, and then stops the machine. An
 // instruction that faults doesn't run, so it changes nothing, and `address` stays on it.
 pub fn Machine.step(edit self) -> Bool {
+  claim identical(@program, old @program)
+  claim if result {
+    is_possible(@program, old @address, @address) and @history == old @history + [:ran(@address)]
+  } else {
+    @stop is not none and @address == old @address and @history == old @history
+  }
+
   if @stop is not none { return false }
   @address = @execute() catch fault {
     @stop = fault
     return false
   }
 
+  @history = proof_only(@history + [:ran(@address)])
   true
 }
 
 // Saves the next instruction's address on the stack, and moves to the handler. Returns whether it
 // did, since the machine may have stopped, or fault for want of stack. Interrupts may nest.
 pub fn Machine.interrupt(edit self, handler: Address) -> Bool {
+  claim identical(@program, old @program)
+  claim if result {
+    @address == handler and @history == old @history + [:interrupted(handler)]
+  } else {
+    @stop is not none and @address == old @address and @history == old @history
+  }
+
   if @stop is not none { return false }
   @push(@address) catch fault {
     @stop = fault
@@ -49,6 +69,7 @@ pub fn Machine.interrupt(edit self, handler: Address) -> Bool {
   }
 
   @address = handler
+  @history = proof_only(@history + [:interrupted(handler)])
   true
 }
 

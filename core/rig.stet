@@ -2,9 +2,12 @@
 
 must only panic explicitly
 
-import ./machine { Machine }
+import ../model/promises { is_true_trace, is_whole_trace, recorded_trace }
+import ../model/run { Run, run_after }
+import ./machine { Machine, history_of }
+import ./packets { Position }
 import ./program { Address }
-import ./recorder { Options, Recorder }
+import ./recorder { Options, Recorder, drained_from, program_of, recording_of }
 
 // A number of instructions.
 pub type Period = Size where it > 0
@@ -19,11 +22,34 @@ pub data Rig {
   options: Options = Options {},
 }
 
+// What a machine has done since it was `earlier`.
+pub spec fn run_since(earlier: Machine, machine: Machine) -> Run {
+  events = history_of(machine)
+  run_after(earlier.program, earlier.address, events[min(history_of(earlier).size, events.size)..])
+}
+
 // Runs the machine until it stops, or for `max_steps` instructions, and returns the trace.
 pub fn record(edit machine: Machine, max_steps: Size, rig: Rig) -> List<u8> {
+  claim is_true_trace(result, (old machine).program, run_since(old machine, machine))
+    and run_since(old machine, machine).address == machine.address
+  claim if rig.steps_per_byte is none {
+    is_whole_trace(result, (old machine).program, run_since(old machine, machine))
+  }
+
+  claim run_since(old machine, machine).addresses.size == max_steps
+    or (run_since(old machine, machine).addresses.size < max_steps and machine.stop is not none)
+
   var recorder = Recorder.new(machine.program, machine.address, rig.options), trace = List<u8>()
   var since_interrupt = 0, since_byte = 0
-  for _ in 0..max_steps {
+  for steps in 0..max_steps {
+    invariant identical(machine.program, (old machine).program)
+      and identical(program_of(recorder), machine.program)
+    invariant history_of(old machine).is_prefix_of(history_of(machine))
+    invariant recording_of(recorder).run == run_since(old machine, machine)
+    invariant recorder.position == Position { step: steps, address: machine.address }
+    invariant drained_from(recorder) == trace
+    invariant rig.steps_per_byte is not none or not recording_of(recorder).has_overflowed
+
     if rig.timer is some(timer) and since_interrupt == timer.period {
       if not machine.interrupt(timer.handler) { break }
       rig.keep_up(edit recorder, edit trace)
@@ -43,7 +69,9 @@ pub fn record(edit machine: Machine, max_steps: Size, rig: Rig) -> List<u8> {
     since_byte += 1
   }
 
+  spec recording = recording_of(recorder).finished(machine.program)
   recorder.finish(edit trace)
+  proof recorded_trace(recording, machine.program, trace)
   trace
 }
 
