@@ -11,9 +11,9 @@ import ./core/rig { run_since }
 import ./model/finding { is_found_anywhere, segments_in }
 import ./model/format { Contents, is_segment }
 import ./model/promises {
-  invents_nothing, is_left_of, losing_some_keeps_order, shows_step, true_segments_are_shown,
-  is_true_trace, is_whole_run, is_whole_trace, lacks_only, recorded_trace,
-  true_segments_invent_nothing,
+  accounts_for_every_step, any_segments_are_accounted_for, invents_nothing, is_left_of,
+  losing_some_keeps_order, shows_step, true_segments_are_shown, is_true_trace, is_whole_run,
+  is_whole_trace, lacks_only, recorded_trace, true_segments_invent_nothing,
 }
 import ./model/run { Event, Run, run_after }
 
@@ -113,6 +113,15 @@ pub proof fn nothing_is_invented(session: Session, arrived: [u8], max_steps: Siz
   } by {
     true_segments_invent_nothing(segments_in(arrived), session.program, session.run())
   }
+}
+
+// Whatever bytes arrive, each step that isn't shown is inside a gap.
+pub proof fn missing_steps_are_marked(program: Program, arrived: [u8], max_steps: Size) {
+  claim if decode(program, arrived, max_steps) returns pieces {
+    accounts_for_every_step(parts_of(pieces))
+  }
+
+  any_segments_are_accounted_for(segments_in(arrived), program)
 }
 
 // If the trace arrives as it was sent, all that's missing is what ran during an overflow.

@@ -142,6 +142,7 @@ spec fn Decoder.holds(self, read: Decoding) -> Bool {
 pub fn Decoder.new(program: Program) -> Decoder {
   claim never panics
   claim result.is_sound() and result.given == [] and result.scanner.received() == []
+  claim identical(result.program, program) and not result.is_closed
 
   Decoder { program, scanner: Scanner.new() }
 }
@@ -152,6 +153,7 @@ pub fn Decoder.push(edit self, chunk: [u8]) {
   claim never panics except [trace_is_too_long]
   claim @scanner.held() <= 2 * (old @scanner).needed() + chunk.size
   claim @scanner.received() == (old @scanner).received() + chunk and @given == old @given
+  claim identical(@program, old @program) and @is_closed == old @is_closed
   claim if (old self).is_sound() and not @is_closed { @is_sound() }
 
   @scanner.push(chunk)
@@ -161,6 +163,7 @@ pub fn Decoder.push(edit self, chunk: [u8]) {
 pub fn Decoder.close(edit self) {
   claim never panics
   claim if (old self).is_sound() { @is_sound() }
+  claim identical(self, Decoder { ..old self, is_closed: true })
 
   @is_closed = true
 }

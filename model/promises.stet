@@ -34,6 +34,26 @@ pub spec fn are_true_to(segments: [Contents], program: Program, run: Run) -> Boo
   every segment in segments { is_true_to(segment, program, run) }
 }
 
+// The step after the last part, if the first starts at 0 and each other where the one before it
+// stopped.
+pub spec fn steps_in(parts: [Part]) -> Int? {
+  last = parts.last() else return 0
+  (from, size) = match last {
+    :ran(path) => (path.first_step, path.addresses.size)
+    :gap(gap) => (gap.first_step, gap.steps else 0)
+    :end(position) => (position.step, 0)
+  }
+
+  if steps_in(parts[..parts.size - 1]) == from { from + size } else { none }
+}
+
+// No step is skipped or given twice, and the last part is the end, or says that the rest is
+// missing.
+pub spec fn accounts_for_every_step(parts: [Part]) -> Bool {
+  steps_in(parts) is not none
+    and (parts.last() is some(:end(_)) or parts.last() is some(:gap(gap)) and gap.steps is none)
+}
+
 pub spec fn shows_step(parts: [Part], step: Int) -> Bool {
   any part in parts { part is :ran(path) and path.has_step(step) }
 }
@@ -141,6 +161,30 @@ proof fn joining_shows_step(parts: [Part], run: Run, step: Int) {
     joining_shows_step(parts[..parts.size - 1], run, step)
     joins_all_truly(parts[..parts.size - 1], run)
   }
+}
+
+pub proof fn any_segments_are_accounted_for(segments: [Contents], program: Program) {
+  claim accounts_for_every_step(joined(decoding(program, segments).closed()))
+
+  decodes_consecutively(segments, program)
+  joining_keeps_steps(decoding(program, segments).closed())
+}
+
+proof fn decodes_consecutively(segments: [Contents], program: Program) {
+  spec read = decoding(program, segments)
+  claim steps_in(read.parts) == read.step
+  claim if read.is_finished() { read.parts.last() is some(:end(_)) }
+
+  if segments.last() is some(last) {
+    decodes_consecutively(segments[..segments.size - 1], program)
+    unfold decoding(program, segments[..segments.size - 1]).after(program, last)
+  }
+}
+
+proof fn joining_keeps_steps(parts: [Part]) {
+  claim if steps_in(parts) is some(steps) { steps_in(joined(parts)) == steps }
+
+  if parts.size > 0 { joining_keeps_steps(parts[..parts.size - 1]) }
 }
 
 // A path that comes straight after another starts where that one stopped.
