@@ -135,6 +135,9 @@ pub spec fn Recorder.predicted_return(self) -> Address? {
   if @segment is some(segment) { segment.predictor.prediction(0) } else { none }
 }
 
+// Counts seven for each byte in the buffer, and one for each branch that's waiting for a byte.
+spec fn Recorder.bits_used(self) -> Int { 7 * @pending() + (@segment?.writer.branch_count else 0) }
+
 // Records that the next instruction ran, and that the machine goes on from `next`.
 pub inline fn Recorder.ran(edit self, next: Address) fails ImpossibleStep {
   spec start = old @position
@@ -166,6 +169,15 @@ pub inline fn Recorder.ran(edit self, next: Address) fails ImpossibleStep {
 
   // A predicted return sends nothing, if no marker is due.
   claim if is_return and was_predicted and (old self).is_ready() { @buffer == old @buffer }
+
+  // A conditional branch costs one of a byte's seven bits, and code with only one way to go, none.
+  claim if succeeds and (old self).is_ready() and not @has_overflowed() {
+    match @program.flow(start.address) {
+      some(:branch(_)) => @bits_used() == (old self).bits_used() + 1
+      some(:onward | :jump(_) | :call(_)) => @bits_used() == (old self).bits_used()
+      else => true
+    }
+  }
 
   // Nothing is dropped while the port keeps up.
   claim if succeeds and (old self).pending() == 0 { not @has_overflowed() }
