@@ -6,14 +6,14 @@ import ./branchtrace {
   record,
 }
 import ./core/decoder { parts_of }
-import ./core/recorder { drained_from, options_of, program_of, recording_of }
+import ./core/recorder { drained_from, program_of, recording_of }
 import ./core/rig { run_since }
 import ./model/finding { is_found_anywhere, segments_in }
 import ./model/format { Contents, is_segment }
 import ./model/promises {
   accounts_for_every_step, any_segments_are_accounted_for, invents_nothing, is_left_of,
-  losing_some_keeps_order, shows_step, true_segments_are_shown, is_true_trace, is_whole_run,
-  is_whole_trace, lacks_only, recorded_trace, true_segments_invent_nothing,
+  is_true_trace, is_whole_run, is_whole_trace, lacks_only, losing_some_keeps_order, recorded_trace,
+  shows_step, true_segments_are_shown, true_segments_invent_nothing,
 }
 import ./model/run { Event, Run, run_after }
 
@@ -70,7 +70,6 @@ pub fn Session.record(self) -> Recorded {
     invariant recording_of(recorder).has_overflowed == has_overflowed
     invariant recording_of(recorder).dropped == dropped
     invariant drained_from(recorder) == trace and identical(program_of(recorder), @program)
-    invariant options_of(recorder) == @options
     invariant if @keeps_up() { not has_overflowed }
 
     if turn.asks_for_marker { recorder.mark() }

@@ -188,9 +188,7 @@ pub fn Decoder.next(edit self) -> Piece? fails DecodeError {
     == old @given + if succeeds and result is some(piece) { [part_of(piece)] } else { [] }
   claim @scanner.received() == (old @scanner).received() and @is_closed == old @is_closed
   claim identical(@program, old @program)
-  claim if (old self).is_sound() { @is_sound() and @given.is_prefix_of(@whole().closed()) } by {
-    @read_comes_first()
-  }
+  claim if (old self).is_sound() { @is_sound() and @given.is_prefix_of(@whole().closed()) }
 
   claim if (old self).is_sound() and succeeds and result is none {
     @read() == @whole() and @given == if @is_closed { @whole().closed() } else { @whole().parts }
@@ -204,7 +202,6 @@ pub fn Decoder.next(edit self) -> Piece? fails DecodeError {
 
   loop {
     invariant @given == old @given and @work_left() <= (old self).work_left()
-    invariant @scanner.received() == (old @scanner).received()
     invariant if (old self).is_sound() {
       @is_sound() and @read().refusals == (old self).read().refusals
     }
@@ -225,7 +222,6 @@ pub fn Decoder.next(edit self) -> Piece? fails DecodeError {
     found = @scanner.next() else break
     proof found_come_first(@scanner)
     prove @read() == earlier.after(@program, found.segment.contents())
-    proof unfold earlier.after(@program, found.segment.contents())
     if @accept(found) is some(gap) { return @give(:gap(gap)) }
   }
 

@@ -136,19 +136,12 @@ pub fn Writer.start(
   from = out.size
   out.push(marker_byte)
   put_wide(edit out, position.address, 5)
-  spec address_bytes = out[from + 1..]
   put_wide(edit out, u64(position.step), 9)
-  spec step_bytes = out[from + 6..]
   put_wide(edit out, fingerprint, 5)
-  spec fingerprint_bytes = out[from + 15..]
   put_wide(edit out, u64(number), 2)
   spec marker = Marker { start: position, fingerprint, number }
   spec written = out[from..]
-  prove written[1..6] == address_bytes and written[6..15] == step_bytes
-  prove written[15..20] == fingerprint_bytes and written[20..22] == out[from + 20..]
-  prove marker_of(written) == marker by { unfold marker_of(written) }
-  prove written[..marker_size] == written
-  proof unfold is_open_segment(written, marker, Reading { address: position.address })
+  prove marker_of(written) == marker
   Writer {
     bytes_wanted,
     checksum: crc32(0, out[from..]),
@@ -241,18 +234,14 @@ pub fn Writer.end(edit self, edit out: List<u8>, steps: SegmentStep, ending: End
   }
 
   if @branch_count > 0 { @put_branches(edit out) }
-  prove if (old self).is_sound() { @sent == (old self).packets().padded() }
   from = out.size
   put_wide(edit out, u64(steps), 3)
-  spec step_bytes = out[from..]
   put_wide(edit out, u64(Int(ending)), 1)
   spec checked = out[from..]
   put_wide(edit out, crc32(@checksum, out[from..]), 5)
-  spec checksum_bytes = out[from + 4..]
   out.push(seal_byte)
   proof if (old self).can_end(steps) {
     seal = out[from..]
-    prove seal[..3] == step_bytes and seal[..4] == checked and seal[4..9] == checksum_bytes
     crc32_of_concatenation(0, @written, checked)
     adds_seal(@written, @reading(), seal, Contents {
       marker: @marker,
@@ -260,8 +249,6 @@ pub fn Writer.end(edit self, edit out: List<u8>, steps: SegmentStep, ending: End
       steps,
       ending,
     })
-
-    prove @written + seal == old @written + out[old out.size..]
   }
 }
 
@@ -316,10 +303,7 @@ pub fn read_segment(bytes: [u8]) -> Segment? {
   claim if result is some(segment) { segment.start.step + segment.steps <= Int.max_value() }
   claim contents_of(bytes) == if result is some(segment) { segment.contents() } else { none }
 
-  proof {
-    unfold contents_of(bytes)
-    if bytes.size >= marker_size { unfold marker_of(bytes[..marker_size]) }
-  }
+  proof if bytes.size >= marker_size { unfold marker_of(bytes[..marker_size]) }
 
   if not (marker_size + seal_size <= bytes.size <= max_segment_size) { return none }
   if bytes[0] != marker_byte or bytes[bytes.size - 1] != seal_byte { return none }
@@ -342,13 +326,6 @@ pub fn read_segment(bytes: [u8]) -> Segment? {
   spec opened = segment
   prove marker_of(bytes[..marker_size]) == segment.contents().marker
   while at < packets.size {
-    invariant segment == Segment {
-      ..opened,
-      branches: segment.branches,
-      targets: segment.targets,
-      detours: segment.detours,
-    }
-
     invariant at <= packets.size and after <= steps
     invariant Reading { address: opened.start.address }.to_end(packets)
       == Reading { at, address, after, packets: segment.contents().packets }.to_end(packets)

@@ -147,11 +147,8 @@ fn blocks_of(flows: [Flow]) -> List<Block> {
   var blocks = List.filled(flows.size, Block { size: 1, exit: :onward })
   var end = flows.size, exit = Flow.onward
   for at, flow in reverse flows {
-    invariant at <= end <= flows.size and blocks.size == flows.size
     invariant every inside in at..end - 1 { flows[inside] is :onward }
     invariant exit == if at < end { flows[end - 1] } else { :onward }
-    invariant at < end or at == flows.size
-    invariant every done in at..flows.size { is_block_at(flows, done, blocks[done]) }
 
     if flow is not :onward { (end, exit) = (at + 1, flow) }
     blocks[at] = Block { size: u32(end - at), exit }

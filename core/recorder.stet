@@ -94,7 +94,6 @@ pub type Recorder {
 // For other modules' claims. As methods, these would be part of the package's interface.
 pub spec fn recording_of(recorder: Recorder) -> Recording { recorder.recording }
 pub spec fn drained_from(recorder: Recorder) -> [u8] { recorder.drained }
-pub spec fn options_of(recorder: Recorder) -> Options { recorder.options }
 pub spec fn program_of(recorder: Recorder) -> Program { recorder.program }
 
 // The run has gone on to `run`, and the recorder has noted whether it's dropping the path.
@@ -111,6 +110,7 @@ pub fn Recorder.new(program: Program, address: Address, options: Options = Optio
     and result.drained == []
     and identical(result.program, program)
 
+  // A run in which nothing has happened needs no segments.
   proof starts_valid(program, address)
   var recorder = Recorder {
     program,
@@ -190,8 +190,7 @@ pub inline fn Recorder.ran(edit self, next: Address) fails ImpossibleStep {
     spec (before, earlier) = (@buffer, segment)
     segment.ran(edit @buffer, flow, from + 1, next)
     prove segment.carries_on(earlier, before, @buffer)
-    prove segment.draft() == earlier.draft().ran(@program, from, next) by { cases flow }
-    prove @buffer[@sent..] == before[@sent..] + @buffer[before.size..]
+    prove segment.draft() == earlier.draft().ran(@program, from, next)
   }
 
   @position.step = @position.step.checked_add(1) else panic("no run has 2^63 instructions")
@@ -208,12 +207,8 @@ pub fn Recorder.interrupted(edit self, handler: Address) {
 
   if not @is_ready() { @get_ready() }
   if edit @segment is some(segment) {
-    spec (before, earlier) = (@buffer, segment)
     segment.predictor.push(@position.address)
     segment.detour(edit @buffer, :interrupt, handler)
-    prove segment.carries_on(earlier, before, @buffer)
-    prove segment.draft() == earlier.draft().interrupted(@position.address, handler)
-    prove @buffer[@sent..] == before[@sent..] + @buffer[before.size..]
   }
 
   @position.address = handler
@@ -281,7 +276,6 @@ proof fn Recorder.seals(self, ending: Ending, seal: [u8]) {
   }
 
   if @segment is some(segment) {
-    unfold @recording.is_valid(@program)
     ends_validly(@recording, @program, ending)
     if is_segment(segment.writer.written + seal, segment.draft().sealed(ending)) {
       intact_segment_is_found(

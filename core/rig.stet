@@ -42,9 +42,6 @@ pub fn record(edit machine: Machine, max_steps: Size, rig: Rig) -> List<u8> {
   var recorder = Recorder.new(machine.program, machine.address, rig.options), trace = List<u8>()
   var since_interrupt = 0, since_byte = 0
   for steps in 0..max_steps {
-    invariant identical(machine.program, (old machine).program)
-      and identical(program_of(recorder), machine.program)
-    invariant history_of(old machine).is_prefix_of(history_of(machine))
     invariant recording_of(recorder).run == run_since(old machine, machine)
     invariant recorder.position == Position { step: steps, address: machine.address }
     invariant drained_from(recorder) == trace

@@ -85,13 +85,6 @@ pub fn Scanner.next(edit self) -> Found? {
   while @bytes[@searched..].find(seal_byte) is some(distance) {
     invariant @received() == (old self).received() and @found() == (old self).found()
     invariant @bytes == old @bytes and @searched >= old @searched
-    invariant every at in @start..@searched { @bytes[at] != seal_byte }
-    invariant every at in @start + 1..@searched { @bytes[at] != marker_byte }
-    invariant if @start < @searched {
-      @bytes[@start] == marker_byte
-    } else {
-      is_between_segments(@done)
-    }
 
     (start, end) = (@start, @searched + distance + 1)
     proof next_seal_adds(@done, @bytes[start..end])
@@ -122,6 +115,8 @@ fn Scanner.skip_stray_bytes(edit self) {
   spec skipped = @bytes[old @start..@start]
   proof only_seals_add(@done, @bytes[old @start..])
   proof only_seals_add(@done, skipped)
+
+  // What's skipped has no marker that a later seal could still reach.
   proof if @start == @searched { stray_bytes_begin_nothing(@done, skipped) }
   @done = proof_only(@done + skipped)
 }

@@ -81,8 +81,6 @@ internal fn walk(program: Program, segment: Segment) -> (Stretch, Position)? {
   var stretch = Stretch { first_step, addresses: List.filled(segment.steps + lanes, u32(0)) }
   var cursor = Cursor { address: segment.start.address }, predictor = Predictor.new()
   for count, detour in segment.detours {
-    invariant stretch.first_step == first_step and stretch.addresses.size == segment.steps + lanes
-    invariant cursor.steps <= segment.steps
     invariant through_detours(program, segment.start, packets, count) == Progress {
       start: segment.start,
       place: cursor.place(predictor, stretch.addresses),
@@ -91,7 +89,6 @@ internal fn walk(program: Program, segment: Segment) -> (Stretch, Position)? {
     }
 
     proof detours_come_in_time(program, segment.start, packets, count + 1)
-    spec before = cursor.place(predictor, stretch.addresses)
     if detour.after > segment.steps { return none }
     cursor =
       try advance(program, segment, cursor, detour.after, edit predictor, edit stretch.addresses)
@@ -103,7 +100,6 @@ internal fn walk(program: Program, segment: Segment) -> (Stretch, Position)? {
       returns: stretch.returns,
     }
 
-    prove before.run_to(program, packets, detour.after) == reached.place
     prove through_detours(program, segment.start, packets, count + 1)
       == reached.detoured(program, detour)
     match detour.kind {

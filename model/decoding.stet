@@ -102,7 +102,5 @@ pub proof fn later_segments_only_add(program: Program, some_of: [Contents], all:
 
   if some_of.size < all.size {
     later_segments_only_add(program, some_of, all[..all.size - 1])
-  } else {
-    prove some_of == all
   }
 }

@@ -78,9 +78,6 @@ pub proof fn tracks_from_marker(program: Program, run: Run, marker: Marker) {
   require marker.start.step == run.addresses.size, marker.start.address == run.address
   claim Draft { marker }.tracks(program, run)
   claim Draft { marker }.walk(program) == Progress.at(marker.start)
-
-  unfold Draft { marker }.tracks(program, run)
-  unfold run.bears_out(Progress.at(marker.start).path())
 }
 
 pub proof fn tracks_instruction(program: Program, run: Run, draft: Draft, next: Address) {
@@ -91,8 +88,6 @@ pub proof fn tracks_instruction(program: Program, run: Run, draft: Draft, next: 
   claim later.tracks(program, run.ran(program, next))
   claim later.walk(program)?.interrupts == draft.walk(program)?.interrupts
 
-  unfold draft.tracks(program, run)
-  unfold later.tracks(program, run.ran(program, next))
   if draft.walk(program) is some(before) {
     step = Path { first_step: before.step(), addresses: [run.address] }
     stays_true(run, run.ran(program, next), before.path())
@@ -106,20 +101,12 @@ pub proof fn tracks_instruction(program: Program, run: Run, draft: Draft, next: 
         ],
       }
 
-      prove run.ran(program, next).bears_out(listed) by {
-        unfold run.ran(program, next).bears_out(listed)
-      }
-
-      joins_truly(run.ran(program, next), before.path(), listed)
+      // The walk lists this return, and its prediction is the real caller if it has one.
+      prove run.ran(program, next).bears_out(listed)
       prove later.walk(program) is some(after) and after.path() == before.path().then(listed)
     } else {
       walks_on(program, draft, later.packets)
-      prove run.ran(program, next).bears_out(step) by {
-        unfold run.ran(program, next).bears_out(step)
-      }
-
       joins_truly(run.ran(program, next), before.path(), step)
-      prove later.walk(program) is some(after) and after.path() == before.path().then(step)
     }
   }
 }
@@ -137,16 +124,6 @@ pub proof fn tracks_interrupt(program: Program, run: Run, draft: Draft, handler:
   unfold draft.tracks(program, run)
   unfold later.tracks(program, run.interrupted(handler))
   walks_detour(program, draft, Detour { kind: :interrupt, after: draft.steps, to: handler })
-  if draft.walk(program) is some(before) {
-    listed = Path { first_step: before.step(), interrupts: [interrupt] }
-    stays_true(run, run.interrupted(handler), before.path())
-    prove run.interrupted(handler).bears_out(listed) by {
-      unfold run.interrupted(handler).bears_out(listed)
-    }
-
-    joins_truly(run.interrupted(handler), before.path(), listed)
-    prove later.walk(program) is some(after) and after.path() == before.path().then(listed)
-  }
 }
 
 // More bits and targets leave the walk so far as it was, and steer its next instruction.
@@ -176,12 +153,6 @@ proof fn walks_detour(program: Program, draft: Draft, detour: Detour) {
   spec steps = draft.steps + Int(detour.kind is :unpredicted_return)
   claim if draft.walk(program) is some(before) {
     walked(program, draft.marker.start, packets, steps) == before.detoured(program, detour)
-  }
-
-  count = draft.packets.detours.size
-  same_detours(program, draft.marker.start, draft.packets, packets, count)
-  if through_detours(program, draft.marker.start, packets, count) is some(from) {
-    same_run(program, from.place, draft.packets, packets, draft.steps)
   }
 }
 

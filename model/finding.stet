@@ -25,20 +25,14 @@ pub spec fn is_between_segments(bytes: [u8]) -> Bool {
 pub proof fn later_bytes_lose_nothing(before: [u8], more: [u8]) {
   claim segments_in(before).is_prefix_of(segments_in(before + more))
 
-  if more.size > 0 {
-    later_bytes_lose_nothing(before, more[..more.size - 1])
-    prove (before + more)[..before.size + more.size - 1] == before + more[..more.size - 1]
-  }
+  if more.size > 0 { later_bytes_lose_nothing(before, more[..more.size - 1]) }
 }
 
 pub proof fn only_seals_add(before: [u8], more: [u8]) {
   require not more.has(seal_byte)
   claim segments_in(before + more) == segments_in(before)
 
-  if more.size > 0 {
-    only_seals_add(before, more[..more.size - 1])
-    prove (before + more)[..before.size + more.size - 1] == before + more[..more.size - 1]
-  }
+  if more.size > 0 { only_seals_add(before, more[..more.size - 1]) }
 }
 
 // The bytes up to the next seal can be searched by themselves.
@@ -48,31 +42,13 @@ pub proof fn next_seal_adds(before: [u8], more: [u8]) {
   claim segments_in(before + more) == segments_in(before) + segment_ending(more)
   claim is_between_segments(before + more)
 
-  whole = before + more
   only_seals_add(before, more[..more.size - 1])
-  prove whole[..whole.size - 1] == before + more[..more.size - 1]
-  prove whole[whole.size - 1] == seal_byte
-  if more.find_last(marker_byte) is some(start) {
-    prove whole[before.size + start] == marker_byte
-    prove whole.find_last(marker_byte) == before.size + start
-    prove whole[before.size + start..] == more[start..]
-    prove whole[before.size + start..whole.size - 1] == more[start..more.size - 1]
-  } else {
-    prove whole.find_last(marker_byte) == before.find_last(marker_byte)
-    prove segment_ending(whole) == []
-  }
 }
 
 // A segment whose bytes arrive intact is found, whatever came before it.
 pub proof fn intact_segment_is_found(before: [u8], bytes: [u8], contents: Contents) {
   require is_segment(bytes, contents)
   claim segments_in(before + bytes) == segments_in(before) + [contents]
-
-  prove every at in 1..bytes.size - 1 {
-    bytes[at] == bytes[1..bytes.size - 1][at - 1] and bytes[at] < 0xfe
-  }
-
-  prove bytes.find_last(marker_byte) == 0
 
   next_seal_adds(before, bytes)
 }
@@ -85,25 +61,13 @@ pub proof fn stray_bytes_begin_nothing(before: [u8], more: [u8]) {
   }
 
   claim is_between_segments(before + more)
-
-  whole = before + more
-  if more.find_last(marker_byte) is some(start) {
-    prove whole[before.size + start] == marker_byte
-    prove whole.find_last(marker_byte) == before.size + start
-  } else {
-    prove whole.find_last(marker_byte) == before.find_last(marker_byte)
-    if before.find_last(marker_byte) is some(start) {
-      prove whole[start..] == before[start..] + more
-    }
-  }
 }
 
 pub proof fn is_found_anywhere(bytes: [u8], from: Int, to: Int, contents: Contents) {
   require 0 <= from <= to <= bytes.size, is_segment(bytes[from..to], contents)
   claim segments_in(bytes).has(contents)
 
+  // It's found when its seal arrives, and stays found.
   intact_segment_is_found(bytes[..from], bytes[from..to], contents)
   later_bytes_lose_nothing(bytes[..from] + bytes[from..to], bytes[to..])
-  prove bytes[..from] + bytes[from..to] + bytes[to..] == bytes
-  prove segments_in(bytes)[segments_in(bytes[..from]).size] == contents
 }

@@ -123,9 +123,7 @@ pub proof fn true_segments_are_shown(segments: [Contents], program: Program, run
   require are_true_to(segments, program, run), are_in_order(segments)
 
   spec read = decoding(program, segments)
-  claim read.refusals == 0 and read.step <= run.addresses.size by {
-    decodes_in_order(segments, program, run, 0)
-  }
+  claim read.refusals == 0 and read.step <= run.addresses.size
 
   claim every step in 0..run.addresses.size {
     if any segment in segments { segment.has_step(step) } {
@@ -149,7 +147,6 @@ proof fn decodes_in_order(segments: [Contents], program: Program, run: Run, step
 
   if segments.last() is some(last) {
     decodes_in_order(segments[..segments.size - 1], program, run, step)
-    unfold decoding(program, segments[..segments.size - 1]).after(program, last)
   }
 }
 
@@ -177,7 +174,6 @@ proof fn decodes_consecutively(segments: [Contents], program: Program) {
 
   if segments.last() is some(last) {
     decodes_consecutively(segments[..segments.size - 1], program)
-    unfold decoding(program, segments[..segments.size - 1]).after(program, last)
   }
 }
 
@@ -203,10 +199,7 @@ proof fn decodes_truly(segments: [Contents], program: Program, run: Run) {
   claim invents_nothing(read.parts, run) and paths_meet(read.parts)
   claim if read.parts.last() is some(:ran(path)) { path.end_step() == read.step }
 
-  if segments.last() is some(last) {
-    decodes_truly(segments[..segments.size - 1], program, run)
-    unfold decoding(program, segments[..segments.size - 1]).after(program, last)
-  }
+  if segments.last() is some(last) { decodes_truly(segments[..segments.size - 1], program, run) }
 }
 
 proof fn joins_all_truly(parts: [Part], run: Run) {
@@ -219,6 +212,8 @@ proof fn joins_all_truly(parts: [Part], run: Run) {
   if parts.last() is some(last) {
     earlier = parts[..parts.size - 1]
     joins_all_truly(earlier, run)
+
+    // Two true paths that meet make one.
     if last is :ran(more) and joined(earlier).last() is some(:ran(path)) {
       joins_truly(run, path, more)
     }

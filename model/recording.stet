@@ -109,9 +109,6 @@ pub spec fn Recording.is_complete(self, program: Program) -> Bool {
 
 pub proof fn starts_valid(program: Program, address: Address) {
   claim Recording { run: Run { address } }.is_valid(program)
-
-  unfold Recording { run: Run { address } }.is_valid(program)
-  unfold Run { address }.bears_out(Path { first_step: 0 })
 }
 
 pub spec fn Recording.opened(self, program: Program) -> Recording {
@@ -126,8 +123,7 @@ pub proof fn opens_validly(recording: Recording, program: Program) {
   require recording.is_valid(program), recording.draft is none
   claim recording.opened(program).is_valid(program)
 
-  unfold recording.is_valid(program)
-  unfold recording.opened(program).is_valid(program)
+  // The marker has the full position, so a walk from it starts in the right place.
   tracks_from_marker(program, recording.run, recording.marker(program))
 }
 
@@ -150,8 +146,6 @@ pub proof fn runs_validly(recording: Recording, program: Program, next: Address)
   spec later = recording.ran(program, next)
   claim later.is_valid(program)
 
-  unfold recording.is_valid(program)
-  unfold later.is_valid(program)
   past_stays_true(recording, program, later.run)
   if recording.draft is some(draft) { tracks_instruction(program, recording.run, draft, next) }
 }
@@ -171,23 +165,18 @@ pub proof fn interrupts_validly(recording: Recording, program: Program, handler:
   spec later = recording.interrupted(handler)
   claim later.is_valid(program)
 
-  unfold recording.is_valid(program)
-  unfold later.is_valid(program)
   past_stays_true(recording, program, later.run)
   if recording.draft is some(draft) { tracks_interrupt(program, recording.run, draft, handler) }
 }
 
+// What was true of the run is still true when more has happened.
 proof fn past_stays_true(recording: Recording, program: Program, run: Run) {
   require recording.is_valid(program), run.follows(recording.run)
   claim every segment in recording.sealed { is_true_to(segment, program, run) } by {
     unfold recording.is_valid(program)
-    if walk_of(program, segment) is some(end) { stays_true(recording.run, run, end.path()) }
   }
 
-  claim recording.has_overflowed or run.bears_out(recording.shown) by {
-    unfold recording.is_valid(program)
-    if not recording.has_overflowed { stays_true(recording.run, run, recording.shown) }
-  }
+  claim recording.has_overflowed or run.bears_out(recording.shown)
 }
 
 pub spec fn Recording.ended(self, program: Program, ending: Ending) -> Recording {
@@ -258,12 +247,6 @@ proof fn joins_on(parts: [Part], shown: Path, more: Path, run: Run) {
   spec longer = parts + parts_for(more)
   claim joined(longer) == parts_for(shown.then(more))
   claim joined(longer + [:end(run.position())]) == joined(longer) + [:end(run.position())]
-
-  prove if shown.addresses.is_empty() { shown.returns.is_empty() } by {
-    unfold run.bears_out(shown)
-  }
-
-  prove if more.addresses.is_empty() { more.returns.is_empty() } by { unfold run.bears_out(more) }
 }
 
 // The bytes are a whole trace of this recording.

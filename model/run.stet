@@ -109,16 +109,9 @@ pub spec fn Run.follows(self, earlier: Run) -> Bool {
 pub proof fn stays_true(earlier: Run, later: Run, path: Path) {
   require later.follows(earlier), earlier.bears_out(path)
   claim later.bears_out(path)
-
-  unfold earlier.bears_out(path)
-  unfold later.bears_out(path)
 }
 
 pub proof fn joins_truly(run: Run, path: Path, more: Path) {
   require run.bears_out(path), run.bears_out(more), more.first_step == path.end_step()
   claim run.bears_out(path.then(more))
-
-  unfold run.bears_out(path)
-  unfold run.bears_out(more)
-  unfold run.bears_out(path.then(more))
 }

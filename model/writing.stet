@@ -23,12 +23,6 @@ pub proof fn short_moves(bytes: [u8], at: Int, other: [u8], to: Int) {
   claim if short_at(bytes, at) is some((number, end)) and appears_at(other, bytes[at..end], to) {
     short_at(other, to) == (number, to + end - at)
   }
-
-  unfold short_at(bytes, at)
-  unfold short_at(other, to)
-  if short_at(bytes, at) is some((_, end)) and appears_at(other, bytes[at..end], to) {
-    prove other[to + 1..to + end - at] == bytes[at + 1..end]
-  }
 }
 
 // So does a packet.
@@ -38,10 +32,6 @@ proof fn packet_moves(read: Reading, bytes: [u8], other: [u8], at: Int) {
   }
 
   short_moves(bytes, read.at, other, at)
-  short_moves(bytes, read.at + 1, other, at + 1)
-  if short_at(bytes, read.at + 1) is some((_, middle)) {
-    short_moves(bytes, middle, other, at + middle - read.at)
-  }
 }
 
 proof fn reads_on(read: Reading, bytes: [u8], more: [u8]) {
@@ -68,15 +58,10 @@ pub proof fn adds_packet(
   require next.at == read.at + out.size - from
   claim is_open_segment(bytes + out[from..], marker, next)
 
-  unfold is_open_segment(bytes, marker, read)
-  unfold is_open_segment(bytes + out[from..], marker, next)
   longer = bytes[marker_size..] + out[from..]
   reads_on(Reading { address: marker.start.address }, bytes[marker_size..], out[from..])
-  packet_moves(Reading { ..read, at: from }, out, longer, read.at)
   prove read.next(longer) == next
   prove read.to_end(longer) == next
-  prove (bytes + out[from..])[marker_size..] == longer
-  prove (bytes + out[from..])[..marker_size] == bytes[..marker_size]
 }
 
 pub proof fn adds_seal(bytes: [u8], read: Reading, seal: [u8], contents: Contents) {
@@ -86,15 +71,4 @@ pub proof fn adds_seal(bytes: [u8], read: Reading, seal: [u8], contents: Content
   require bytes.size + seal_size <= max_segment_size, read.after <= contents.steps
   require contents.marker.start.step + contents.steps <= Int.max_value()
   claim is_segment(bytes + seal, contents)
-
-  whole = bytes + seal
-  unfold is_open_segment(bytes, contents.marker, read)
-  unfold marker_of(bytes[..marker_size])
-  unfold contents_of(whole)
-  prove whole[..marker_size] == bytes[..marker_size]
-  prove whole[marker_size..bytes.size] == bytes[marker_size..]
-  prove whole[bytes.size..bytes.size + 3] == seal[..3]
-  prove whole[bytes.size + 4..bytes.size + 9] == seal[4..9]
-  prove whole[..bytes.size + 4] == bytes + seal[..4]
-  prove every at in 0..9 { seal[at] < 0x80 }
 }
