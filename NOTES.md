@@ -9,6 +9,10 @@
 - **Does "always recorded" reach a return that happens during an overflow?** It's taken not to,
   since the recorder never stalls the machine. Such a return is inside a marked gap. A caller who
   can stall loses nothing by draining the buffer before each step.
+- **Should `max_steps` limit the time that a forged trace takes?** It's taken to limit just the path
+  that's returned. A forged segment of 33 bytes can be walked for 2^20 instructions before it's
+  found not to fit the code, and is then dropped without counting. A thousand of them took 5 s.
+  Until that's decided, limit the size of a trace that may be hostile.
 
 ## Rules that must always hold
 1. An unbroken trace decodes to exactly the instructions that ran, in order.

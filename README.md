@@ -72,25 +72,54 @@ about 2. It has checked a run of 4.4 billion instructions, at half a bit each, i
 
 ## What's proved
 
-- **Unexpected returns.** For a return that goes anywhere but the predicted address, the recorder
-  writes a packet with that address, unless the return falls in an overflow's gap. A predicted one
-  adds nothing, unless a marker or a seal is due. The predictor gives back its newest 32 addresses,
-  newest first. That it's given the right ones, at calls and interrupts, is only tested.
-- **The buffer.** It never holds more than `buffer_size` unsent bytes, and draining takes the oldest,
-  unchanged. An instruction or interrupt that finds it empty never overflows it.
-- **Packets.** A shortened address reads back as it was written, and no branch, target, interrupt or
-  return packet has a byte that could be taken for a marker.
-- **Gaps.** The pieces from `Decoder.next` follow on from one another, with no step skipped or given
-  twice. That the steps are numbered as they really ran is only tested.
-- **Bad input.** No trace can make `Decoder.next` panic, or make it or `decode` loop forever, short
-  of running out of memory.
+proved.stet states the promises from end to end, on the real calls. They compare the result with a
+`Run` (model/run.stet), which is a plain list of what happened. The rest of model/ says what a trace
+means, and the code in core/ is proved to agree with it. The proofs suppose that memory doesn't run
+out.
+
+- **The round trip.** If the recorder never overflows and its trace arrives unchanged, `decode`
+  gives exactly the instructions and interrupts that happened, with no gap, and then the end. That
+  holds for any program, options and timing of the port, whether you use `record` or drive a
+  `Recorder`, as long as `max_steps` allows the run. There's no overflow if the buffer is emptied
+  before each instruction and interrupt.
+- **Nothing is invented.** Whatever is lost, garbled, repeated or reordered, each instruction,
+  interrupt, return and end that's shown really happened, at that step. This has one condition: each
+  segment that arrives with a right checksum is one that the recorder wrote for this run. A forgery
+  or a second run breaks it, and so does damage that gets past the CRC-32.
+- **Resuming.** Under that condition, and if no segment is repeated or out of order, every
+  instruction of a segment that arrives intact is shown, whatever bytes are around it. An overflow
+  costs only the instructions that ran during it, and it ends once the buffer has been emptied.
+- **Gaps.** For any bytes, the pieces follow on from one another with no step skipped or given
+  twice, and the last is the end, or a gap of unknown length.
+- **Unexpected returns.** Under the same condition, a stretch lists each of its returns that didn't
+  go back to the call or interrupt that it belonged to, with where it went. If it gives a
+  `predicted` address, that's the real caller's.
+- **Streaming.** However the bytes are cut up, a `Decoder` gives the pieces that `decode` does,
+  before their stretches are joined, and gives each as soon as its seal has arrived. That doesn't
+  cover a `push` after `close`.
+- **Cost.** Unless a marker or a seal is due, a conditional branch takes one of a byte's seven bits,
+  and straight code, direct jumps and calls, and predicted returns take nothing.
+- **The buffer.** It never holds more than `buffer_size` unsent bytes, and draining takes the
+  oldest, unchanged. The recorder refuses just the steps that the code can't take, and then changes
+  nothing.
+- **Bad input.** No trace can make `decode` or a `Decoder` loop forever or panic, apart from a check
+  in `push` that the stream is under 2^56 bytes. If you call `next` until it returns none before
+  each `push`, a `Decoder` holds at most the new chunk and about 32 MiB of earlier bytes, which is
+  twice the longest segment, however many stray ones come.
 
 ## What's only tested
 
-- An unbroken trace decodes to exactly the instructions and interrupts that happened. That's tried
-  on random programs and paths and on the machine itself, and the fast walk is compared with a plain
-  one.
-- After overflow or damage, decoding resumes at the next marker, loses no more than it has to, and
-  shows nothing that didn't run.
+- The checksum catches damage. Tests lose each run of bytes and flip each bit of a sample segment,
+  and damage random traces.
+- Markers come at the interval, `mark()` writes one if there's room, and the buffer overflows no
+  sooner than NOTES.md says.
 - With the default options, a branch costs under 1.2 bits, markers included.
-- The machine's instructions do what their names say, and `decode` joins stretches correctly.
+- After a loss, a stretch has all of its interrupts, a gap has the right cause, and a run that
+  overflowed still has its end.
+- A fingerprint tells programs apart, an error gives the right offset, and `decode` refuses a path
+  that's longer than `max_steps`.
+- The machine's instructions do what their names say, and `record` keeps its timer's and its port's
+  periods. It's proved only that the machine goes where its code can lead.
+
+Nothing limits the time that a forged trace takes, except that it's in proportion to its size.
+NOTES.md has the figures.
