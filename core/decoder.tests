@@ -41,6 +41,10 @@ fn ran(first_step: Step, addresses: [Address]) -> Piece {
   :ran(Stretch { first_step, addresses: copy addresses })
 }
 
+fn only_interrupt(from: Address, handler: Address) -> Piece {
+  :ran(Stretch { first_step: 0, addresses: [], interrupts: [Interrupt { step: 0, from, handler }] })
+}
+
 fn damage(first_step: Step, steps: Step?) -> Piece {
   :gap(Gap { first_step, steps, cause: :damage })
 }
@@ -102,11 +106,25 @@ test "a lost segment is a gap, even if all it had was an interrupt that led nowh
 
   trace = trace_of(recorder)
   [a, b, c] = trace.split_inclusive(0xfe) else panic("there are three")
-  interrupt = Interrupt { step: 0, from: 100, handler: 100 }
-  interrupted = Piece.ran(Stretch { first_step: 0, addresses: [], interrupts: [interrupt] })
+  interrupted = only_interrupt(100, 100)
   still_there = Piece.end(Position { step: 0, address: 100 })
   expect pieces_of(concat([b, c])) == [damage(0, 0), interrupted, still_there]
   expect pieces_of(concat([a, c])) == [interrupted, damage(0, 0), still_there]
+}
+
+test "a segment with only an interrupt isn't shown twice, or after a later one" {
+  var recorder = Recorder.new(countdown(), 100)
+  for handler in [u32(101), 102] {
+    recorder.interrupted(handler)
+    recorder.mark()
+  }
+
+  trace = trace_of(recorder)
+  [a, b, c] = trace.split_inclusive(0xfe) else panic("there are three")
+  (outer, inner) = (only_interrupt(100, 101), only_interrupt(101, 102))
+  in_handler = Piece.end(Position { step: 0, address: 102 })
+  expect pieces_of(concat([a, a, b, c])) == [outer, damage(0, 0), inner, in_handler]
+  expect pieces_of(concat([b, a, c])) == [damage(0, 0), inner, damage(0, 0), in_handler]
 }
 
 test "segment numbers wrap without a gap" {
