@@ -1,10 +1,11 @@
 // The package's promises, tried through its public names on random runs.
 
-import branchtrace { Gap, Options, Piece, Program, Recorder, decode }
+import branchtrace { Decoder, Gap, Options, Piece, Program, Recorder, decode }
 import random
 import ./runs { Run }
 
 type Interval = Int where 1 <= it <= 200
+type ShortInterval = Int where 1 <= it <= 8  // Many segments then have nothing but interrupts.
 
 // Returns a run of 1,000 events, and its trace. The buffer is the smallest, but the port keeps up.
 fn recorded(seed: u32, marker_interval: Interval) -> (Run, List<u8>) {
@@ -75,6 +76,47 @@ test "damage costs just the segments that it touches, and nothing is invented" (
       for step in starts[at]..starts[at + 1] { expect has_step(pieces, step) }
     }
   }
+}
+
+// What a Decoder gives a caller who carries on after each segment that it refuses.
+fn accepted(program: Program, trace: [u8]) -> List<Piece> {
+  var decoder = Decoder.new(program), pieces = List<Piece>()
+  decoder.push(trace)
+  decoder.close()
+  loop {
+    piece = decoder.next() catch :another_run(_) { continue }
+    pieces.push(piece else return pieces)
+  }
+}
+
+test "nothing is invented when segments are lost, repeated and reordered" (
+  seed: u32,
+  marker_interval: ShortInterval,
+) {
+  (run, trace) = recorded(seed, marker_interval)
+  segments = trace.split_inclusive(0xfe)
+  var rng = random.stream(seed, 1), arrived = List<u8>()
+  for at in 0..segments.size {
+    for _ in 0..rng.below(3) { arrived.extend(segments[max(at - rng.below(4), 0)]) }
+  }
+
+  run.truth.expect_agrees_with(accepted(run.program, arrived))
+}
+
+test "segments that come again add nothing to the path, and take nothing from it" (
+  seed: u32,
+  marker_interval: ShortInterval,
+) {
+  (run, trace) = recorded(seed, marker_interval)
+  segments = trace.split_inclusive(0xfe)
+  var rng = random.stream(seed, 1), arrived = List<u8>()
+  for at, segment in segments {
+    arrived.extend(segment)
+    if rng.chance(0.5) { arrived.extend(segments[max(at - rng.below(4), 0)]) }
+  }
+
+  expect accepted(run.program, arrived).filter(piece => piece is not :gap(Gap { steps: 0, .. }))
+    == accepted(run.program, trace)
 }
 
 test "a slow port loses just what ran during an overflow, and says so" (

@@ -84,16 +84,22 @@ pub fn Run.advance(edit self, edit recorder: Recorder) {
   recorder.ran(next) catch error { panic("{error}") }
 }
 
-// Expects the pieces to account for every step in order, and to say nothing that didn't happen.
+// Expects the pieces to account for every step in order, and to say nothing that didn't happen. The
+// interrupts have to be the real ones, in their order, with at most some left out.
 pub fn Truth.expect_agrees_with(self, pieces: [Piece]) {
-  var step = 0
+  var step = 0, interrupts_passed = 0
   for at, piece in pieces {
     expect (at == pieces.size - 1) == (piece is :end(_) or piece is :gap(gap) and gap.steps is none)
     match piece {
       :ran(stretch) => {
         end = step + stretch.addresses.size
         expect stretch.first_step == step and stretch.addresses == @addresses[step..end]
-        expect stretch.interrupts.all(interrupt => @interrupts.has(interrupt))
+        for interrupt in stretch.interrupts {
+          skipped = @interrupts[interrupts_passed..].find(interrupt)
+            else panic("an interrupt is shown twice or out of order, or never happened")
+          interrupts_passed += skipped + 1
+        }
+
         expect stretch.interrupts.filter(interrupt => step < interrupt.step < end)
           == @interrupts.filter(interrupt => step < interrupt.step < end)
         expect @stray_returns.all(stray => {
