@@ -29,8 +29,10 @@
 - A `halt` counts as having run. An instruction that faults doesn't, and the path's end is its
   address, even if that's outside the code.
 - A run that finishes during an overflow still reports its last address and its number of steps.
-- A gap has 0 steps if only interrupts were lost. Its cause is whatever began it, and a capture that
-  starts late or is cut off counts as damage.
+- A gap has 0 steps if only interrupts can be missing. Its cause is whatever began it, and a capture
+  that starts late or is cut off counts as damage.
+- A segment with no instructions that comes again, or after a later one, gives a gap of 0 steps in
+  place of its interrupts. Segment numbers wrap, so "later" means by 1 to 8,192.
 - Stray bytes between a seal and a marker, or at either end of a trace, are ignored.
 - A `marker_interval` over 2^24 bytes counts as 2^24, and a longer segment counts as damage.
 - Decoding fails if the trace is of code with another base or other control flow. Code that differs

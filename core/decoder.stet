@@ -4,7 +4,9 @@ must only panic explicitly
 
 import ../model/decoding { Decoding, Part, decoding, decoding_of, joined, later_segments_only_add }
 import ../model/finding { segments_in }
-import ./packets { Ending, Position, Segment, SegmentNumber, Step, max_segment_size, number_after }
+import ./packets {
+  Ending, Position, Segment, SegmentNumber, Step, is_later, max_segment_size, number_after,
+}
 import ./program { Address, Program }
 import ./scanner { Found, Scanner, found_come_first, trace_is_too_long }
 import ./walk { Stretch, path_of, walk }
@@ -269,14 +271,28 @@ fn Decoder.accept(edit self, found: Found) -> Gap? fails DecodeError {
   // Going on would join two runs into a path that neither took.
   if @has_ended or segment.start.step < @step { fail :another_run(found.offset) }
 
+  // Numbers wrap, so a segment that seems to be behind may really be far ahead. A gap in its place
+  // shows nothing twice, and hides no loss.
+  gap = Gap { first_step: @step, steps: segment.start.step - @step, cause: @gap_cause() }
+  if @seems_behind(segment) { return gap }
+
   // A segment that doesn't fit the code is damaged despite its checksum, so it's left out too.
   (stretch, end) = try walk(@program, segment)
   is_unbroken = @continues_with(segment)
-  gap = Gap { first_step: @step, steps: segment.start.step - @step, cause: @gap_cause() }
   @step = segment.start.step
   @last = LastSegment { number: segment.number, next_address: end.address, ending: segment.ending }
   if not (stretch.addresses.is_empty() and stretch.interrupts.is_empty()) { @waiting = stretch }
   if is_unbroken { none } else { gap }
+}
+
+// Only its number can show that a segment with no instructions has come again, or too late. The
+// one that finishes a run is behind no other.
+fn Decoder.seems_behind(self, segment: Segment) -> Bool {
+  last = @last else return false
+  segment.steps == 0
+    and segment.start.step == @step
+    and segment.ending is not :finished
+    and not is_later(segment.number, last.number)
 }
 
 fn Decoder.continues_with(self, segment: Segment) -> Bool {

@@ -133,6 +133,25 @@ test "segment numbers wrap without a gap" {
   expect pieces_of(trace_of(recorder)) == [:end(Position { step: 0, address: 100 })]
 }
 
+test "after a loss of so many segments that the numbers seem to go back, the path still resumes" {
+  var recorder = Recorder.new(countdown(), 100, Options { buffer_size: 1 << 20 })
+  for _ in 0..9000 {
+    recorder.interrupted(100)
+    recorder.mark()
+  }
+
+  recorder.ran(101)
+  recorder.mark()
+  trace = trace_of(recorder)
+  segments = trace.split_inclusive(0xfe)
+  (again, lost) = (only_interrupt(100, 100), damage(0, 0))
+  rest: List<Piece> = [ran(0, [100]), :end(Position { step: 1, address: 101 })]
+  resumed = each(8192, 8193)
+  between: List<Piece> = if resumed == 8192 { [lost, again] } else { [lost] }
+  expect pieces_of(concat([segments[0], segments[resumed], segments[9000], segments[9001]]))
+    == [again] + between + [lost] + rest
+}
+
 test "a trace of other code is refused" {
   var decoder = Decoder.new(Program.new(100, [:halt, :halt, :halt]))
   decoder.push(concat(["noise", three_segments().flatten()]))

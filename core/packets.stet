@@ -53,11 +53,16 @@ pub const max_segment_size = marker_size + max_marker_interval + max_detour_size
 pub type Step = Int where it >= 0
 pub type SegmentStep = Int where 0 <= it <= max_segment_steps
 
-// Segments are numbered from 0, and wrap. That shows the loss of one that had only interrupts,
-// which the steps wouldn't.
+// Segments are numbered from 0, and wrap. That shows when one with only interrupts is lost,
+// repeated or moved, which the steps wouldn't.
 pub type SegmentNumber = Int where 0 <= it < 1 << 14
 
 pub fn number_after(number: SegmentNumber) -> SegmentNumber { (number + 1) % (1 << 14) }
+
+// Of the other numbers, the half that follow `earlier` count as later than it.
+pub fn is_later(number: SegmentNumber, earlier: SegmentNumber) -> Bool {
+  1 <= (number - earlier).floor_mod(1 << 14) <= 1 << 13
+}
 
 // The instruction at `address` is next, and `step` others have run before it.
 pub data Position { step: Step, address: Address }

@@ -32,6 +32,15 @@ pub spec fn Decoding.leads_to(self, marker: Marker) -> Bool {
     }
 }
 
+// Whether the segment has no instructions, and may belong before the latest one, or be it again.
+pub spec fn Decoding.may_be_past(self, segment: Contents) -> Bool {
+  @last is some(last)
+    and segment.marker.start.step == @step
+    and segment.end_step() == @step
+    and segment.ending is not :finished
+    and (last.number + 16_384 - segment.marker.number) % 16_384 < 8192
+}
+
 pub spec fn Decoding.gap_cause(self) -> GapCause {
   if @last?.ending == :overflowed { :overflow } else { :damage }
 }
@@ -52,8 +61,10 @@ pub spec fn Decoding.after(self, program: Program, segment: Contents) -> Decodin
     return Decoding { ..self, refusals: @refusals + 1 }
   }
 
-  end = walk_of(program, segment) else return self
   missing = Gap { first_step: @step, steps: start.step - @step, cause: @gap_cause() }
+  if @may_be_past(segment) { return Decoding { ..self, parts: @parts + [:gap(missing)] } }
+
+  end = walk_of(program, segment) else return self
   gap: List<Part> = if @leads_to(segment.marker) { [] } else { [:gap(missing)] }
   stop = Position { step: end.step(), address: end.place.address }
   finish: List<Part> = if segment.ending is :finished { [:end(stop)] } else { [] }

@@ -142,7 +142,7 @@ proof fn decodes_in_order(segments: [Contents], program: Program, run: Run, step
   spec read = decoding(program, segments)
   claim read.refusals == 0 and read.step <= run.addresses.size
   claim read.step == (segments.last()?.end_step() else 0)
-    and read.last?.ending == segments.last()?.ending
+    and read.is_finished() == (segments.last()?.ending == :finished)
   claim if any segment in segments { segment.has_step(step) } { shows_step(read.parts, step) }
 
   if segments.last() is some(last) {
