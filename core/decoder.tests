@@ -1,3 +1,4 @@
+import ./packets { Writer, max_segment_steps }
 import ./recorder { Options, Recorder }
 import ./walk { Interrupt }
 
@@ -156,6 +157,22 @@ test "a trace of other code is refused" {
   var decoder = Decoder.new(Program.new(100, [:halt, :halt, :halt]))
   decoder.push(concat(["noise", three_segments().flatten()]))
   expect decoder.next() fails :wrong_program(5)
+}
+
+// Its checksum is right, but only a walk to its very end finds that its branch is never used.
+fn forged_segment(program: Program) -> List<u8> {
+  var bytes = List<u8>()
+  start = Position { step: 0, address: program.base }
+  var writer = Writer.start(edit bytes, start, program.fingerprint, 0, 0)
+  writer.branch(edit bytes, true)
+  writer.end(edit bytes, max_segment_steps, :continued)
+  bytes
+}
+
+test "decoding stops at the first forged segment that doesn't fit the code" {
+  spin = Program.new(0, [:jump(0)])
+  trace = concat(["noise", forged_segment(spin).repeat(100)])
+  expect decode(spin, trace, 10) fails DecodeError.wrong_program(5)
 }
 
 test "a second run is refused, with the offset at which it starts" {
