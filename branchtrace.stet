@@ -14,6 +14,7 @@ import ./core/recorder
 import ./core/rig as rigs
 import ./core/walk
 import ./model/decoding { decoding_of, joined }
+import ./model/finding { segments_in, total_steps }
 
 // The machine and its code.
 pub type Address = program.Address
@@ -73,6 +74,7 @@ pub fn decode(
 
   claim if fails DecodeError(_) { whole.refusals > 0 }
   claim if fails PathTooLong(_) { whole.step > max_steps }
+  claim if succeeds { total_steps(segments_in(trace)) <= max_steps }
 
   decoder.decode(program, trace, max_steps)
 }

@@ -3,9 +3,10 @@
 must only panic explicitly
 
 import ../model/decoding { Decoding, Part, decoding, decoding_of, joined, later_segments_only_add }
-import ../model/finding { segments_in }
+import ../model/finding { segments_in, total_steps }
 import ./packets {
-  Ending, Position, Segment, SegmentNumber, Step, is_later, max_segment_size, number_after,
+  Ending, Position, Segment, SegmentNumber, Step, is_later, max_segment_size, max_segment_steps,
+  number_after,
 }
 import ./program { Address, Program }
 import ./scanner { Found, Scanner, found_come_first, trace_is_too_long }
@@ -70,6 +71,9 @@ pub fn decode(program: Program, trace: [u8], max_steps: Size) -> List<Piece>
   claim if fails DecodeError(_) { whole.refusals > 0 }
   claim if fails PathTooLong(_) { whole.step > max_steps }
 
+  // Every instruction that the trace asks for counts, so `max_steps` limits the work too.
+  claim if succeeds { total_steps(segments_in(trace)) <= max_steps }
+
   var decoder = Decoder.new(program), pieces = List<Piece>(), steps_left = max_steps
   decoder.push(trace)
   decoder.close()
@@ -77,6 +81,7 @@ pub fn decode(program: Program, trace: [u8], max_steps: Size) -> List<Piece>
     invariant decoder.is_sound() and decoder.is_closed and identical(decoder.program, program)
     invariant decoder.scanner.received() == trace and decoder.read().refusals == 0
     invariant parts_of(pieces) == joined(decoder.given) and steps_left >= max_steps - decoder.step
+    invariant decoder.steps_spent() == max_steps - steps_left and steps_left >= 0
     decreases decoder.work_left()
 
     if piece is :ran(stretch) {
@@ -114,6 +119,10 @@ pub data LastSegment { number: SegmentNumber, next_address: Address, ending: End
 // What the segments that it has read stand for, and what all that it has been pushed does.
 spec fn Decoder.read(self) -> Decoding { decoding(@program, @scanner.found()) }
 spec fn Decoder.whole(self) -> Decoding { decoding_of(@program, @scanner.received()) }
+
+// The instructions of every segment that it has read, and of those that aren't waiting.
+spec fn Decoder.steps_read(self) -> Int { total_steps(@scanner.found()) }
+spec fn Decoder.steps_spent(self) -> Int { @steps_read() - (@waiting?.addresses.size else 0) }
 
 // Each call keeps this true, unless bytes are pushed after `close`.
 spec fn Decoder.is_sound(self) -> Bool {
@@ -182,6 +191,13 @@ pub fn Decoder.next(edit self) -> Piece? fails DecodeError {
   // A loop that asks for pieces until there are none comes to an end.
   claim if succeeds and result is not none { 0 <= @work_left() < (old self).work_left() }
 
+  // A call reads at most a segment's worth of instructions, and none in vain unless it fails.
+  claim @steps_read() <= (old self).steps_read() + max_segment_steps
+  claim if succeeds {
+    @steps_spent()
+      == (old self).steps_spent() + if result is some(:ran(next)) { next.addresses.size } else { 0 }
+  }
+
   // With the claim on `push`, this limits the bytes that are held, however many stray ones come.
   claim if succeeds and result is none { @scanner.needed() < max_segment_size }
 
@@ -208,6 +224,8 @@ pub fn Decoder.next(edit self) -> Piece? fails DecodeError {
       @is_sound() and @read().refusals == (old self).read().refusals
     }
 
+    invariant @steps_spent() == (old self).steps_spent()
+    invariant @steps_read() <= (old self).steps_read() + max_segment_steps
     decreases @scanner.unsearched()
 
     if @waiting.take() is some(stretch) {

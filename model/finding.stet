@@ -9,6 +9,9 @@ pub spec fn segments_in(bytes: [u8]) -> [Contents] {
   segments_in(bytes[..bytes.size - 1]) + segment_ending(bytes)
 }
 
+// How many instructions the segments say that they have, which is what it costs to walk them.
+pub spec fn total_steps(segments: [Contents]) -> Int { segments.sum(segment => segment.steps) }
+
 // The segment that the last byte completes, if there's one.
 pub spec fn segment_ending(bytes: [u8]) -> [Contents] {
   start = bytes.find_last(marker_byte) else return []
