@@ -9,10 +9,6 @@
 - **Does "always recorded" reach a return that happens during an overflow?** It's taken not to,
   since the recorder never stalls the machine. Such a return is inside a marked gap. A caller who
   can stall loses nothing by draining the buffer before each step.
-- **Should `max_steps` limit the time that a forged trace takes?** It's taken to limit just the path
-  that's returned. A forged segment of 33 bytes can be walked for 2^20 instructions before it's
-  found not to fit the code, and is then dropped without counting. A thousand of them took 5 s.
-  Until that's decided, limit the size of a trace that may be hostile.
 
 ## Rules that must always hold
 1. An unbroken trace decodes to exactly the instructions that ran, in order.
@@ -37,6 +33,8 @@
 - A `marker_interval` over 2^24 bytes counts as 2^24, and a longer segment counts as damage.
 - Decoding fails if the trace is of code with another base or other control flow. Code that differs
   only in its arithmetic takes the same trace to the same path, so it's accepted.
+- A segment with a right checksum whose packets don't fit the code counts as being of other code.
+  After any failure, a `Decoder` can carry on with the next segment.
 - A trace holds one run. Decoding fails, with the byte's offset, at a marker that goes back in steps
   or comes after the end. A second run that shows neither sign is taken to follow a gap.
 - The recorder refuses a step that the code can't take, and records nothing of it.

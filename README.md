@@ -106,6 +106,8 @@ out.
   in `push` that the stream is under 2^56 bytes. If you call `next` until it returns none before
   each `push`, a `Decoder` holds at most the new chunk and about 32 MiB of earlier bytes, which is
   twice the longest segment, however many stray ones come.
+- **Forged lengths.** `decode` succeeds only if the trace's segments add up to at most `max_steps`
+  instructions, and one call of `next` takes on at most 2^20.
 
 ## What's only tested
 
@@ -116,10 +118,6 @@ out.
 - With the default options, a branch costs under 1.2 bits, markers included.
 - After a loss, a stretch has all of its interrupts, a gap has the right cause, and a run that
   overflowed still has its end.
-- A fingerprint tells programs apart, an error gives the right offset, and `decode` refuses a path
-  that's longer than `max_steps`.
+- A fingerprint tells programs apart, and an error gives the right offset.
 - The machine's instructions do what their names say, and `record` keeps its timer's and its port's
   periods. It's proved only that the machine goes where its code can lead.
-
-Nothing limits the time that a forged trace takes, except that it's in proportion to its size.
-NOTES.md has the figures.

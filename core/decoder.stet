@@ -180,7 +180,8 @@ pub fn Decoder.close(edit self) {
 }
 
 // Returns the path's next piece, or none if that needs more bytes or the path is over. A stretch is
-// only returned once its seal has arrived, and has at most 2^20 addresses.
+// only returned once its seal has arrived, and has at most 2^20 addresses. A failure skips just the
+// segment that caused it.
 pub fn Decoder.next(edit self) -> Piece? fails DecodeError {
   claim terminates
   claim never panics
@@ -294,8 +295,9 @@ fn Decoder.accept(edit self, found: Found) -> Gap? fails DecodeError {
   gap = Gap { first_step: @step, steps: segment.start.step - @step, cause: @gap_cause() }
   if @seems_behind(segment) { return gap }
 
-  // A segment that doesn't fit the code is damaged despite its checksum, so it's left out too.
-  (stretch, end) = try walk(@program, segment)
+  // Its checksum is right, so if it doesn't fit this code, it wasn't recorded from it. Going on
+  // would let a few forged bytes cost a long walk each, which nothing would count.
+  (stretch, end) = walk(@program, segment) else fail :wrong_program(found.offset)
   is_unbroken = @continues_with(segment)
   @step = segment.start.step
   @last = LastSegment { number: segment.number, next_address: end.address, ending: segment.ending }

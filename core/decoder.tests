@@ -175,6 +175,14 @@ test "decoding stops at the first forged segment that doesn't fit the code" {
   expect decode(spin, trace, 10) fails DecodeError.wrong_program(5)
 }
 
+test "a Decoder can carry on past a segment that it refuses, and marks what's missing" {
+  [a, _, c] = three_segments() else panic("there are three")
+  var decoder = Decoder.new(countdown())
+  decoder.push(concat([forged_segment(countdown()), a, c]))
+  expect decoder.next() fails :wrong_program(0)
+  expect decoder.ready() == [first, damage(2, 2), third, end]
+}
+
 test "a second run is refused, with the offset at which it starts" {
   [a, b, c] = three_segments() else panic("there are three")
   earlier = each(a + b, a + b + c)

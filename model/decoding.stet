@@ -57,14 +57,13 @@ pub spec fn Decoding.after(self, program: Program, segment: Contents) -> Decodin
   claim @parts.is_prefix_of(result.parts) and @step <= result.step and @refusals <= result.refusals
 
   Marker { start, fingerprint, number } = segment.marker
-  if fingerprint != program.fingerprint or @is_finished() or start.step < @step {
-    return Decoding { ..self, refusals: @refusals + 1 }
-  }
+  refused = Decoding { ..self, refusals: @refusals + 1 }
+  if fingerprint != program.fingerprint or @is_finished() or start.step < @step { return refused }
 
   missing = Gap { first_step: @step, steps: start.step - @step, cause: @gap_cause() }
   if @may_be_past(segment) { return Decoding { ..self, parts: @parts + [:gap(missing)] } }
 
-  end = walk_of(program, segment) else return self
+  end = walk_of(program, segment) else return refused
   gap: List<Part> = if @leads_to(segment.marker) { [] } else { [:gap(missing)] }
   stop = Position { step: end.step(), address: end.place.address }
   finish: List<Part> = if segment.ending is :finished { [:end(stop)] } else { [] }
