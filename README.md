@@ -65,7 +65,8 @@ The top of core/packets.stet gives the format. When the recorder's 256 bytes (`b
 up, it seals what it has, drops the path until the port has emptied them, and then sends a marker.
 Bytes that are lost or changed later cost the path between the markers on either side. Either way
 the decoder reports a gap, with the exact number of missing instructions if the trace resumes.
-Damage can pass a CRC-32 about once in four billion times, and it doesn't stop a forgery.
+A trace that's cut off loses everything since its last marker, so `mark()` and drain before anything
+risky. Damage can pass a CRC-32 about once in four billion times, and it doesn't stop a forgery.
 
 On one core of a Xeon server, bench/main.stet records in about 7 ns an instruction, and decodes in
 about 2. It has checked a run of 4.4 billion instructions, at half a bit each, in under 5 MB.
@@ -85,15 +86,17 @@ out.
 - **Nothing is invented.** Whatever is lost, garbled, repeated or reordered, each instruction,
   interrupt, return and end that's shown really happened, at that step. This has one condition: each
   segment that arrives with a right checksum is one that the recorder wrote for this run. A forgery
-  or a second run breaks it, and so does damage that gets past the CRC-32.
+  or a second run breaks it, and so does damage that gets past the CRC-32. `decode` may fail
+  instead, and does if a segment's instructions come again or out of order.
 - **Resuming.** Under that condition, and if no segment is repeated or out of order, every
   instruction of a segment that arrives intact is shown, whatever bytes are around it. An overflow
-  costs only the instructions that ran during it, and it ends once the buffer has been emptied.
-- **Gaps.** For any bytes, the pieces follow on from one another with no step skipped or given
-  twice, and the last is the end, or a gap of unknown length.
+  costs no instructions but those that ran during it, and it ends once the buffer has been emptied.
 - **Unexpected returns.** Under the same condition, a stretch lists each of its returns that didn't
-  go back to the call or interrupt that it belonged to, with where it went. If it gives a
-  `predicted` address, that's the real caller's.
+  go back to the call or interrupt that it belonged to, with where it went. It also lists ordinary
+  ones whose call it can't see, such as one before a marker. If it gives a `predicted` address,
+  that's the real caller's.
+- **Gaps.** For any bytes that decode, the pieces follow on from one another with no step skipped or
+  given twice, and the last is the end, or a gap of unknown length.
 - **Streaming.** However the bytes are cut up, a `Decoder` gives the pieces that `decode` does,
   before their stretches are joined, and gives each as soon as its seal has arrived. That doesn't
   cover a `push` after `close`.
@@ -101,11 +104,12 @@ out.
   and straight code, direct jumps and calls, and predicted returns take nothing.
 - **The buffer.** It never holds more than `buffer_size` unsent bytes, and draining takes the
   oldest, unchanged. The recorder refuses just the steps that the code can't take, and then changes
-  nothing.
+  nothing. It lets a `halt` lead to the next address, like any straight code.
 - **Bad input.** No trace can make `decode` or a `Decoder` loop forever or panic, apart from a check
   in `push` that the stream is under 2^56 bytes. If you call `next` until it returns none before
   each `push`, a `Decoder` holds at most the new chunk and about 32 MiB of earlier bytes, which is
-  twice the longest segment, however many stray ones come.
+  twice the longest segment, however many stray ones come. That leaves out the segment that it's
+  decoding: 16 MiB of interrupts took 190 MB in all.
 - **Forged lengths.** `decode` succeeds only if the trace's segments add up to at most `max_steps`
   instructions, and one call of `next` takes on at most 2^20.
 
@@ -116,8 +120,10 @@ out.
 - Markers come at the interval, `mark()` writes one if there's room, and the buffer overflows no
   sooner than NOTES.md says.
 - With the default options, a branch costs under 1.2 bits, markers included.
-- After a loss, a stretch has all of its interrupts, a gap has the right cause, and a run that
-  overflowed still has its end.
+- In a broken trace, no interrupt is shown twice or out of order, a stretch has all of its own, and
+  missing ones are marked by a gap. NOTES.md gives the limit on that.
+- A gap has the right cause, and a run that overflowed still has its end.
 - A fingerprint tells programs apart, and an error gives the right offset.
-- The machine's instructions do what their names say, and `record` keeps its timer's and its port's
-  periods. It's proved only that the machine goes where its code can lead.
+- `Program.new` puts each instruction at its address, the machine's instructions do what their names
+  say, and `record` keeps its timer's and its port's periods. It's proved only that the machine goes
+  where its code can lead.
