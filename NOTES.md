@@ -1,22 +1,7 @@
 # Notes
 
 ## Open questions
-- **What should a trace that's cut off give for its last part?** Predicted returns and quiet
-  stretches send nothing, so the bytes after the last marker can't say how far the machine got, or
-  whether any were lost. They're reported as a gap, and never guessed at. That can be the last
-  2^20 instructions before a crash. The alternative is to show that part too, marked as unchecked.
-- **Does "lost packets" cover loss after the recorder, as well as overflow?** It's taken to cover
-  both, so the packets between two markers carry a checksum, and are used whole or not at all.
-- **Does "always recorded" reach a return that happens during an overflow?** It's taken not to,
-  since the recorder never stalls the machine. Such a return is inside a marked gap. A caller who
-  can stall loses nothing by draining the buffer before each step.
-- **Should a trace tell a `halt` from straight code?** It's taken not to. The recorder accepts steps
-  after a halt, and code with a halt in place of arithmetic decodes the same trace to the same path.
-  Telling them apart would change fingerprints, so that existing traces would be refused.
-- **Should a marker count the interrupts so far?** It has a segment number that wraps instead. That
-  only matters if over 8,192 segments in a row have no instructions. Then one that's repeated from
-  that far back can be shown twice, and losing a multiple of 16,384 can leave no gap. A count would
-  close both, but changes the format and lengthens each marker.
+None.
 
 ## Rules that must always hold
 1. An unbroken trace decodes to exactly the instructions that ran, in order.
@@ -26,8 +11,19 @@
 5. A conditional branch costs about a bit, and a predictable return costs nothing.
 6. The recorder never holds more unsent bytes than its buffer has room for.
 7. No trace, however damaged, can crash or hang the decoder, or make a streaming one hold ever more.
+8. A snapshot never exceeds the capacity, and an intact one shows exactly what ran, with no hole, up
+   to the latest step or the freeze. All else is in a marked gap.
+9. Once a trigger has fired, every snapshot shows the instruction that fired it.
 
 ## Other rules
+- What follows the last marker of a trace that's cut off is a gap, and is never shown unchecked.
+- Loss covers the wire as well as overflow, so the packets between two markers carry a checksum, and
+  are used whole or not at all.
+- The recorder never stalls the machine, so a return during an overflow is only inside a gap.
+- A `halt` is straight code to a trace, and steps after one are accepted.
+- Segment numbers wrap, which only matters if over 8,192 segments in a row have no instructions.
+  Then one that's repeated from that far back can be shown twice, and losing a multiple of 16,384
+  can leave no gap.
 - Returns are predicted from the newest 32 calls and interrupts since the last marker. Any other
   return is recorded, with no `predicted` address.
 - A `halt` counts as having run. An instruction that faults doesn't, and the path's end is its
@@ -49,5 +45,16 @@
 - The recorder refuses a step that the code can't take, and records nothing of it.
 - The recorder's buffer has at least 64 bytes, and it overflows when fewer than 22 are free, or when
   a marker is due and fewer than 55 are.
-- Each call of `record` is a run of its own, whose steps and timer start from 0.
+- Each call of `record` or `record_history` is a run of its own, whose steps and timer start from 0.
 - Interrupts can't be masked and may nest, and a handler ends with an ordinary `ret`.
+- A capacity under 512 is refused by its type, as a buffer under 64 is. `Capacity.of(n)` tests one.
+- A history has a marker after each eighth of its capacity in packets, or 1,024 bytes if that's less,
+  and overwrites a whole segment at a time.
+- A history is full when it couldn't take the largest packet, any marker that's due, and both gaps.
+  So it may overwrite, or freeze early, for an instruction that would have cost nothing.
+- An early freeze overwrites nothing, and keeps any interrupts that it has already recorded, even if
+  the instruction after them is left out.
+- A snapshot lists a smashed return with no `predicted` address if a marker came after its call.
+  The history's `firing` always says where it should have gone.
+- A history counts as frozen early from the first instruction or interrupt that it leaves out.
+- `record_history` runs the machine on after a freeze, until it stops or reaches `max_steps`.
