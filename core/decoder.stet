@@ -30,9 +30,12 @@ pub spec fn parts_of(pieces: [Piece]) -> [Part] { pieces.map(piece => part_of(pi
 // `steps` is how many instructions are missing. It's none if the trace doesn't resume.
 pub data Gap { first_step: Step, steps: Step?, cause: GapCause }
 
-// Why a gap began. Either the recorder's buffer was full, or bytes that it sent didn't arrive
-// intact.
-pub type GapCause = overflow | damage
+// Why a gap began.
+pub type GapCause =
+  | overflow     // The recorder's buffer was full.
+  | damage       // Bytes of the trace didn't arrive intact.
+  | overwritten  // A history needed the space for a newer part of the path.
+  | frozen       // A history had stopped recording, after its trigger fired.
 
 // A case's number is the offset in the trace of the marker that showed the problem.
 pub type DecodeError = wrong_program(Int) | another_run(Int)
@@ -323,5 +326,10 @@ fn Decoder.continues_with(self, segment: Segment) -> Bool {
 }
 
 fn Decoder.gap_cause(self) -> GapCause {
-  if @last?.ending == :overflowed { :overflow } else { :damage }
+  match @last?.ending {
+    some(:overflowed) => :overflow
+    some(:overwritten) => :overwritten
+    some(:frozen) => :frozen
+    some(:continued | :finished) | none => :damage
+  }
 }

@@ -153,6 +153,27 @@ test "after a loss of so many segments that the numbers seem to go back, the pat
     == [again] + between + [lost] + rest
 }
 
+fn empty_segment(step: Step, number: SegmentNumber, ending: Ending) -> List<u8> {
+  var bytes = List<u8>()
+  start = Position { step, address: 103 }
+  var writer = Writer.start(edit bytes, start, countdown().fingerprint, number, 0)
+  writer.end(edit bytes, 0, ending)
+  bytes
+}
+
+test "a gap's cause comes from the seal before it, whether or not the trace resumes" {
+  (ending, cause) = each(
+    (Ending.continued, GapCause.damage),
+    (:overflowed, :overflow),
+    (:overwritten, :overwritten),
+    (:frozen, :frozen),
+  )
+  before = empty_segment(0, 0, ending)
+  expect pieces_of(before) == [:gap(Gap { first_step: 0, steps: none, cause })]
+  expect pieces_of(before + empty_segment(7, 1, :finished))
+    == [:gap(Gap { first_step: 0, steps: 7, cause }), end]
+}
+
 test "a trace of other code is refused" {
   var decoder = Decoder.new(Program.new(100, [:halt, :halt, :halt]))
   decoder.push(concat(["noise", three_segments().flatten()]))

@@ -18,6 +18,10 @@
 //
 // The code says whether a bit or a target is needed next, so bits needn't be sent in step with the
 // other packets. They wait until there are seven, and only a segment's last byte of them is padded.
+//
+// A history's snapshot is a trace too. If some of its path was overwritten, it starts with an empty
+// segment at step 0, whose seal says so. If the run went on after a freeze, the path's last seal
+// says that, and an empty segment follows with the machine's position.
 
 must not panic
 
@@ -67,8 +71,8 @@ pub fn is_later(number: SegmentNumber, earlier: SegmentNumber) -> Bool {
 // The instruction at `address` is next, and `step` others have run before it.
 pub data Position { step: Step, address: Address }
 
-// A seal holds the case's position in this list.
-pub type Ending = continued | overflowed | finished
+// A seal holds the case's position in this list. Only a history's snapshot has the last two.
+pub type Ending = continued | overflowed | finished | overwritten | frozen
 
 pub type DetourKind = interrupt | unpredicted_return
 

@@ -94,6 +94,6 @@ test "a right checksum doesn't excuse a segment that no recorder would write" {
   expect read_segment(sealed([0xc0, 0x86, 0x80], [5, 0, 0, 0])) is none  // A detour after the end.
   expect read_segment(sealed([0xc0, 0x85], [5, 0, 0, 0])) is none        // Half of a packet.
   expect read_segment(sealed([0xc2], [5, 0, 0, 0])) is none              // No such packet.
-  expect read_segment(sealed([], [5, 0, 0, 3])) is none                  // No such ending.
+  expect read_segment(sealed([], [5, 0, 0, 5])) is none                  // No such ending.
   expect read_segment(sealed([], [1, 0, 0x40, 0])) is none               // Too many instructions.
 }

@@ -42,7 +42,12 @@ pub spec fn Decoding.may_be_past(self, segment: Contents) -> Bool {
 }
 
 pub spec fn Decoding.gap_cause(self) -> GapCause {
-  if @last?.ending == :overflowed { :overflow } else { :damage }
+  match @last?.ending {
+    some(:overflowed) => :overflow
+    some(:overwritten) => :overwritten
+    some(:frozen) => :frozen
+    some(:continued | :finished) | none => :damage
+  }
 }
 
 // A path with nothing in it isn't shown.
