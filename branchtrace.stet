@@ -7,11 +7,13 @@ must only panic explicitly
 
 import system
 import ./core/decoder
+import ./core/history
 import ./core/machine
 import ./core/packets
 import ./core/program
 import ./core/recorder
 import ./core/rig as rigs
+import ./core/ring
 import ./core/walk
 import ./model/decoding { decoding_of, joined }
 import ./model/finding { segments_in, total_steps }
@@ -45,6 +47,10 @@ pub type Period = rigs.Period
 pub fn record(edit machine: Machine, max_steps: Size, rig: Rig = Rig {}) -> List<u8> {
   rigs.record(edit machine, max_steps, rig)
 }
+
+// Recording only the newest path, with no port.
+pub type History = history.History
+pub type Capacity = ring.Capacity
 
 // Decoding.
 pub type Decoder = decoder.Decoder

@@ -286,6 +286,18 @@ fn Writer.account_for(edit self, written: [u8]) {
   @bytes_wanted = max(@bytes_wanted - written.size, 0)
 }
 
+// Appends a copy of a sealed segment, with another number and the checksum to match.
+pub fn put_renumbered(edit out: List<u8>, segment: [u8], number: SegmentNumber) {
+  require segment.size >= marker_size + seal_size
+
+  from = out.size
+  out.extend(segment[..marker_size - 2])
+  put_wide(edit out, u64(number), 2)
+  out.extend(segment[marker_size..segment.size - seal_size + 4])
+  put_wide(edit out, crc32(0, out[from..]), 5)
+  out.push(seal_byte)
+}
+
 // A segment that has been read, with each kind of packet in a list of its own.
 pub data Segment {
   start: Position,

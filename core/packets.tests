@@ -82,6 +82,13 @@ test "a segment with any run of bytes missing, or any bit flipped, is refused" {
   }
 }
 
+test "renumbering a segment changes nothing else that it says" (number: SegmentNumber) {
+  var bytes: List<u8> = [7]
+  put_renumbered(edit bytes, sample(), number)
+  original = read_segment(sample()) else panic("it's sound")
+  expect bytes[0] == 7 and read_segment(bytes[1..]) == Segment { ..original, number }
+}
+
 // Gives any packets a marker, and a seal with the right checksum.
 fn sealed(packets: [u8], steps_and_ending: [u8]) -> List<u8> {
   var bytes = concat([sample()[..marker_size], packets, steps_and_ending])

@@ -17,7 +17,7 @@ import ./predictor { Predictor }
 import ./program { Address, Flow, Program }
 
 // The most that one instruction or interrupt sends, and the most that it takes to stop after it.
-const room_for_event = max_detour_size + max_ending_size
+pub const room_for_event = max_detour_size + max_ending_size
 
 // An empty buffer has to hold the end of one segment, a marker, and the room for an event.
 pub type BufferSize = Size where it >= 64
@@ -40,8 +40,11 @@ ImpossibleStep is Shown {
 }
 
 // Predictions start again with each segment, so that it can be decoded without the earlier ones.
-type OpenSegment { writer: Writer, predictor: Predictor = Predictor.new(), steps: SegmentStep = 0 }
-  where writer.last_detour <= steps
+pub data OpenSegment {
+  writer: Writer,
+  predictor: Predictor = Predictor.new(),
+  steps: SegmentStep = 0,
+} where writer.last_detour <= steps
 
 spec fn OpenSegment.draft(self) -> Draft {
   Draft {
@@ -207,8 +210,7 @@ pub fn Recorder.interrupted(edit self, handler: Address) {
 
   if not @is_ready() { @get_ready() }
   if edit @segment is some(segment) {
-    segment.predictor.push(@position.address)
-    segment.detour(edit @buffer, :interrupt, handler)
+    segment.interrupted(edit @buffer, @position.address, handler)
   }
 
   @position.address = handler
@@ -334,7 +336,7 @@ fn Recorder.end_segment(edit self, ending: Ending) {
   @segment = none
 }
 
-inline fn can_lead(flow: Flow, following: Address, next: Address) -> Bool {
+internal inline fn can_lead(flow: Flow, following: Address, next: Address) -> Bool {
   match flow {
     :onward => next == following
     :branch(target) => (next == target) | (next == following)
@@ -343,7 +345,7 @@ inline fn can_lead(flow: Flow, following: Address, next: Address) -> Bool {
   }
 }
 
-inline fn OpenSegment.ran(
+internal inline fn OpenSegment.ran(
   edit self,
   edit out: List<u8>,
   flow: Flow,
@@ -370,10 +372,15 @@ inline fn OpenSegment.ran(
   @steps += 1
 }
 
+pub fn OpenSegment.interrupted(edit self, edit out: List<u8>, from: Address, handler: Address) {
+  @predictor.push(from)
+  @detour(edit out, :interrupt, handler)
+}
+
 fn OpenSegment.detour(edit self, edit out: List<u8>, kind: DetourKind, to: Address) {
   @writer.detour(edit out, Detour { kind, after: @steps, to })
 }
 
-inline fn OpenSegment.is_long_enough(self) -> Bool {
+pub inline fn OpenSegment.is_long_enough(self) -> Bool {
   @writer.bytes_wanted == 0 or @steps == max_segment_steps
 }

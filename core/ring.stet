@@ -1,0 +1,127 @@
+// Keeps the newest segments of a path in a fixed space, and writes them out as a trace.
+
+must only panic explicitly
+
+import ./packets {
+  Ending, Position, SegmentNumber, Writer, marker_size, max_ending_size, number_after,
+  put_renumbered, seal_size,
+}
+import ./program { Address, Flow, Program }
+import ./recorder { OpenSegment, room_for_event }
+
+// The most bytes that a snapshot may have.
+pub type Capacity = Size where it >= 512
+
+// A snapshot has an empty segment for each of its two gaps.
+const room_for_gaps = 2 * (marker_size + seal_size)
+
+// A segment is overwritten whole, so it has to be a small part of the space.
+fn marker_interval(capacity: Capacity) -> Size { min(capacity / 8, 1024) }
+
+type SealedSegment { bytes: List<u8> }
+
+pub type Ring {
+  pub readonly program: Program,
+  pub readonly capacity: Capacity,
+  first_address: Address,
+  pub readonly position: Position,         // Where the path that it has been given ends.
+  sealed: Deque<SealedSegment> = Deque(),  // The oldest is first.
+  sealed_size: Size = 0,
+  open: OpenSegment,
+  open_bytes: List<u8>,
+  has_overwritten: Bool = false,
+}
+
+pub fn Ring.new(program: Program, address: Address, capacity: Capacity) -> Ring {
+  position = Position { step: 0, address }
+  var open_bytes = List<u8>()
+  open = start_segment(edit open_bytes, program, position, capacity)
+  Ring { program, capacity, first_address: address, position, open, open_bytes }
+}
+
+// A segment only gets its number in a snapshot.
+fn start_segment(
+  edit out: List<u8>,
+  program: Program,
+  position: Position,
+  capacity: Capacity,
+) -> OpenSegment {
+  writer = Writer.start(edit out, position, program.fingerprint, 0, marker_interval(capacity))
+  OpenSegment { writer }
+}
+
+// Adds an instruction, once there's room for it.
+internal inline fn Ring.ran(edit self, flow: Flow, next: Address) {
+  @open.ran(edit @open_bytes, flow, @position.address + 1, next)
+  @position = Position { step: @position.step + 1, address: next }
+}
+
+// Adds an interrupt, once there's room for it.
+internal fn Ring.interrupted(edit self, handler: Address) {
+  @open.interrupted(edit @open_bytes, @position.address, handler)
+  @position.address = handler
+}
+
+// Whether the next instruction or interrupt can be added with nothing done first.
+pub inline fn Ring.is_ready(self) -> Bool {
+  not @open.is_long_enough() and @room() >= room_for_event
+}
+
+inline fn Ring.room(self) -> Int { @capacity - room_for_gaps - @sealed_size - @open_bytes.size }
+
+// Overwrites as few segments as it can, and writes any marker that's due.
+pub fn Ring.get_ready(edit self) {
+  is_marker_due = @open.is_long_enough()
+  needed = room_for_event + if is_marker_due { max_ending_size + marker_size } else { 0 }
+  while @room() < needed { @overwrite_oldest() }
+  if is_marker_due { @mark() }
+}
+
+fn Ring.overwrite_oldest(edit self) {
+  oldest = @sealed.pop_front() else panic("one segment can't fill the ring")
+  @sealed_size -= oldest.bytes.size
+  @has_overwritten = true
+}
+
+fn Ring.mark(edit self) {
+  bytes = @sealed_copy(:continued)
+  @sealed_size += bytes.size
+  @sealed.push_back(SealedSegment { bytes })
+  @open_bytes.clear()
+  @open = start_segment(edit @open_bytes, @program, @position, @capacity)
+}
+
+// The open segment's bytes, as they would be if it ended now.
+fn Ring.sealed_copy(self, ending: Ending) -> List<u8> {
+  var bytes = copy @open_bytes, writer = copy @open.writer
+  writer.end(edit bytes, @open.steps, ending)
+  bytes
+}
+
+// Returns what it holds, as a whole trace.
+pub fn Ring.snapshot(self) -> List<u8> {
+  var trace = Snapshot {}
+  if @has_overwritten {
+    trace.add(empty_segment(@program, Position { step: 0, address: @first_address }, :overwritten))
+  }
+
+  for segment in @sealed { trace.add(segment.bytes) }
+  trace.add(@sealed_copy(:finished))
+  trace.bytes
+}
+
+// Each snapshot numbers its segments from 0. Numbers from the whole run would wrap, and then the
+// first could seem to be behind the one before it, or to be the start of the run.
+type Snapshot { bytes: List<u8> = [], next_number: SegmentNumber = 0 }
+
+fn Snapshot.add(edit self, segment: [u8]) {
+  put_renumbered(edit @bytes, segment, @next_number)
+  @next_number = number_after(@next_number)
+}
+
+fn empty_segment(program: Program, position: Position, ending: Ending) -> List<u8> {
+  var bytes = List<u8>()
+  var writer = Writer.start(edit bytes, position, program.fingerprint, 0, 0)
+  writer.end(edit bytes, 0, ending)
+  bytes
+}
