@@ -51,6 +51,10 @@ pub fn record(edit machine: Machine, max_steps: Size, rig: Rig = Rig {}) -> List
 // Recording only the newest path, with no port.
 pub type History = history.History
 pub type Capacity = ring.Capacity
+pub type Triggers = history.Triggers
+pub type Firing = history.Firing
+pub type FiringCause = history.FiringCause
+pub type SmashedReturn = history.SmashedReturn
 
 // Decoding.
 pub type Decoder = decoder.Decoder

@@ -3,7 +3,7 @@
 must only panic explicitly
 
 import ./packets {
-  Ending, Position, SegmentNumber, Writer, marker_size, max_ending_size, number_after,
+  Ending, Position, SegmentNumber, Step, Writer, marker_size, max_ending_size, number_after,
   put_renumbered, seal_size,
 }
 import ./program { Address, Flow, Program }
@@ -18,7 +18,8 @@ const room_for_gaps = 2 * (marker_size + seal_size)
 // A segment is overwritten whole, so it has to be a small part of the space.
 fn marker_interval(capacity: Capacity) -> Size { min(capacity / 8, 1024) }
 
-type SealedSegment { bytes: List<u8> }
+// `end_step` is the step after its last instruction.
+type SealedSegment { bytes: List<u8>, end_step: Step }
 
 pub type Ring {
   pub readonly program: Program,
@@ -69,12 +70,21 @@ pub inline fn Ring.is_ready(self) -> Bool {
 
 inline fn Ring.room(self) -> Int { @capacity - room_for_gaps - @sealed_size - @open_bytes.size }
 
-// Overwrites as few segments as it can, and writes any marker that's due.
-pub fn Ring.get_ready(edit self) {
+// Overwrites as few segments as it can, and writes any marker that's due. If that would lose the
+// instruction of step `keep`, it changes nothing and returns false.
+pub fn Ring.get_ready(edit self, keep: Step?) -> Bool {
   is_marker_due = @open.is_long_enough()
   needed = room_for_event + if is_marker_due { max_ending_size + marker_size } else { 0 }
-  while @room() < needed { @overwrite_oldest() }
+  var count = 0, room = @room()
+  while room < needed {
+    if keep is some(step) and step < @sealed[count].end_step { return false }
+    room += @sealed[count].bytes.size
+    count += 1
+  }
+
+  for _ in 0..count { @overwrite_oldest() }
   if is_marker_due { @mark() }
+  true
 }
 
 fn Ring.overwrite_oldest(edit self) {
@@ -86,7 +96,7 @@ fn Ring.overwrite_oldest(edit self) {
 fn Ring.mark(edit self) {
   bytes = @sealed_copy(:continued)
   @sealed_size += bytes.size
-  @sealed.push_back(SealedSegment { bytes })
+  @sealed.push_back(SealedSegment { bytes, end_step: @position.step })
   @open_bytes.clear()
   @open = start_segment(edit @open_bytes, @program, @position, @capacity)
 }
@@ -98,15 +108,17 @@ fn Ring.sealed_copy(self, ending: Ending) -> List<u8> {
   bytes
 }
 
-// Returns what it holds, as a whole trace.
-pub fn Ring.snapshot(self) -> List<u8> {
+// Returns what it holds, as a whole trace. If more has happened than it was given, `ran_on_to` is
+// where the machine is now.
+pub fn Ring.snapshot(self, ran_on_to: Position?) -> List<u8> {
   var trace = Snapshot {}
   if @has_overwritten {
     trace.add(empty_segment(@program, Position { step: 0, address: @first_address }, :overwritten))
   }
 
   for segment in @sealed { trace.add(segment.bytes) }
-  trace.add(@sealed_copy(:finished))
+  trace.add(@sealed_copy(if ran_on_to is none { :finished } else { :frozen }))
+  if ran_on_to is some(end) { trace.add(empty_segment(@program, end, :finished)) }
   trace.bytes
 }
 

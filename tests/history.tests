@@ -1,7 +1,8 @@
 // Histories of small programs, whose snapshots were worked out by hand.
 
 import branchtrace {
-  Address, Capacity, Gap, GapCause, History, Interrupt, Piece, Position, Program, Stretch, decode,
+  Address, Capacity, Firing, Gap, GapCause, History, ImpossibleStep, Interrupt, Piece, Position,
+  Program, SmashedReturn, Stretch, Triggers, decode,
 }
 
 fn countdown() -> Program {
@@ -98,4 +99,70 @@ test "overwritten interrupts leave a gap of 0 steps, even if the snapshot's star
   expect stretch.addresses == [] and not stretch.interrupts.is_empty()
   expect stretch.interrupts.all(taken => taken == Interrupt { step: 0, from: 104, handler: 104 })
   expect decode(countdown(), snapshot[1..]) == [gap(:damage, 0, 0), :ran(stretch), last]
+}
+
+fn smashed(step: Int, expected: Address, to: Address) -> Firing {
+  Firing { step, cause: :smashed_return(SmashedReturn { expected, to }) }
+}
+
+test "a return is judged by its call, even one that was overwritten long ago" {
+  program = Program.new(0, [:call(3), :jump(1), :jump(2), :branch(:equal, 0, 0, 3), :ret])
+  to = each(u32(1), 2)
+  var history = History.new(program, 0, 512, Triggers { smashed_return: true })
+  for next in [u32(3)].repeat(100_000) + [4] + [to].repeat(51) { history.ran(next) }
+  pieces = decode(program, history.snapshot())
+  [first, :ran(stretch), ..] = pieces else panic("there's a stretch after the gap")
+  expect first == gap(:overwritten, 0, stretch.first_step)
+  if to == 1 {
+    expect history.firing is none and pieces[2..] == [end(100_052, 1)]
+  } else {
+    expect history.firing == smashed(100_001, 1, 2) and stretch.addresses.last() == 4
+    expect pieces[2..] == [gap(:frozen, 100_002, 50), end(100_052, 2)]
+  }
+}
+
+test "only the newest 32 calls and interrupts are remembered" {
+  program = Program.new(0, [:call(2), :halt, :ret])
+  nested = each(31, 32)
+  var history = History.new(program, 0, 512, Triggers { smashed_return: true })
+  history.ran(2)
+  for _ in 0..nested { history.interrupted(2) }
+  for _ in 0..nested { history.ran(2) }
+  history.ran(7)
+  expect history.firing == if nested == 31 { smashed(32, 1, 7) } else { none }
+}
+
+test "a step that fires both triggers is a smashed return, and only the first firing counts" {
+  smashed_return = each(true, false)
+  triggers = Triggers { address: 1, smashed_return, further_steps: 9 }
+  var history = History.new(Program.new(0, [:call(1), :ret]), 0, 512, triggers)
+  for next in [u32(1), 0, 1, 5] { history.ran(next) }
+  expect history.firing
+    == if smashed_return { smashed(1, 1, 0) } else { Firing { step: 1, cause: :address } }
+}
+
+fn interrupted_after_firing(further_steps: Size) -> History {
+  var history = History.new(countdown(), 100, 512, Triggers { address: 101, further_steps })
+  for next in [u32(101), 104] { history.ran(next) }
+  history.interrupted(105)
+  history
+}
+
+test "an interrupt after the freeze leaves a gap of 0 steps" {
+  expect decode(countdown(), interrupted_after_firing(0).snapshot())
+    == [from_start([100, 101]), gap(:frozen, 2, 0), end(2, 105)]
+}
+
+test "a further instruction comes with its interrupts, and a frozen history still refuses steps" {
+  var history = interrupted_after_firing(1)
+  expect not history.is_frozen()
+  history.ran(104)
+  snapshot = history.snapshot()
+  interrupts: List<Interrupt> = [Interrupt { step: 2, from: 104, handler: 105 }]
+  expect decode(countdown(), snapshot)
+    == [:ran(Stretch { first_step: 0, addresses: [100, 101, 105], interrupts }), end(3, 104)]
+
+  expect history.is_frozen()
+  expect history.ran(100) fails ImpossibleStep { from: 104, to: 100 }
+  expect history.snapshot() == snapshot
 }
