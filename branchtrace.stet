@@ -56,6 +56,18 @@ pub type Firing = history.Firing
 pub type FiringCause = history.FiringCause
 pub type SmashedReturn = history.SmashedReturn
 
+// Runs the machine until it stops, or for `max_steps` instructions, even if the history freezes
+// first. The history that it returns has a `snapshot()`, and a `firing` if a trigger fired.
+pub fn record_history(
+  edit machine: Machine,
+  max_steps: Size,
+  capacity: Capacity,
+  triggers: Triggers = Triggers {},
+  timer: Timer? = none,
+) -> History {
+  rigs.record_history(edit machine, max_steps, capacity, triggers, timer)
+}
+
 // Decoding.
 pub type Decoder = decoder.Decoder
 pub type DecodeError = decoder.DecodeError

@@ -1,13 +1,15 @@
-// Wires a machine to a recorder, a timer and a trace port.
+// Wires a machine to a timer, and to a recorder with its trace port, or else to a history.
 
 must only panic explicitly
 
 import ../model/promises { is_true_trace, is_whole_trace, recorded_trace }
 import ../model/run { Run, run_after }
+import ./history { History, Triggers }
 import ./machine { Machine, history_of }
 import ./packets { Position }
 import ./program { Address }
 import ./recorder { Options, Recorder, drained_from, program_of, recording_of }
+import ./ring { Capacity }
 
 // A number of instructions.
 pub type Period = Size where it > 0
@@ -75,4 +77,29 @@ pub fn record(edit machine: Machine, max_steps: Size, rig: Rig) -> List<u8> {
 // A port that always keeps up has emptied the buffer before each instruction and each interrupt.
 inline fn Rig.keep_up(self, edit recorder: Recorder, edit trace: List<u8>) {
   if @steps_per_byte is none and recorder.pending() > 0 { recorder.drain(edit trace) }
+}
+
+// Runs the machine until it stops, or for `max_steps` instructions, and returns its history.
+pub fn record_history(
+  edit machine: Machine,
+  max_steps: Size,
+  capacity: Capacity,
+  triggers: Triggers,
+  timer: Timer?,
+) -> History {
+  var history = History.new(machine.program, machine.address, capacity, triggers)
+  var since_interrupt = 0
+  for _ in 0..max_steps {
+    if timer is some(Timer { period, handler }) and since_interrupt == period {
+      if not machine.interrupt(handler) { break }
+      history.interrupted(handler)
+      since_interrupt = 0
+    }
+
+    if not machine.step() { break }
+    history.ran(machine.address) catch _ { panic("the machine only goes where its code leads") }
+    since_interrupt += 1
+  }
+
+  history
 }

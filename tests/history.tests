@@ -1,8 +1,8 @@
 // Histories of small programs, whose snapshots were worked out by hand.
 
 import branchtrace {
-  Address, Capacity, Firing, Gap, GapCause, History, ImpossibleStep, Interrupt, Piece, Position,
-  Program, SmashedReturn, Stretch, Triggers, decode,
+  Address, Capacity, Firing, Gap, GapCause, History, ImpossibleStep, Interrupt, Machine, Piece,
+  Position, Program, SmashedReturn, Stretch, Timer, Triggers, decode, record_history,
 }
 
 fn countdown() -> Program {
@@ -165,4 +165,37 @@ test "a further instruction comes with its interrupts, and a frozen history stil
   expect history.is_frozen()
   expect history.ran(100) fails ImpossibleStep { from: 104, to: 100 }
   expect history.snapshot() == snapshot
+}
+
+test "an address trigger is followed by its further instructions, as far as the run goes" {
+  whole: List<Piece> = [from_start(countdown_path)]
+  cut_short: List<Piece> = [from_start(countdown_path[..5]), gap(:frozen, 5, 9)]
+  (address, further_steps, step, path) =
+    each((104, 2, 2, cut_short), (104, 100, 2, whole), (103, 0, 13, whole))
+  var machine = Machine.new(countdown(), 64)
+  history =
+    record_history(edit machine, 1000, 512, Triggers { address: u32(address), further_steps })
+  expect history.firing == Firing { step, cause: :address }
+  expect decode(countdown(), history.snapshot()) == path + [end(14, 104)]
+}
+
+test "a history freezes early, and doesn't overwrite the instruction that fired" {
+  var machine = Machine.new(Program.new(0, [:set(0, 0), :branch(:equal, 0, 0, 1)]), 0)
+  triggers = Triggers { address: 0, further_steps: 1_000_000 }
+  history = record_history(edit machine, 100_000, 512, triggers)
+  expect history.firing == Firing { step: 0, cause: :address } and history.is_frozen()
+  snapshot = history.snapshot()
+  expect 256 <= snapshot.size <= 512
+  [:ran(stretch), rest, last] = decode(machine.program, snapshot) else panic("there's one stretch")
+  shown = stretch.addresses.size
+  expect stretch.first_step == 0 and stretch.addresses == [0] + [u32(1)].repeat(shown - 1)
+  expect rest == gap(:frozen, shown, 100_000 - shown) and last == end(100_000, 1)
+}
+
+test "a timer's interrupts are in a machine's history" {
+  var machine = Machine.new(Program.new(0, [:set(0, 0), :set(0, 0), :halt, :ret]), 4)
+  history = record_history(edit machine, 100, 512, timer: Timer { period: 2, handler: 3 })
+  interrupts: List<Interrupt> = [Interrupt { step: 2, from: 2, handler: 3 }]
+  expect decode(machine.program, history.snapshot())
+    == [:ran(Stretch { first_step: 0, addresses: [0, 1, 3, 2], interrupts }), end(4, 3)]
 }

@@ -2,6 +2,7 @@
 
 import branchtrace {
   Gap, Instruction, Interrupt, Machine, Options, Position, Program, Rig, Timer, decode, record,
+  record_history,
 }
 import ./runs { Truth }
 
@@ -46,6 +47,19 @@ test "any machine's trace decodes to what it ran, up to its halt or fault" (
   pieces = decode(program, record(edit machine, 500, Rig { timer, options }))
   truth.expect_agrees_with(pieces)
   expect pieces.all(piece => piece is not :gap(_))
+}
+
+test "a history with room for a machine's whole run has the bytes that a port would carry" (
+  code: List<Instruction>,
+  period: u8,
+  handler: u32,
+) {
+  size = u32(code.size + 1)
+  program = Program.new(0, code.map(instruction => aimed(instruction, size)))
+  timer: Timer? = if period == 0 { none } else { Timer { period, handler: handler % size } }
+  var machine = Machine.new(program, 100), twin = Machine.new(program, 100)
+  history = record_history(edit machine, 500, Size.largest(), timer: timer)
+  expect history.snapshot() == record(edit twin, 500, Rig { timer })
 }
 
 test "a port that keeps up does so between an interrupt and its first instruction" {
