@@ -52,16 +52,24 @@ pub fn Run.new(seed: u32) -> Run {
   }
 }
 
+pub type Event = ran(Address) | interrupted(Address)
+
 // Runs one instruction or takes one interrupt, and tells the recorder.
 pub fn Run.advance(edit self, edit recorder: Recorder) {
+  match @next_event() {
+    :ran(next) => recorder.ran(next) catch error { panic("{error}") }
+    :interrupted(handler) => recorder.interrupted(handler)
+  }
+}
+
+pub fn Run.next_event(edit self) -> Event {
   Position { step, address } = @truth.end
   anywhere = u32(Int(@program.base) + @rng.below(@size))
   if @rng.chance(@interrupt_chance) {
     @callers.push(address)
     @truth.interrupts.push(Interrupt { step, from: address, handler: anywhere })
     @truth.end.address = anywhere
-    recorder.interrupted(anywhere)
-    return
+    return :interrupted(anywhere)
   }
 
   instruction = @program.instruction_at(address) else panic("the path stays in the code")
@@ -81,7 +89,7 @@ pub fn Run.advance(edit self, edit recorder: Recorder) {
 
   @truth.addresses.push(address)
   @truth.end = Position { step: step + 1, address: next }
-  recorder.ran(next) catch error { panic("{error}") }
+  :ran(next)
 }
 
 // Expects the pieces to account for every step in order, and to say nothing that didn't happen. The
