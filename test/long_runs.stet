@@ -1,6 +1,6 @@
 // Runs that are too long for an ordinary test.
 
-import branchtrace { Decoder, Options, Position, Program, Recorder, decode }
+import branchtrace { Decoder, Gap, History, Options, Position, Program, Recorder, Triggers, decode }
 
 data Wrong { what: Text }
 
@@ -9,6 +9,8 @@ fn main() {
   long_backlog(program)
   endless_noise(program)
   interrupt_storm(program)
+  large_history(program)
+  quiet_history()
   Console.print("ok")
 }
 
@@ -65,4 +67,41 @@ fn interrupt_storm(program: Program) {
   }
 
   if sizes.size != 2 or sizes.sum() != count { fail Wrong { what: "the interrupts, {sizes}" } }
+}
+
+// The snapshot has so many segments that their numbers wrap, and no steps to put them in order.
+fn large_history(program: Program) {
+  capacity = 20_000_000
+  var history = History.new(program, 0, capacity)
+  for at in 0..4_000_000 { history.interrupted(u32(at % 2) << 31) }
+  snapshot = history.snapshot()
+  if snapshot.size > capacity or snapshot.count(byte => byte == 0xff) <= 1 << 14 {
+    fail Wrong { what: "the large snapshot's size, {snapshot.size}" }
+  }
+
+  if not (decode(program, snapshot) is [:gap(gap), :ran(_), :end(_)]
+      and gap == Gap { first_step: 0, steps: 0, cause: :overwritten }) {
+    fail Wrong { what: "the large snapshot's pieces" }
+  }
+}
+
+// A loop that sends no packets fills a history with markers alone, both before and after it fires.
+fn quiet_history() {
+  program = Program.new(0, [:jump(0), :jump(1)])
+  steps = 20_000_000
+  var history = History.new(program, 0, 512, Triggers { address: 1, further_steps: steps })
+  for _ in 0..steps { history.ran(0) }
+  history.interrupted(1)
+  for _ in 0..steps { history.ran(1) }
+  snapshot = history.snapshot()
+  if not (256 <= snapshot.size <= 512) {
+    fail Wrong { what: "the quiet snapshot's size, {snapshot.size}" }
+  }
+
+  if not (decode(program, snapshot) is [:gap(before), :ran(stretch), :gap(after), :end(_)]
+      and before.cause is :overwritten
+      and after.cause is :frozen
+      and stretch.addresses.get(steps - stretch.first_step) == 1) {
+    fail Wrong { what: "the quiet snapshot's pieces" }
+  }
 }
