@@ -39,6 +39,7 @@ pub type History {
   phase: Phase = :recording,
   predictor: Predictor = Predictor.new(),  // A segment's own would forget its calls at each marker.
 }
+  claim @phase is :left_behind or @ring.position == @position
 
 // Starts the history of a machine that's about to run the instruction at `address`.
 pub fn History.new(
@@ -90,6 +91,8 @@ pub fn History.interrupted(edit self, handler: Address) {
 
 // Returns a trace of at most the capacity, for `decode` or a Decoder.
 pub fn History.snapshot(self) -> List<u8> {
+  claim result.size <= @ring.capacity
+
   @ring.snapshot(if @phase is :left_behind { @position } else { none })
 }
 

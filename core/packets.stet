@@ -289,6 +289,7 @@ fn Writer.account_for(edit self, written: [u8]) {
 // Appends a copy of a sealed segment, with another number and the checksum to match.
 pub fn put_renumbered(edit out: List<u8>, segment: [u8], number: SegmentNumber) {
   require segment.size >= marker_size + seal_size
+  claim out.starts_with(old out) and out.size == old out.size + segment.size
 
   from = out.size
   out.extend(segment[..marker_size - 2])

@@ -46,7 +46,7 @@ pub data OpenSegment {
   steps: SegmentStep = 0,
 } where writer.last_detour <= steps
 
-spec fn OpenSegment.draft(self) -> Draft {
+pub spec fn OpenSegment.draft(self) -> Draft {
   Draft {
     marker: @writer.marker,
     packets: @writer.packets(),
@@ -56,14 +56,14 @@ spec fn OpenSegment.draft(self) -> Draft {
 }
 
 // Only the packet that makes a segment long enough can take it past the interval.
-spec fn OpenSegment.is_sound(self) -> Bool {
+pub spec fn OpenSegment.is_sound(self) -> Bool {
   overrun = if @writer.bytes_wanted == 0 { max_detour_size } else { 0 }
   @writer.is_sound()
     and @writer.written.size + @writer.bytes_wanted <= marker_size + max_marker_interval + overrun
 }
 
 // It has added at most one packet to `out`, and is still sound.
-spec fn OpenSegment.carries_on(self, earlier: OpenSegment, before: [u8], out: [u8]) -> Bool {
+pub spec fn OpenSegment.carries_on(self, earlier: OpenSegment, before: [u8], out: [u8]) -> Bool {
   @is_sound()
     and @writer.carries_on(earlier.writer, before, out)
     and out.size <= before.size + max_detour_size

@@ -3,8 +3,8 @@
 must only panic explicitly
 
 import ./packets {
-  Ending, Position, SegmentNumber, Step, Writer, marker_size, max_ending_size, number_after,
-  put_renumbered, seal_size,
+  Ending, Position, SegmentNumber, Step, Writer, marker_size, max_detour_size, max_ending_size,
+  number_after, put_renumbered, seal_size,
 }
 import ./program { Address, Flow, Program }
 import ./recorder { OpenSegment, room_for_event }
@@ -18,6 +18,9 @@ const room_for_gaps = 2 * (marker_size + seal_size)
 // A segment is overwritten whole, so it has to be a small part of the space.
 fn marker_interval(capacity: Capacity) -> Size { min(capacity / 8, 1024) }
 
+// The most that has to be free before an instruction or interrupt.
+const room_for_marked_event = max_ending_size + marker_size + room_for_event
+
 // `end_step` is the step after its last instruction.
 type SealedSegment { bytes: List<u8>, end_step: Step }
 
@@ -30,7 +33,25 @@ pub type Ring {
   sealed_size: Size = 0,
   open: OpenSegment,
   open_bytes: List<u8>,
-  has_overwritten: Bool = false,
+  pub readonly has_overwritten: Bool = false,
+}
+  // There's always room to seal the open segment, and nothing is overwritten until space is short.
+  claim @room() >= max_ending_size
+  claim if @has_overwritten { @room() < room_for_marked_event + longest_segment(@capacity) }
+  claim @sealed_size == size_of(@sealed.items())
+  claim every segment in @sealed.items() {
+    marker_size + seal_size <= segment.bytes.size <= longest_segment(@capacity)
+  }
+  claim @open.is_sound() and @open_bytes == @open.writer.written
+  claim @open_bytes.size + max_ending_size <= longest_segment(@capacity)
+  claim if @open.writer.bytes_wanted > 0 {
+    @open_bytes.size + @open.writer.bytes_wanted == marker_size + marker_interval(@capacity)
+  }
+
+spec fn size_of(segments: [SealedSegment]) -> Int { segments.sum(segment => segment.bytes.size) }
+
+spec fn longest_segment(capacity: Capacity) -> Int {
+  marker_size + marker_interval(capacity) + max_detour_size + max_ending_size
 }
 
 pub fn Ring.new(program: Program, address: Address, capacity: Capacity) -> Ring {
@@ -53,12 +74,17 @@ fn start_segment(
 
 // Adds an instruction, once there's room for it.
 internal inline fn Ring.ran(edit self, flow: Flow, next: Address) {
+  proved require @is_ready() and @position.step < Int.max_value()
+  proved require @program.flow(@position.address) == flow
+
   @open.ran(edit @open_bytes, flow, @position.address + 1, next)
   @position = Position { step: @position.step + 1, address: next }
 }
 
 // Adds an interrupt, once there's room for it.
 internal fn Ring.interrupted(edit self, handler: Address) {
+  proved require @is_ready()
+
   @open.interrupted(edit @open_bytes, @position.address, handler)
   @position.address = handler
 }
@@ -70,30 +96,50 @@ pub inline fn Ring.is_ready(self) -> Bool {
 
 inline fn Ring.room(self) -> Int { @capacity - room_for_gaps - @sealed_size - @open_bytes.size }
 
+pub spec fn Ring.is_nearly_full(self) -> Bool { @room() < room_for_marked_event }
+
 // Overwrites as few segments as it can, and writes any marker that's due. If that would lose the
 // instruction of step `keep`, it changes nothing and returns false.
 pub fn Ring.get_ready(edit self, keep: Step?) -> Bool {
+  claim if result { @is_ready() } else { identical(self, old self) and @is_nearly_full() }
+
   is_marker_due = @open.is_long_enough()
-  needed = room_for_event + if is_marker_due { max_ending_size + marker_size } else { 0 }
+  needed = if is_marker_due { room_for_marked_event } else { room_for_event }
   var count = 0, room = @room()
+  spec all = @sealed.items()
   while room < needed {
+    invariant 0 <= count <= all.size and room == @room() + size_of(all[..count])
+    invariant every fewer in 0..count { @room() + size_of(all[..fewer]) < needed }
+
     if keep is some(step) and step < @sealed[count].end_step { return false }
     room += @sealed[count].bytes.size
     count += 1
   }
 
-  for _ in 0..count { @overwrite_oldest() }
+  for done in 0..count {
+    invariant @sealed.items() == all[done..]
+    invariant @room() == (old self).room() + size_of(all[..done])
+
+    @overwrite_oldest()
+  }
+
   if is_marker_due { @mark() }
   true
 }
 
 fn Ring.overwrite_oldest(edit self) {
+  proved require @is_nearly_full()
+  claim never panics
+
   oldest = @sealed.pop_front() else panic("one segment can't fill the ring")
   @sealed_size -= oldest.bytes.size
   @has_overwritten = true
 }
 
 fn Ring.mark(edit self) {
+  proved require @room() >= room_for_marked_event
+  claim @is_ready()
+
   bytes = @sealed_copy(:continued)
   @sealed_size += bytes.size
   @sealed.push_back(SealedSegment { bytes, end_step: @position.step })
@@ -111,12 +157,21 @@ fn Ring.sealed_copy(self, ending: Ending) -> List<u8> {
 // Returns what it holds, as a whole trace. If more has happened than it was given, `ran_on_to` is
 // where the machine is now.
 pub fn Ring.snapshot(self, ran_on_to: Position?) -> List<u8> {
+  claim result.size <= @capacity
+  claim if @has_overwritten or @is_nearly_full() { 2 * result.size >= @capacity }
+
   var trace = Snapshot {}
   if @has_overwritten {
     trace.add(empty_segment(@program, Position { step: 0, address: @first_address }, :overwritten))
   }
 
-  for segment in @sealed { trace.add(segment.bytes) }
+  spec lead = trace.bytes.size
+  for count, segment in @sealed {
+    invariant trace.bytes.size == lead + size_of(@sealed.items()[..count])
+
+    trace.add(segment.bytes)
+  }
+
   trace.add(@sealed_copy(if ran_on_to is none { :finished } else { :frozen }))
   if ran_on_to is some(end) { trace.add(empty_segment(@program, end, :finished)) }
   trace.bytes
@@ -127,6 +182,8 @@ pub fn Ring.snapshot(self, ran_on_to: Position?) -> List<u8> {
 type Snapshot { bytes: List<u8> = [], next_number: SegmentNumber = 0 }
 
 fn Snapshot.add(edit self, segment: [u8]) {
+  require segment.size >= marker_size + seal_size
+
   put_renumbered(edit @bytes, segment, @next_number)
   @next_number = number_after(@next_number)
 }

@@ -190,7 +190,7 @@ pub spec fn Recording.ended(self, program: Program, ending: Ending) -> Recording
       @shown
     },
     draft: none,
-    has_overflowed: @has_overflowed or ending is :overflowed,
+    has_overflowed: @has_overflowed or ending is :overflowed | :overwritten | :frozen,
   }
 }
 
