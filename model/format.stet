@@ -28,6 +28,10 @@ pub spec fn Contents.end_step(self) -> Int { @marker.start.step + @steps }
 
 pub spec fn Contents.has_step(self, step: Int) -> Bool { @marker.start.step <= step < @end_step() }
 
+pub spec fn Contents.renumbered(self, number: SegmentNumber) -> Contents {
+  Contents { ..self, marker: Marker { ..@marker, number } }
+}
+
 // The wide number that these bytes spell.
 pub spec fn wide(bytes: [u8]) -> Int? {
   claim (result is none) == bytes.any(byte => byte >= 0x80)
