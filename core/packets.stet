@@ -29,7 +29,7 @@ import crc { crc32, crc32_of, crc32_of_concatenation }
 import ../model/format {
   Contents, Marker, Packets, Reading, bits_of, contents_of, is_segment, marker_of, unpacked,
 }
-import ../model/writing { adds_packet, adds_seal, is_open_segment, short_moves }
+import ../model/writing { adds_packet, adds_seal, is_open_segment, renumbers, short_moves }
 import ./numbers { max_short_size, put_short, put_wide, read_short, read_wide }
 import ./program { Address }
 
@@ -290,6 +290,9 @@ fn Writer.account_for(edit self, written: [u8]) {
 pub fn put_renumbered(edit out: List<u8>, segment: [u8], number: SegmentNumber) {
   require segment.size >= marker_size + seal_size
   claim out.starts_with(old out) and out.size == old out.size + segment.size
+  claim if contents_of(segment) is some(contents) and is_segment(segment, contents) {
+    is_segment(out[old out.size..], contents.renumbered(number))
+  }
 
   from = out.size
   out.extend(segment[..marker_size - 2])
@@ -297,6 +300,9 @@ pub fn put_renumbered(edit out: List<u8>, segment: [u8], number: SegmentNumber) 
   out.extend(segment[marker_size..segment.size - seal_size + 4])
   put_wide(edit out, crc32(0, out[from..]), 5)
   out.push(seal_byte)
+  proof if contents_of(segment) is some(contents) and is_segment(segment, contents) {
+    renumbers(segment, contents, out[from..], number)
+  }
 }
 
 // A segment that has been read, with each kind of packet in a list of its own.

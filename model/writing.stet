@@ -1,7 +1,7 @@
 // How a segment's meaning grows as bytes are added to it.
 
 import crc { crc32_of }
-import ../core/packets { marker_size, max_segment_size, seal_size }
+import ../core/packets { SegmentNumber, marker_size, max_segment_size, seal_size }
 import ./format {
   Contents, Marker, Reading, contents_of, has_no_delimiter, is_segment, marker_of, short_at, wide,
 }
@@ -71,4 +71,26 @@ pub proof fn adds_seal(bytes: [u8], read: Reading, seal: [u8], contents: Content
   require bytes.size + seal_size <= max_segment_size, read.after <= contents.steps
   require contents.marker.start.step + contents.steps <= Int.max_value()
   claim is_segment(bytes + seal, contents)
+}
+
+// The other bytes differ only in the marker's number, and the seal's checksum.
+pub proof fn renumbers(bytes: [u8], contents: Contents, other: [u8], number: SegmentNumber) {
+  spec checked = bytes.size - 6
+
+  require is_segment(bytes, contents), other.size == bytes.size
+  require other[..20] == bytes[..20], wide(other[20..22]) == number
+  require other[22..checked] == bytes[22..checked], other[checked + 5] == 0xfe
+  require wide(other[checked..checked + 5]) == crc32_of(0, other[..checked])
+
+  claim is_segment(other, contents.renumbered(number))
+
+  seal = bytes.size - seal_size
+  unfold contents_of(bytes)
+  unfold contents_of(other)
+  prove marker_of(other[..22]) == contents.renumbered(number).marker by {
+    unfold marker_of(bytes[..22])
+    unfold marker_of(other[..22])
+  }
+
+  prove other[22..seal] == bytes[22..seal] and other[seal..seal + 3] == bytes[seal..seal + 3]
 }
