@@ -2,10 +2,11 @@
 // file has no `pub module` line, so users can't import it.
 
 import ./branchtrace {
-  Address, DecodeError, Machine, Options, PathTooLong, Piece, Program, Recorder, Rig, Timer, decode,
-  record,
+  Address, DecodeError, History, Machine, Options, PathTooLong, Piece, Program, Recorder, Rig,
+  Timer, decode, record,
 }
 import ./core/decoder { parts_of }
+import ./core/history { kept_by, run_of, setup_of, start_of }
 import ./core/recorder { drained_from, program_of, recording_of }
 import ./core/rig { run_since }
 import ./model/finding { is_found_anywhere, segments_in }
@@ -16,6 +17,7 @@ import ./model/promises {
   shows_step, true_segments_are_shown, true_segments_invent_nothing,
 }
 import ./model/run { Event, Run, run_after }
+import ./model/snapshot { shows_newest }
 
 // A machine's trace, through a port that keeps up, decodes to exactly what the machine did.
 pub fn record_and_decode(
@@ -160,5 +162,52 @@ pub proof fn intact_segment_is_shown(
     is_found_anywhere(arrived, from, to, segment)
     losing_some_keeps_order(segments_in(arrived), segments_in(session.record().trace))
     true_segments_are_shown(segments_in(arrived), session.program, session.run())
+  }
+}
+
+// These hold of any History, at any moment, however it has been driven.
+pub fn decode_snapshot(history: History, program: Program) -> List<Piece>
+    fails DecodeError | PathTooLong {
+  require history.position.step <= Size.largest()
+  proved require identical(program, setup_of(history).program)
+
+  // It shows exactly what ran, with no hole, up to the freeze, and all else is in a gap.
+  claim succeeds
+    and shows_newest(parts_of(result), start_of(history), kept_by(history), run_of(history))
+
+  // The evidence is never lost.
+  claim if succeeds and history.firing is some(firing) { shows_step(parts_of(result), firing.step) }
+
+  decode(program, history.snapshot(), max_steps: history.position.step)
+}
+
+// A snapshot fits. It leaves out an older step, or one of the further steps that were asked for,
+// only once it fills half of the capacity.
+pub proof fn space_is_put_to_use(history: History) {
+  spec setup = setup_of(history)
+  spec (kept, run) = (kept_by(history), run_of(history))
+
+  claim history.snapshot().size <= setup.capacity
+  claim if start_of(history).events() > 0 { 2 * history.snapshot().size >= setup.capacity }
+  claim if history.firing is some(firing) {
+    wanted = firing.step + 1 + setup.triggers.further_steps
+    kept.addresses.size <= wanted
+      and (kept.addresses.size == wanted
+        or kept == run
+        or 2 * history.snapshot().size >= setup.capacity)
+  } else {
+    kept == run
+  }
+}
+
+// A damaged snapshot invents nothing, on the same condition as any other trace.
+pub proof fn snapshot_invents_nothing(history: History, arrived: [u8], max_steps: Size) {
+  spec program = setup_of(history).program
+  claim if history.snapshot() returns sent
+      and (every segment in segments_in(arrived) { segments_in(sent).has(segment) })
+      and decode(program, arrived, max_steps) returns pieces {
+    invents_nothing(parts_of(pieces), run_of(history))
+  } by {
+    true_segments_invent_nothing(segments_in(arrived), program, run_of(history))
   }
 }

@@ -1,5 +1,7 @@
 // A claim with a condition that no real trace met would say nothing, so these run the real calls.
 
+import ./branchtrace { Triggers }
+
 fn jumps(port_bytes: Size) -> Session {
   program = Program.new(0, [:jump_indirect(0), :halt]) catch _ { panic("it fits") }
   events = List.filled(40, Event.ran(0)) + [:ran(1), :ran(7), :ran(2)]  // The halt can't lead to 7.
@@ -25,4 +27,13 @@ test "a machine's run is recorded and decoded, interrupts and all" {
   pieces = record_and_decode(edit machine, 100, Timer { period: 2, handler: 3 }, Options {})
   [:ran(stretch), :end(end)] = pieces else panic("there's a gap")
   expect stretch.addresses == [0, 1, 3, 2] and stretch.interrupts.size == 1 and end.address == 3
+}
+
+test "a history's snapshot is decoded, with a gap on each side of its path" {
+  program = Program.new(0, [:jump_indirect(0), :jump(1)])
+  var history = History.new(program, 0, 512, Triggers { address: 1 })
+  for next in [u32(0)].repeat(1000) + [1, 1, 1] { history.ran(next) }
+  [:gap(_), :ran(stretch), :gap(rest), :end(_)] =
+    decode_snapshot(history, program) else panic("there are two gaps")
+  expect stretch.addresses.last_items(2) == [0, 1] and rest.steps == 1
 }

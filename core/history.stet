@@ -2,7 +2,12 @@
 
 must only panic explicitly
 
-import ./packets { Position, Step }
+import ../model/finding { segments_in }
+import ../model/run { Run, is_possible }
+import ../model/snapshot { chain_is_snapshot, is_snapshot }
+import ../model/spans { Point, end_of }
+import ../model/window { seals_to_chain }
+import ./packets { Ending, Position, Step }
 import ./predictor { Predictor }
 import ./program { Address, Flow, Program }
 import ./recorder { ImpossibleStep, can_lead }
@@ -38,8 +43,46 @@ pub type History {
   pub readonly firing: Firing? = none,  // The first one.
   phase: Phase = :recording,
   predictor: Predictor = Predictor.new(),  // A segment's own would forget its calls at each marker.
+  run: ProofOnly<Run>,
 }
-  claim @phase is :left_behind or @ring.position == @position
+  claim @run.addresses.size == @position.step and @run.address == @position.address
+  // The ring has been given the run up to the freeze, and still has the last of that.
+  claim if @phase is :left_behind {
+    @run.follows(kept_by(self)) and end_of(@run).events() > end_of(kept_by(self)).events()
+  } else {
+    @run == kept_by(self)
+  }
+  claim start_of(self).events() < max(end_of(kept_by(self)).events(), 1)
+  // It keeps what fired, and freezes after the further steps, or else for want of space.
+  claim if @firing is some(firing) {
+    further = @ring.position.step - firing.step - 1
+    @ring.holds(firing.step)
+      and 0 <= further <= @triggers.further_steps
+      and if further == @triggers.further_steps {
+        @phase is not :recording
+      } else {
+        @phase is :recording or @ring.is_nearly_full()
+      }
+  } else {
+    @phase is :recording
+  }
+
+// For other modules' claims: all that has happened, the part of that before any freeze, and the
+// point up to which it has been overwritten.
+pub spec fn run_of(history: History) -> Run { history.run }
+pub spec fn kept_by(history: History) -> Run { history.ring.window.run }
+pub spec fn start_of(history: History) -> Point { history.ring.window.start() }
+
+// What it was made with.
+pub spec data Setup { program: Program, capacity: Capacity, triggers: Triggers }
+
+pub spec fn setup_of(history: History) -> Setup {
+  Setup {
+    program: history.ring.program,
+    capacity: history.ring.capacity,
+    triggers: history.triggers,
+  }
+}
 
 // Starts the history of a machine that's about to run the instruction at `address`.
 pub fn History.new(
@@ -48,8 +91,16 @@ pub fn History.new(
   capacity: Capacity,
   triggers: Triggers = Triggers {},
 ) -> History {
+  claim result.run == Run { address }
+  claim identical(setup_of(result), Setup { program, capacity, triggers })
+
   position = Position { step: 0, address }
-  History { ring: Ring.new(program, address, capacity), triggers, position }
+  History {
+    ring: Ring.new(program, address, capacity),
+    triggers,
+    position,
+    run: proof_only(Run { address }),
+  }
 }
 
 // Whether it has stopped recording the path. It still counts steps, and refuses impossible ones.
@@ -57,11 +108,20 @@ pub fn History.is_frozen(self) -> Bool { @phase is not :recording }
 
 // Records that the next instruction ran, and that the machine goes on from `next`.
 pub inline fn History.ran(edit self, next: Address) fails ImpossibleStep {
+  claim succeeds == is_possible(@ring.program, old @position.address, next)
+  claim if succeeds {
+    @run == (old @run).ran(@ring.program, next)
+  } else {
+    identical(self, old self)
+  }
+
+  claim @carries_on(old self)
+
   from = @position.address
   flow = @ring.program.flow_at(from) else fail ImpossibleStep { from, to: next }
   if not can_lead(flow, from + 1, next) { fail ImpossibleStep { from, to: next } }
   step = @position.step.checked_add(1) else panic("no run has 2^63 instructions")
-  if @make_room() {
+  if @phase is :recording and @ring.make_room(keep: @firing?.step) {
     @ring.ran(flow, next)
     if @firing is none and @triggers.watch(edit @predictor, flow, from, next) is some(cause) {
       @firing = Firing { step: @position.step, cause }
@@ -75,11 +135,14 @@ pub inline fn History.ran(edit self, next: Address) fails ImpossibleStep {
   }
 
   @position = Position { step, address: next }
+  @run = proof_only(@run.ran(@ring.program, next))
 }
 
 // Records that an interrupt came before the next instruction, and moved the machine to `handler`.
 pub fn History.interrupted(edit self, handler: Address) {
-  if @make_room() {
+  claim @run == (old @run).interrupted(handler) and @carries_on(old self)
+
+  if @phase is :recording and @ring.make_room(keep: @firing?.step) {
     @ring.interrupted(handler)
     @predictor.push(@position.address)
   } else {
@@ -87,18 +150,27 @@ pub fn History.interrupted(edit self, handler: Address) {
   }
 
   @position.address = handler
+  @run = proof_only(@run.interrupted(handler))
+}
+
+// Nothing changes its setup, its first firing, or a path that's frozen.
+spec fn History.carries_on(self, earlier: History) -> Bool {
+  identical(setup_of(self), setup_of(earlier))
+    and (earlier.firing is none or @firing == earlier.firing)
+    and (not earlier.is_frozen() or (@is_frozen() and identical(@ring, earlier.ring)))
 }
 
 // Returns a trace of at most the capacity, for `decode` or a Decoder.
 pub fn History.snapshot(self) -> List<u8> {
+  claim is_snapshot(segments_in(result), @ring.program, start_of(self), kept_by(self), @run)
   claim result.size <= @ring.capacity
+  claim if @ring.has_overwritten or @ring.is_nearly_full() { 2 * result.size >= @ring.capacity }
 
+  spec ending = if @phase is :left_behind { Ending.frozen } else { Ending.finished }
+  spec spans = @ring.window.spans(@ring.program, ending)
+  proof seals_to_chain(@ring.window, @ring.program, ending)
+  proof chain_is_snapshot(spans, @ring.program, @ring.first_address, kept_by(self), @run)
   @ring.snapshot(if @phase is :left_behind { @position } else { none })
-}
-
-// Returns whether the next instruction or interrupt is to be recorded.
-inline fn History.make_room(edit self) -> Bool {
-  @phase is :recording and (@ring.is_ready() or @ring.get_ready(keep: @firing?.step))
 }
 
 // Follows the instruction at `from`, and returns why it fires a trigger, if it does.

@@ -4,7 +4,7 @@ must only panic explicitly
 
 import ../model/promises { is_true_trace, is_whole_trace, recorded_trace }
 import ../model/run { Run, run_after }
-import ./history { History, Triggers }
+import ./history { History, Setup, Triggers, run_of, setup_of }
 import ./machine { Machine, history_of }
 import ./packets { Position }
 import ./program { Address }
@@ -87,9 +87,19 @@ pub fn record_history(
   triggers: Triggers,
   timer: Timer?,
 ) -> History {
+  claim run_of(result) == run_since(old machine, machine)
+    and result.position.address == machine.address
+  claim identical(setup_of(result), Setup { program: (old machine).program, capacity, triggers })
+  claim result.position.step == max_steps
+    or (result.position.step < max_steps and machine.stop is not none)
+
   var history = History.new(machine.program, machine.address, capacity, triggers)
   var since_interrupt = 0
-  for _ in 0..max_steps {
+  for steps in 0..max_steps {
+    invariant run_of(history) == run_since(old machine, machine)
+    invariant history.position == Position { step: steps, address: machine.address }
+    invariant identical(setup_of(history), Setup { program: machine.program, capacity, triggers })
+
     if timer is some(Timer { period, handler }) and since_interrupt == period {
       if not machine.interrupt(handler) { break }
       history.interrupted(handler)

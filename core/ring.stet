@@ -139,9 +139,12 @@ pub spec fn Ring.holds(self, keep: Step?) -> Bool {
   if keep is some(step) { @window.start().position.step <= step } else { true }
 }
 
-// Overwrites as few segments as it can, and writes any marker that's due. If that would lose the
-// instruction of step `keep`, it changes nothing and returns false.
-pub fn Ring.get_ready(edit self, keep: Step?) -> Bool {
+// Makes room for the next instruction or interrupt. If that would lose the instruction of step
+// `keep`, it changes nothing and returns false.
+pub inline fn Ring.make_room(edit self, keep: Step?) -> Bool { @is_ready() or @get_ready(keep) }
+
+// Overwrites as few segments as it can, and writes any marker that's due.
+fn Ring.get_ready(edit self, keep: Step?) -> Bool {
   claim if result { @is_ready() } else { identical(self, old self) and @is_nearly_full() }
   claim result or keep is not none
   claim @window.run == (old @window).run
