@@ -3,7 +3,7 @@
 must only panic explicitly
 
 import ../model/finding { segments_in }
-import ../model/run { Run, is_possible }
+import ../model/run { Return, Run, is_possible }
 import ../model/snapshot { chain_is_snapshot, is_snapshot }
 import ../model/spans { Point, end_of }
 import ../model/window { seals_to_chain }
@@ -66,6 +66,24 @@ pub type History {
   } else {
     @phase is :recording
   }
+  // No alarm is false, and no visit to the address goes by before the first.
+  claim if @firing is some(firing) {
+    firing.is_true_to(@run, @triggers)
+  } else {
+    @predictor.callers().is_prefix_of(@run.callers)
+  }
+  claim every step, address in @run.addresses {
+    if @triggers.address == address { @firing is some(firing) and firing.step <= step }
+  }
+
+spec fn Firing.is_true_to(self, run: Run, triggers: Triggers) -> Bool {
+  match @cause {
+    :address => @step < run.addresses.size and triggers.address == run.addresses[@step]
+    :smashed_return(SmashedReturn { expected, to }) => triggers.smashed_return
+      and expected != to
+      and run.returns.has(Return { step: @step, caller: expected, to })
+  }
+}
 
 // For other modules' claims: all that has happened, the part of that before any freeze, and the
 // point up to which it has been overwritten.
