@@ -2,7 +2,8 @@
 
 Records a program's whole path in about a bit per branch, and rebuilds every executed instruction
 from the trace and the code. It's for finding the exact path to a failure through a trace port that
-carries very little. The package includes the small invented machine that it traces.
+carries very little. The package includes the small invented machine that it traces. With no port,
+a *history* keeps the newest path in a fixed space.
 
 Add it with `stet add DIR local/branchtrace`, where DIR is this folder.
 
@@ -40,6 +41,57 @@ A *step* is an instruction's number in the run, from 0. A stretch also lists its
 returns that weren't predicted. demo/main.stet uses those to find a smashed stack, and shows what
 lost bytes and a slow port do. Build it with `stet build demo/main.stet -o tmp/demo`.
 
+## Catching a crash
+
+A history overwrites its oldest path when it's full. Firmware often runs on after going wrong, so
+give it a trigger, which freezes it before the evidence is lost.
+
+```stet
+import local/branchtrace { Machine, Program, Triggers, decode, record_history, stack_pointer }
+
+fn main() {
+  program = Program.new(0, [
+    :call(3),                  // 0
+    :halt,                     // 1: the call should come back here
+    :jump(2),                  // 2: spins forever
+    :set(1, 2),                // 3
+    :store(1, stack_pointer),  // 4: the bug, which overwrites the return address
+    :ret,                      // 5
+  ])
+
+  var machine = Machine.new(program, memory_words: 64)
+  triggers = Triggers { smashed_return: true, further_steps: 2 }
+  history = record_history(edit machine, max_steps: 1_000_000, capacity: 512, triggers: triggers)
+  if history.firing is some(firing) and firing.cause is :smashed_return(smash) {
+    Console.print("step {firing.step} returned to {smash.to}, not {smash.expected}")
+  }
+
+  for piece in decode(program, history.snapshot()) {
+    match piece {
+      :ran(stretch) => Console.print("{stretch.addresses}")
+      :gap(gap) => Console.print("a gap at step {gap.first_step}: {gap.cause.name}")
+      :end(position) => Console.print("now at {position.address}, after {position.step} steps")
+    }
+  }
+}
+```
+```text
+step 3 returned to 2, not 1
+[0, 3, 4, 5, 2, 2]
+a gap at step 6: frozen
+now at 2, after 1000000 steps
+```
+
+A snapshot is a trace of at most the capacity, which is 512 bytes or more. It gives an `overwritten`
+gap if anything was overwritten, then an unbroken path, a `frozen` gap if anything happened after the
+freeze, and the machine's position. `stet run demo/crash.stet` catches a crash 82,611 steps in.
+
+| In `Triggers` | What it does |
+|-|-|
+| `address` | Fires when the instruction there has run. One that faults hasn't. |
+| `smashed_return` | Fires when a return doesn't go back to its own call or interrupt, if that's among the newest 32. A step that fires both counts as this. |
+| `further_steps` | How many more instructions are recorded after the first firing, 0 by default. The history freezes sooner if going on would overwrite the one that fired. |
+
 ## The calls
 
 | Call | What it does |
@@ -49,6 +101,8 @@ lost bytes and a slow port do. Build it with `stet build demo/main.stet -o tmp/d
 | `record(edit machine, max_steps, rig)` | Runs it and returns the trace. The optional `Rig` sets a timer interrupt, the port's speed and the recorder's `Options`. |
 | `decode(program, trace, max_steps)` | Returns the path, as stretches, gaps and an end. Set the optional `max_steps` for a trace that you don't trust. |
 | `Recorder.new(program, address, options)` | Records a run that you drive. Call `ran(next)` after each instruction, `interrupted(handler)` after each interrupt, `drain(edit out, max_bytes)` as the port has time, and `finish(edit out)`. `mark()` writes a marker early. |
+| `record_history(edit machine, max_steps, capacity, triggers, timer)` | Runs the machine, even past a freeze, and returns its `History`. The last two are optional. |
+| `History.new(program, address, capacity, triggers)` | Keeps the newest path of a run that you drive, by `ran(next)` and `interrupted(handler)`. At any moment it has `snapshot()`, `firing`, `is_frozen()` and `position`. |
 | `Decoder.new(program)` | Decodes a trace as it arrives. `push(chunk)`, call `next()` until it returns none, and at the end `close()` and call `next()` again. |
 
 ## The trace
@@ -70,6 +124,7 @@ risky. Damage can pass a CRC-32 about once in four billion times, and it doesn't
 
 On one core of a Xeon server, bench/main.stet records in about 7 ns an instruction, and decodes in
 about 2. It has checked a run of 4.4 billion instructions, at half a bit each, in under 5 MB.
+A history took about 8.5 ns for each of a billion branches, at capacities from 512 bytes to 50 MB.
 
 ## What's proved
 
@@ -112,6 +167,16 @@ out.
   decoding: 16 MiB of interrupts took 190 MB in all.
 - **Forged lengths.** `decode` succeeds only if the trace's segments add up to at most `max_steps`
   instructions, and one call of `next` takes on at most 2^20.
+- **Snapshots.** However a history is driven, its snapshot fits the capacity, and decodes to exactly
+  the newest instructions and interrupts, with no hole, up to the latest or the freeze. There's an
+  `overwritten` or `frozen` gap, of the exact length, just where something is left out. A damaged
+  one invents nothing, on the condition above. It fills at least half of the capacity once anything
+  has been overwritten, or after an early freeze.
+- **Triggers.** Once one has fired, `firing` never changes, and every snapshot shows that
+  instruction. An address fires at its first visit, unless a return already has. A smashed return
+  that's reported really happened, with those addresses. A history freezes only after a firing,
+  keeps no more than the further instructions, and fewer only if it's half full. Its path then stays
+  as it is, and it still counts steps and refuses just the impossible ones.
 
 ## What's only tested
 
@@ -122,7 +187,12 @@ out.
 - With the default options, a branch costs under 1.2 bits, markers included.
 - In a broken trace, no interrupt is shown twice or out of order, a stretch has all of its own, and
   missing ones are marked by a gap. NOTES.md gives the limit on that.
-- A gap has the right cause, and a run that overflowed still has its end.
+- The return trigger misses no smashed return among the newest 32 calls and interrupts, fires for no
+  other, and outranks the address.
+- A history keeps no interrupt from after its last further instruction, and `record_history` keeps
+  its timer's period. A damaged byte costs a snapshot at most one segment. A history's time and
+  memory were only measured.
+- Outside an intact snapshot, a gap has the right cause, and a run that overflowed still has its end.
 - A fingerprint tells programs apart, and an error gives the right offset.
 - `Program.new` puts each instruction at its address, the machine's instructions do what their names
   say, and `record` keeps its timer's and its port's periods. It's proved only that the machine goes
