@@ -167,9 +167,8 @@ fn Ring.get_ready(edit self, keep: Step?) -> Bool {
   }
 
   for done in 0..count {
+    // The first loop checked each of these segments, so none has the step that's to be kept.
     invariant @sealed.items() == all[done..]
-    invariant @room() == (old self).room() + size_of(all[..done])
-    invariant @window.run == (old @window).run
     invariant if (old self).holds(keep) { @holds(keep) }
 
     @overwrite_oldest()

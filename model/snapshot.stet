@@ -108,14 +108,8 @@ proof fn chain_is_true(
 
   if spans.last() is some(last) {
     earlier = spans[..spans.size - 1]
-    number = segments_for(program, first_address, from, earlier).size % 16_384
     chain_is_true(earlier, program, first_address, from, kept, run)
-    numbers_change_no_walk(program, last.segment, number)
     stays_true(kept, run, last.path)
-    prove is_true_to(last.segment.renumbered(number), program, run)
-  } else if segments_for(program, first_address, from, spans) is [lead] {
-    empty_goes_nowhere(program, lead.marker.start, :overwritten)
-    unfold run.bears_out(Path { first_step: 0 })
   }
 }
 
@@ -131,6 +125,5 @@ proof fn accepted_segments_are_in_order(segments: [Contents], program: Program) 
   if segments.last() is some(last) {
     earlier = segments[..segments.size - 1]
     accepted_segments_are_in_order(earlier, program)
-    unfold decoding(program, earlier).after(program, last)
   }
 }

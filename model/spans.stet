@@ -89,16 +89,11 @@ pub spec fn gap_before(from: Point) -> [Part] {
 
 pub proof fn empty_goes_nowhere(program: Program, start: Position, ending: Ending) {
   claim walk_of(program, empty_at(program, start, ending)) == Progress.at(start)
-
-  unfold walk_of(program, empty_at(program, start, ending))
 }
 
 pub proof fn numbers_change_no_walk(program: Program, segment: Contents, number: Int) {
   require 0 <= number < 16_384
   claim walk_of(program, segment.renumbered(number)) == walk_of(program, segment)
-
-  unfold walk_of(program, segment)
-  unfold walk_of(program, segment.renumbered(number))
 }
 
 pub proof fn chain_has_no_hole(spans: [Span], program: Program, run: Run) {

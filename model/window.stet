@@ -60,8 +60,6 @@ spec fn Window.has_true_past(self, program: Program) -> Bool {
 pub proof fn starts_valid(program: Program, address: Address) {
   spec window = Window.after(program, Run { address })
   claim window.is_valid(program)
-
-  tracks_from_marker(program, window.run, window.draft.marker)
 }
 
 pub spec fn Window.ran(self, program: Program, next: Address) -> Window {
@@ -77,8 +75,6 @@ pub proof fn runs_validly(window: Window, program: Program, next: Address) {
   spec later = window.ran(program, next)
   claim later.is_valid(program)
 
-  unfold window.is_valid(program)
-  unfold later.is_valid(program)
   chain_stays_true(window.sealed, program, window.run, later.run)
   tracks_instruction(program, window.run, window.draft, next)
 }
@@ -97,7 +93,6 @@ pub proof fn interrupts_validly(window: Window, program: Program, handler: Addre
   spec later = window.interrupted(handler)
   claim later.is_valid(program)
 
-  unfold window.is_valid(program)
   unfold later.is_valid(program)
   chain_stays_true(window.sealed, program, window.run, later.run)
   tracks_interrupt(program, window.run, window.draft, handler)
@@ -106,10 +101,6 @@ pub proof fn interrupts_validly(window: Window, program: Program, handler: Addre
 proof fn chain_stays_true(spans: [Span], program: Program, earlier: Run, later: Run) {
   require is_chain(spans, program, earlier), later.follows(earlier)
   claim is_chain(spans, program, later)
-
-  prove every span in spans { span.is_true_to(program, later) } by {
-    stays_true(earlier, later, span.path)
-  }
 }
 
 pub spec fn Window.marked(self, program: Program) -> Window {
@@ -122,13 +113,7 @@ pub proof fn seals_to_chain(window: Window, program: Program, ending: Ending) {
 
   segment = window.draft.sealed(ending)
   unfold window.is_valid(program)
-  unfold window.draft.tracks(program, window.run)
   walks_on(program, window.draft, segment.packets)
-  prove walk_of(program, segment) == window.draft.walk(program) by {
-    unfold walk_of(program, segment)
-  }
-
-  prove window.spans(program, ending)[window.sealed.size].is_true_to(program, window.run)
 }
 
 pub proof fn marks_validly(window: Window, program: Program) {
@@ -137,8 +122,6 @@ pub proof fn marks_validly(window: Window, program: Program) {
   spec later = window.marked(program)
   claim later.is_valid(program) and later.start() == window.start()
 
-  unfold window.is_valid(program)
-  unfold later.is_valid(program)
   seals_to_chain(window, program, :continued)
   tracks_from_marker(program, window.run, later.draft.marker)
 }
@@ -155,7 +138,4 @@ pub proof fn overwrites_validly(window: Window, program: Program) {
   spec later = window.without_oldest()
   claim later.is_valid(program)
   claim later.start() == window.sealed[0].to and later.start().events() > 0
-
-  unfold window.is_valid(program)
-  unfold later.is_valid(program)
 }

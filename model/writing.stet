@@ -85,12 +85,7 @@ pub proof fn renumbers(bytes: [u8], contents: Contents, other: [u8], number: Seg
   claim is_segment(other, contents.renumbered(number))
 
   seal = bytes.size - seal_size
-  unfold contents_of(bytes)
-  unfold contents_of(other)
-  prove marker_of(other[..22]) == contents.renumbered(number).marker by {
-    unfold marker_of(bytes[..22])
-    unfold marker_of(other[..22])
-  }
+  prove marker_of(other[..22]) == contents.renumbered(number).marker
 
   prove other[22..seal] == bytes[22..seal] and other[seal..seal + 3] == bytes[seal..seal + 3]
 }
