@@ -47,7 +47,8 @@ None.
   a marker is due and fewer than 55 are.
 - Each call of `record` or `record_history` is a run of its own, whose steps and timer start from 0.
 - Interrupts can't be masked and may nest, and a handler ends with an ordinary `ret`.
-- A capacity under 512 is refused by its type, as a buffer under 64 is. `Capacity.of(n)` tests one.
+- A capacity under 512 is refused by its type, as a buffer under 64 is, so passing a computed one
+  panics. `Capacity.of(n)` returns none for it.
 - A history has a marker after each eighth of its capacity in packets, or 1,024 bytes if that's less,
   and overwrites a whole segment at a time.
 - A history is full when it couldn't take the largest packet, any marker that's due, and both gaps.

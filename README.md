@@ -171,7 +171,7 @@ out.
   the newest instructions and interrupts, with no hole, up to the latest or the freeze. There's an
   `overwritten` or `frozen` gap, of the exact length, just where something is left out. A damaged
   one invents nothing, on the condition above. It fills at least half of the capacity once anything
-  has been overwritten, or after an early freeze.
+  has been overwritten, or after an early freeze. As ever, `max_steps` has to allow the run.
 - **Triggers.** Once one has fired, `firing` never changes, and every snapshot shows that
   instruction. An address fires at its first visit, unless a return already has. A smashed return
   that's reported really happened, with those addresses. A history freezes only after a firing,
