@@ -14,6 +14,9 @@ None.
 8. A snapshot never exceeds the capacity, and an intact one shows exactly what ran, with no hole, up
    to the latest step or the freeze. All else is in a marked gap.
 9. Once a trigger has fired, every snapshot shows the instruction that fired it.
+10. Every smashed return that a new trace shows says where it should have gone, and that address is
+    right.
+11. No other return has a `predicted` address.
 
 ## Other rules
 - What follows the last marker of a trace that's cut off is a gap, and is never shown unchecked.
@@ -24,8 +27,14 @@ None.
 - Segment numbers wrap, which only matters if over 8,192 segments in a row have no instructions.
   Then one that's repeated from that far back can be shown twice, and losing a multiple of 16,384
   can leave no gap.
-- Returns are predicted from the newest 32 calls and interrupts since the last marker. Any other
-  return is recorded, with no `predicted` address.
+- A return is smashed if it goes anywhere but back to its own call or interrupt, and that's among
+  the run's newest 32. It counts even if the call was in a gap, or before a marker.
+- A return costs nothing if it goes back to one of those 32 that came since the last marker. Any
+  other is listed, with a `predicted` address only if it's smashed.
+- A smashed return costs 4 more bytes if a marker came after its call. They don't count towards the
+  marker interval, so they add no marker and move none.
+- A trace that was saved before smashed returns had those bytes lists such a return with no
+  `predicted` address. A decoder from that time takes a segment that has them for damage.
 - A `halt` counts as having run. An instruction that faults doesn't, and the path's end is its
   address, even if that's outside the code.
 - A run that finishes during an overflow still reports its last address and its number of steps.
@@ -44,18 +53,18 @@ None.
   or comes after the end. A second run that shows neither sign is taken to be more of the first.
 - The recorder refuses a step that the code can't take, and records nothing of it.
 - The recorder's buffer has at least 64 bytes, and it overflows when fewer than 22 are free, or when
-  a marker is due and fewer than 55 are.
+  a marker is due and fewer than 55 are. A smashed return whose packet has 12 to 15 bytes needs 23
+  to 26.
 - Each call of `record` or `record_history` is a run of its own, whose steps and timer start from 0.
 - Interrupts can't be masked and may nest, and a handler ends with an ordinary `ret`.
 - A capacity under 512 is refused by its type, as a buffer under 64 is, so passing a computed one
   panics. `Capacity.of(n)` returns none for it.
 - A history has a marker after each eighth of its capacity in packets, or 1,024 bytes if that's less,
   and overwrites a whole segment at a time.
-- A history is full when it couldn't take the largest packet, any marker that's due, and both gaps.
-  So it may overwrite, or freeze early, for an instruction that would have cost nothing.
+- A history is full when it couldn't take a packet of 11 bytes, or a smashed return's longer one, and
+  any marker that's due, and both gaps. So it may overwrite, or freeze early, for an instruction that
+  would have cost nothing.
 - An early freeze overwrites nothing, and keeps any interrupts that it has already recorded, even if
   the instruction after them is left out.
-- A snapshot lists a smashed return with no `predicted` address if a marker came after its call.
-  The history's `firing` always says where it should have gone.
 - A history counts as frozen early from the first instruction or interrupt that it leaves out.
 - `record_history` runs the machine on after a freeze, until it stops or reaches `max_steps`.
