@@ -61,9 +61,9 @@ None.
   panics. `Capacity.of(n)` returns none for it.
 - A history has a marker after each eighth of its capacity in packets, or 1,024 bytes if that's less,
   and overwrites a whole segment at a time.
-- A history is full when it couldn't take a packet of 11 bytes, or a smashed return's longer one, and
-  any marker that's due, and both gaps. So it may overwrite, or freeze early, for an instruction that
-  would have cost nothing.
+- A history is full when it couldn't take a packet of 11 bytes, or a smashed return's longer one,
+  with any marker that's due, and both gaps. So it may overwrite, or freeze early, for an
+  instruction that would have cost nothing.
 - An early freeze overwrites nothing, and keeps any interrupts that it has already recorded, even if
   the instruction after them is left out.
 - A history counts as frozen early from the first instruction or interrupt that it leaves out.

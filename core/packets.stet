@@ -8,6 +8,9 @@
 //   target     an address, for an indirect jump or call
 //   interrupt  0xc0, a count, and the handler's address
 //   return     0xc1, a count, and the address that it went to, if that wasn't the predicted one
+//   smash      1101eeee, a count and an address as for a return, and a wide number (4 bytes). It's
+//              a smashed return whose call came before the marker. The address that it should have
+//              gone to has eeee as its lowest four bits, and the wide number as the rest
 //   seal       as wide numbers: how many instructions the segment has (3 bytes), why it ended (1),
 //              and the CRC-32 of all of the segment's earlier bytes (5); then 0xfe
 //
@@ -31,12 +34,14 @@ import ../model/format {
 }
 import ../model/writing { adds_packet, adds_seal, is_open_segment, renumbers, short_moves }
 import ./numbers { max_short_size, put_short, put_wide, read_short, read_wide }
+import ./predictor { max_depth }
 import ./program { Address }
 
 pub const marker_byte: u8 = 0xff
 pub const seal_byte: u8 = 0xfe
 const interrupt_byte: u8 = 0xc0
 const return_byte: u8 = 0xc1
+const smash_byte: u8 = 0xd0
 
 pub const branches_per_byte = 7
 pub const marker_size = 22
@@ -45,13 +50,21 @@ pub const max_target_size = max_short_size
 pub const max_detour_size = 1 + 2 * max_short_size
 pub const max_ending_size = 1 + seal_size  // The last few branches, and the seal.
 
+// A smash is this much longer than another detour. These bytes don't count towards the marker
+// interval, or they would add markers. With a fifth, a few segments full of smashes could be so
+// long that overwriting one left the smallest history less than half full.
+pub const expected_size = 4
+
 // Even a loop that sends no packets gets markers, and a few bytes can't stand for an endless path.
 pub const max_segment_steps = 1 << 20
 
 // A segment's size has a limit too, so that a decoder knows when to stop waiting for a seal. That
-// many instructions can't send this much, so it takes a storm of interrupts to reach it.
+// many instructions can't send this much, so it takes a storm of interrupts to reach it. It can
+// have a smash for each call that's remembered at its marker.
 pub const max_marker_interval = 1 << 24
-pub const max_segment_size = marker_size + max_marker_interval + max_detour_size + max_ending_size
+
+pub const max_segment_size =
+  marker_size + max_marker_interval + max_detour_size + max_depth * expected_size + max_ending_size
 
 // A count of the instructions that have run, which also numbers the next one.
 pub type Step = Int where it >= 0
@@ -74,7 +87,25 @@ pub data Position { step: Step, address: Address }
 // A seal holds the case's position in this list. Only a history's snapshot has the last two.
 pub type Ending = continued | overflowed | finished | overwritten | frozen
 
-pub type DetourKind = interrupt | unpredicted_return
+// A smash holds the address that the return should have gone to.
+pub type DetourKind = interrupt | unpredicted_return | smash(Address)
+
+pub fn DetourKind.expected(self) -> Address? {
+  if self is :smash(address) { address } else { none }
+}
+
+// How many of its packet's bytes don't count towards the marker interval.
+pub fn DetourKind.uncounted(self) -> Size {
+  if self is :smash(_) { expected_size } else { 0 }
+}
+
+fn DetourKind.first_byte(self) -> u8 {
+  match self {
+    :interrupt => interrupt_byte
+    :unpredicted_return => return_byte
+    :smash(expected) => smash_byte | u8(expected & 0xf)
+  }
+}
 
 // `after` counts the segment's instructions before the detour, which leaves out a return itself.
 pub data Detour { kind: DetourKind, after: SegmentStep, to: Address }
@@ -115,11 +146,17 @@ spec fn Writer.reading(self) -> Reading {
 }
 
 // It has gone on with the same segment, by the bytes that were added to `out`.
-pub spec fn Writer.carries_on(self, earlier: Writer, before: [u8], out: [u8]) -> Bool {
+pub spec fn Writer.carries_on(
+  self,
+  earlier: Writer,
+  before: [u8],
+  out: [u8],
+  uncounted: Int,
+) -> Bool {
   out.starts_with(before)
     and @written == earlier.written + out[before.size..]
     and @marker == earlier.marker
-    and @bytes_wanted == max(earlier.bytes_wanted - (out.size - before.size), 0)
+    and @bytes_wanted == max(earlier.bytes_wanted - (out.size - before.size - uncounted), 0)
     and (not earlier.is_sound() or @is_sound())
 }
 
@@ -165,7 +202,7 @@ pub inline fn Writer.branch(edit self, edit out: List<u8>, is_taken: Bool) {
   spec earlier = (old self).packets()
 
   claim only_packets_added(old out, out)
-  claim @carries_on(old self, old out, out) and @last_detour == old @last_detour
+  claim @carries_on(old self, old out, out, uncounted: 0) and @last_detour == old @last_detour
   claim if (old self).is_sound() {
     @packets() == Packets { ..earlier, bits: earlier.bits + [is_taken] }
   }
@@ -183,7 +220,7 @@ pub fn Writer.target(edit self, edit out: List<u8>, address: Address) {
   spec earlier = (old self).packets()
 
   claim only_packets_added(old out, out)
-  claim @carries_on(old self, old out, out) and @last_detour == old @last_detour
+  claim @carries_on(old self, old out, out, uncounted: 0) and @last_detour == old @last_detour
   claim @packets() == Packets { ..earlier, targets: earlier.targets + [address] }
 
   from = out.size
@@ -199,29 +236,27 @@ pub fn Writer.target(edit self, edit out: List<u8>, address: Address) {
 pub fn Writer.detour(edit self, edit out: List<u8>, detour: Detour) {
   require detour.after >= @last_detour
   spec earlier = (old self).packets()
+  spec uncounted = detour.kind.uncounted()
 
-  claim @carries_on(old self, old out, out) and @last_detour == detour.after
+  claim @carries_on(old self, old out, out, uncounted) and @last_detour == detour.after
   claim @packets() == Packets { ..earlier, detours: earlier.detours + [detour] }
-  claim old out.size < out.size <= old out.size + max_detour_size
+  claim old out.size + 3 <= out.size - uncounted <= old out.size + max_detour_size
   claim only_packets_added(old out, out)
-  claim out[old out.size] == if detour.kind is :interrupt { interrupt_byte } else { return_byte }
+  claim out[old out.size] == detour.kind.first_byte()
   claim read_short(out, old out.size + 1) is some((count, middle))
     and count == detour.after - old @last_detour
-    and read_short(out, middle) == (detour.to ^ old @last_address, out.size)
+    and read_short(out, middle) == (detour.to ^ old @last_address, out.size - uncounted)
 
   from = out.size
-  out.push(match detour.kind {
-    :interrupt => interrupt_byte
-    :unpredicted_return => return_byte
-  })
-
+  out.push(detour.kind.first_byte())
   put_short(edit out, u32(detour.after - @last_detour))
   spec counted = out
   put_short(edit out, detour.to ^ @last_address)
+  if detour.kind is :smash(expected) { put_wide(edit out, expected >> 4, expected_size) }
   proof short_moves(counted, from + 1, out, from + 1)
   (@last_detour, @last_address) = (detour.after, detour.to)
   @sent = proof_only(Packets { ..@sent, detours: @sent.detours + [detour] })
-  @account_for(out[from..])
+  @account_for(out[from..], uncounted: detour.kind.uncounted())
   proof if (old self).is_sound() {
     adds_packet(old @written, @marker, (old self).reading(), out, from, @reading())
   }
@@ -279,11 +314,13 @@ fn Writer.put_branches(edit self, edit out: List<u8>) {
   }
 }
 
-fn Writer.account_for(edit self, written: [u8]) {
+fn Writer.account_for(edit self, written: [u8], uncounted: Size = 0) {
+  require uncounted <= written.size
+
   proof crc32_of_concatenation(0, @written, written)
   @written = proof_only(@written + written)
   @checksum = crc32(@checksum, written)
-  @bytes_wanted = max(@bytes_wanted - written.size, 0)
+  @bytes_wanted = max(@bytes_wanted - (written.size - uncounted), 0)
 }
 
 // Appends a copy of a sealed segment, with another number and the checksum to match.
@@ -362,12 +399,12 @@ pub fn read_segment(bytes: [u8]) -> Segment? {
     if first < 0x80 {
       segment.branches.push(first)
       at += 1
-    } else if first == interrupt_byte or first == return_byte {
+    } else if first == interrupt_byte or first == return_byte or (first & 0xf0) == smash_byte {
       (count, middle) = try read_short(packets, at + 1)
       (change, end) = try read_short(packets, middle)
       if count > steps - after { return none }
-      (at, address, after) = (end, address ^ change, after + count)
-      kind: DetourKind = if first == interrupt_byte { :interrupt } else { :unpredicted_return }
+      kind = try read_kind(first, packets, end)
+      (at, address, after) = (end + kind.uncounted(), address ^ change, after + count)
       segment.detours.push(Detour { kind, after, to: address })
     } else {
       (change, end) = try read_short(packets, at)
@@ -377,4 +414,11 @@ pub fn read_segment(bytes: [u8]) -> Segment? {
   }
 
   segment
+}
+
+// Which detour begins with `first`. If it's a smash, its wide number is at `at`.
+inline fn read_kind(first: u8, packets: [u8], at: Size) -> DetourKind? {
+  if first == interrupt_byte { return :interrupt }
+  if first == return_byte { return :unpredicted_return }
+  :smash((u32(try read_wide(packets, at, expected_size)) << 4) | u32(first & 0xf))
 }

@@ -25,6 +25,14 @@ test "the format, worked by hand" {
   ])
 }
 
+test "a smash, worked by hand, has four bytes that don't count towards the interval" {
+  var bytes = List<u8>()
+  var writer = Writer.start(edit bytes, Position { step: 0, address: 0x1000 }, 0, 0, 10)
+  writer.detour(edit bytes, Detour { kind: :smash(0x8000_0815), after: 2, to: 0x1003 })
+  expect bytes[marker_size..] == [0xd5, 0x82, 0x83, 0x01, 0x01, 0x00, 0x40]
+  expect writer.bytes_wanted == 7
+}
+
 type Packet = branch(Bool) | target(Address) | detour(DetourKind, u8, Address)
 
 test "a segment reads back as it was written" (
@@ -103,4 +111,12 @@ test "a right checksum doesn't excuse a segment that no recorder would write" {
   expect read_segment(sealed([0xc2], [5, 0, 0, 0])) is none              // No such packet.
   expect read_segment(sealed([], [5, 0, 0, 5])) is none                  // No such ending.
   expect read_segment(sealed([], [1, 0, 0x40, 0])) is none               // Too many instructions.
+}
+
+test "a smash is refused unless all of its address is there" {
+  expect read_segment(sealed([0xdf, 0x80, 0x80, 0x7f, 0x7f, 0x7f, 0x7f], [5, 0, 0, 0]))?.detours
+    == [Detour { kind: :smash(0xffff_ffff), after: 0, to: 0x1000 }]
+  expect read_segment(sealed([0xd0, 0x80, 0x80, 0, 0, 0], [5, 0, 0, 0])) is none
+  expect read_segment(sealed([0xd0, 0x80, 0x80, 0, 0, 0, 0x80], [5, 0, 0, 0])) is none
+  expect read_segment(sealed([each(u8(0xcf), 0xe0), 0x80, 0x80, 0, 0, 0, 0], [5, 0, 0, 0])) is none
 }

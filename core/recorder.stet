@@ -65,7 +65,7 @@ pub spec fn OpenSegment.is_sound(self) -> Bool {
 // It has added at most one packet to `out`, and is still sound.
 pub spec fn OpenSegment.carries_on(self, earlier: OpenSegment, before: [u8], out: [u8]) -> Bool {
   @is_sound()
-    and @writer.carries_on(earlier.writer, before, out)
+    and @writer.carries_on(earlier.writer, before, out, uncounted: 0)
     and out.size <= before.size + max_detour_size
 }
 

@@ -30,9 +30,9 @@ pub spec fn path_of(stretch: Stretch) -> Path {
 // The interrupt came just before `step`, when the instruction at `from` was about to run.
 pub data Interrupt { step: Step, from: Address, handler: Address }
 
-// The return at `step` wasn't predicted to go to `to`. If it was predicted to go elsewhere, then
-// the stack was switched or overwritten. There's no prediction for a call that came before the last
-// marker, or that more than 31 others were nested in.
+// The return at `step` went to `to`. If it has a `predicted` address, it should have gone there, so
+// the stack was switched or overwritten. Otherwise it went back to a call from before the last
+// marker, or else it has no call among the run's newest 32.
 pub data RecordedReturn { step: Step, predicted: Address?, to: Address }
 
 // At least this many addresses are written at a time, so that most blocks take one store and no
@@ -107,11 +107,12 @@ internal fn walk(program: Program, segment: Segment) -> (Stretch, Position)? {
         predictor.push(cursor.address)
         stretch.interrupts.push(Interrupt { step, from: cursor.address, handler: detour.to })
       }
-      :unpredicted_return => {
+      :unpredicted_return | :smash(_) => {
         if detour.after == segment.steps or program.flow_at(cursor.address) != :ret { return none }
         stretch.addresses[detour.after] = cursor.address
         cursor.steps = detour.after + 1
-        stretch.returns.push(RecordedReturn { step, predicted: predictor.pop(), to: detour.to })
+        predicted = predictor.pop() else detour.kind.expected()
+        stretch.returns.push(RecordedReturn { step, predicted, to: detour.to })
       }
     }
 

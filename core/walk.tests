@@ -47,6 +47,15 @@ test "a recorded return says where it was predicted to go" {
   ]
 }
 
+test "a smash says where a return should have gone, when its call isn't in the segment" {
+  detours: List<Detour> = [Detour { kind: :smash(7), after: 0, to: 99 }]
+  segment = Segment { ..segment_of(1), detours }
+  (stretch, end) = walk(Program.new(0, [:ret]), segment) else panic("it fits")
+  expect stretch.returns == [RecordedReturn { step: 50, predicted: 7, to: 99 }]
+    and end.address == 99
+  expect walk(Program.new(0, [:halt]), segment) is none
+}
+
 test "packets that don't fit the code give no path at all" {
   halt = Program.new(0, [:halt])
   ret = Program.new(0, [:ret])
@@ -87,8 +96,9 @@ fn plain_walk(program: Program, segment: Segment) -> PlainPath? {
     if stretch.addresses.size == segment.steps { break }
     instruction = try program.instruction_at(address)
     stretch.addresses.push(address)
-    if detour is some(Detour { to, .. }) {
+    if detour is some(Detour { kind, to, .. }) {
       if instruction is not :ret { return none }
+      if callers.is_empty() and kind is :smash(expected) { callers.push(expected) }
       stretch.returns.push(RecordedReturn { step, predicted: callers.pop(), to })
       (address, detours) = (to, detours + 1)
       continue
@@ -149,7 +159,12 @@ test "the walk agrees with a plain version" (seed: u32) {
     segment.branches = rng.bytes(15).map(byte => byte & 0x7f)
     var after = rng.below(60)
     while after <= steps {
-      kind: DetourKind = if rng.chance(0.8) { :interrupt } else { :unpredicted_return }
+      kind: DetourKind = match rng.below(10) {
+        0 => :unpredicted_return
+        1 => :smash(u32(rng.below(size)))
+        else => :interrupt
+      }
+
       segment.detours.push(Detour { kind, after, to: u32(rng.below(size)) })
       after += rng.below(30)
     }

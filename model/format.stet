@@ -80,14 +80,21 @@ pub spec fn Reading.next(self, bytes: [u8]) -> Reading? {
     return Reading { ..self, at, address, packets }
   }
 
-  if first > 0xc1 { return none }
-  kind: DetourKind = if first == 0xc0 { :interrupt } else { :unpredicted_return }
   (count, middle) = try short_at(bytes, @at + 1)
-  (change, at) = try short_at(bytes, middle)
+  (change, end) = try short_at(bytes, middle)
+  (kind, at) = try kind_at(first, bytes, end)
   if @after + count > max_segment_steps { return none }
   detour = Detour { kind, after: @after + count, to: @address ^ change }
   packets = Packets { ..@packets, detours: @packets.detours + [detour] }
   Reading { at, address: detour.to, after: detour.after, packets }
+}
+
+// The kind of detour that begins with `first` and has its address just before `at`, and its end.
+pub spec fn kind_at(first: u8, bytes: [u8], at: Int) -> (DetourKind, Int)? {
+  if first == 0xc0 { return (:interrupt, at) }
+  if first == 0xc1 { return (:unpredicted_return, at) }
+  if not (0xd0 <= first < 0xe0 and 0 <= at <= bytes.size - 4) { return none }
+  (:smash(u32(try wide(bytes[at..at + 4]) * 16 + first % 16)), at + 4)
 }
 
 // Reads all of the packets that are left.

@@ -82,8 +82,10 @@ pub spec fn Progress.detoured(self, program: Program, detour: Detour) -> Progres
       place: Place { ..@place, address: detour.to, callers: with_caller(callers, address) },
       interrupts: @interrupts + [Interrupt { step, from: address, handler: detour.to }],
     }
-    :unpredicted_return => {
+    :unpredicted_return | :smash(_) => {
       if program.instruction_at(address) != :ret { return none }
+      named: Address? = if detour.kind is :smash(expected) { expected } else { none }
+      predicted = callers.first() else named
       Progress {
         ..self,
         place: Place {
@@ -92,7 +94,7 @@ pub spec fn Progress.detoured(self, program: Program, detour: Detour) -> Progres
           addresses: addresses + [address],
           callers: without_caller(callers),
         },
-        returns: @returns + [RecordedReturn { step, predicted: callers.first(), to: detour.to }],
+        returns: @returns + [RecordedReturn { step, predicted, to: detour.to }],
       }
     }
   }
