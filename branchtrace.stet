@@ -10,6 +10,7 @@ import ./core/decoder
 import ./core/history
 import ./core/machine
 import ./core/packets
+import ./core/predictor
 import ./core/program
 import ./core/recorder
 import ./core/rig as rigs
@@ -54,7 +55,7 @@ pub type Capacity = ring.Capacity
 pub type Triggers = history.Triggers
 pub type Firing = history.Firing
 pub type FiringCause = history.FiringCause
-pub type SmashedReturn = history.SmashedReturn
+pub type SmashedReturn = predictor.SmashedReturn
 
 // Runs the machine until it stops, or for `max_steps` instructions, even if the history freezes
 // first. The history that it returns has a `snapshot()`, and a `firing` if a trigger fired.

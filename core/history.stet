@@ -8,7 +8,7 @@ import ../model/snapshot { chain_is_snapshot, is_snapshot }
 import ../model/spans { Point, end_of }
 import ../model/window { seals_to_chain }
 import ./packets { Ending, Position, Step }
-import ./predictor { Predictor }
+import ./predictor { Predictor, SmashedReturn }
 import ./program { Address, Flow, Program }
 import ./recorder { ImpossibleStep, can_lead }
 import ./ring { Capacity, Ring }
@@ -29,9 +29,6 @@ pub data Triggers {
 // The instruction of this step fired a trigger. If it fired both, it counts as a smashed return.
 pub data Firing { step: Step, cause: FiringCause }
 pub type FiringCause = address | smashed_return(SmashedReturn)
-
-// The return should have gone to `expected`.
-pub data SmashedReturn { expected: Address, to: Address }
 
 // A frozen history has been `left_behind` once any instruction or interrupt has come after it.
 type Phase = recording | frozen | left_behind

@@ -47,8 +47,13 @@ pub inline fn read_wide(bytes: [u8], at: Size, width: Width) -> u64? {
   number
 }
 
+pub fn short_size(number: u32) -> Size {
+  if number < 1 << 4 { 1 } else if number < 1 << 11 { 2 } else if number < 1 << 18 { 3 } else { 5 }
+}
+
 pub fn put_short(edit out: List<u8>, number: u32) {
   claim old out.size < out.size <= old out.size + max_short_size
+  claim out.size == old out.size + short_size(number)
   claim out[..old out.size] == old out
   claim every at in old out.size..out.size { out[at] < 0xc0 }
   claim read_short(out, old out.size) == (number, out.size)

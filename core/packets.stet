@@ -33,7 +33,7 @@ import ../model/format {
   Contents, Marker, Packets, Reading, bits_of, contents_of, is_segment, marker_of, unpacked,
 }
 import ../model/writing { adds_packet, adds_seal, is_open_segment, renumbers, short_moves }
-import ./numbers { max_short_size, put_short, put_wide, read_short, read_wide }
+import ./numbers { max_short_size, put_short, put_wide, read_short, read_wide, short_size }
 import ./predictor { max_depth }
 import ./program { Address }
 
@@ -233,6 +233,14 @@ pub fn Writer.target(edit self, edit out: List<u8>, address: Address) {
   }
 }
 
+// How many bytes a detour would add.
+pub fn Writer.size_of(self, detour: Detour) -> Size {
+  require detour.after >= @last_detour
+
+  count_size = short_size(u32(detour.after - @last_detour))
+  1 + count_size + short_size(detour.to ^ @last_address) + detour.kind.uncounted()
+}
+
 pub fn Writer.detour(edit self, edit out: List<u8>, detour: Detour) {
   require detour.after >= @last_detour
   spec earlier = (old self).packets()
@@ -241,6 +249,7 @@ pub fn Writer.detour(edit self, edit out: List<u8>, detour: Detour) {
   claim @carries_on(old self, old out, out, uncounted) and @last_detour == detour.after
   claim @packets() == Packets { ..earlier, detours: earlier.detours + [detour] }
   claim old out.size + 3 <= out.size - uncounted <= old out.size + max_detour_size
+  claim out.size == old out.size + (old self).size_of(detour)
   claim only_packets_added(old out, out)
   claim out[old out.size] == detour.kind.first_byte()
   claim read_short(out, old out.size + 1) is some((count, middle))

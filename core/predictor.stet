@@ -1,9 +1,10 @@
 // Predicts where a return will go. The recorder and the decoder each keep a Predictor, and give it
-// the same calls, interrupts and returns, so a return that it gets right needs no packet.
+// the same calls, interrupts and returns, so a return that it gets right needs no packet. Those
+// start again at each marker, so the recorder has another for the whole run, to judge returns by.
 
 must not panic
 
-import ./program { Address }
+import ./program { Address, Flow }
 
 // This is part of the trace's format, since both sides have to forget the same addresses.
 pub const max_depth = 32
@@ -11,6 +12,9 @@ pub const max_depth = 32
 // The newest return addresses, in a ring. A call that's any deeper overwrites the oldest.
 pub type Predictor { ring: [Address; max_depth] = [0; max_depth], top: Int = 0, depth: Int = 0 }
   where 0 <= top < max_depth and 0 <= depth <= max_depth
+
+// The return should have gone to `expected`.
+pub data SmashedReturn { expected: Address, to: Address }
 
 // What's predicted for a return, after `earlier` other returns.
 pub spec fn Predictor.prediction(self, earlier: Int) -> Address? {
@@ -61,4 +65,29 @@ pub inline fn Predictor.pop(edit self) -> Address? {
   @top = (@top + max_depth - 1) % max_depth
   @depth -= 1
   address
+}
+
+pub inline fn Predictor.is_empty(self) -> Bool {
+  claim result == @callers().is_empty()
+
+  @depth == 0
+}
+
+// Whether the next instruction, which leads to `to`, is a return that's predicted to go elsewhere.
+internal inline fn Predictor.judge(self, flow: Flow, to: Address) -> SmashedReturn? {
+  claim result
+    == if flow is :ret and @callers().first() is some(expected) and expected != to {
+      SmashedReturn { expected, to }
+    } else {
+      none
+    }
+
+  if flow is not :ret or @depth == 0 or @ring[@top] == to { return none }
+  SmashedReturn { expected: @ring[@top], to }
+}
+
+// Takes in an instruction. `following` is the address after it.
+internal inline fn Predictor.follow(edit self, flow: Flow, following: Address) {
+  if flow is :call(_) | :call_indirect { @push(following) }
+  if flow is :ret { _ = @pop() }
 }

@@ -13,10 +13,11 @@ import ./packets {
   Detour, DetourKind, Ending, Position, SegmentNumber, SegmentStep, Writer, marker_size,
   max_detour_size, max_ending_size, max_marker_interval, max_segment_steps, number_after,
 }
-import ./predictor { Predictor }
+import ./predictor { Predictor, SmashedReturn }
 import ./program { Address, Flow, Program }
 
-// The most that one instruction or interrupt sends, and the most that it takes to stop after it.
+// The most that one instruction or interrupt sends, apart from a smash, and the most that it takes
+// to stop after it.
 pub const room_for_event = max_detour_size + max_ending_size
 
 // An empty buffer has to hold the end of one segment, a marker, and the room for an event.
@@ -73,7 +74,8 @@ pub type Recorder {
   program: Program,
   options: Options,
   pub readonly position: Position,
-  segment: OpenSegment? = none,  // It's none from an overflow until the next marker.
+  segment: OpenSegment? = none,                // It's none from an overflow until the next marker.
+  run_predictor: Predictor = Predictor.new(),  // It carries on through markers and overflows.
   next_number: SegmentNumber = 0,
   buffer: List<u8> = [],
   sent: Size = 0,  // How many bytes at the front of the buffer have been drained.
@@ -167,7 +169,7 @@ pub inline fn Recorder.ran(edit self, next: Address) fails ImpossibleStep {
   claim if is_return and not was_predicted and not @has_overflowed() { Writer.detour returned _ }
 
   claim before Writer.detour(_, _, detour) {
-    detour.kind is :unpredicted_return and detour.to == next
+    detour.kind is :unpredicted_return | :smash(_) and detour.to == next
   }
 
   // A predicted return sends nothing, if no marker is due.
@@ -188,14 +190,16 @@ pub inline fn Recorder.ran(edit self, next: Address) fails ImpossibleStep {
   from = @position.address
   flow = @program.flow_at(from) else fail ImpossibleStep { from, to: next }
   if not can_lead(flow, from + 1, next) { fail ImpossibleStep { from, to: next } }
-  if not @is_ready() { @get_ready() }
+  smash = @run_predictor.judge(flow, next)
+  if not @is_ready(smash) { @get_ready(smash) }
   if edit @segment is some(segment) {
     spec (before, earlier) = (@buffer, segment)
-    segment.ran(edit @buffer, flow, from + 1, next)
+    segment.ran(edit @buffer, flow, from + 1, next, smash)
     prove segment.carries_on(earlier, before, @buffer)
     prove segment.draft() == earlier.draft().ran(@program, from, next)
   }
 
+  @run_predictor.follow(flow, from + 1)
   @position.step = @position.step.checked_add(1) else panic("no run has 2^63 instructions")
   @position.address = next
   proof runs_validly(@recording, @program, next)
@@ -213,6 +217,7 @@ pub fn Recorder.interrupted(edit self, handler: Address) {
     segment.interrupted(edit @buffer, @position.address, handler)
   }
 
+  @run_predictor.push(@position.address)
   @position.address = handler
   proof interrupts_validly(@recording, @program, handler)
   @recording = proof_only(@recording.interrupted(handler))
@@ -293,15 +298,15 @@ inline fn Recorder.room(self) -> Int { @options.buffer_size - @pending() }
 
 // Whether the next instruction or interrupt can be recorded, or dropped, with nothing done first.
 // Tracing only resumes once the buffer is empty, or a busy port would carry little but markers.
-inline fn Recorder.is_ready(self) -> Bool {
+inline fn Recorder.is_ready(self, smash: SmashedReturn? = none) -> Bool {
   segment = @segment else return @pending() > 0
-  not segment.is_long_enough() and @room() >= room_for_event
+  not segment.is_long_enough() and @room() >= segment.room_for(smash)
 }
 
 // Resumes tracing, writes the marker that's due, or overflows.
-fn Recorder.get_ready(edit self) {
-  proved require not @is_ready()
-  claim @is_ready() and @has_noted(old self, (old @recording).run)
+fn Recorder.get_ready(edit self, smash: SmashedReturn? = none) {
+  proved require not @is_ready(smash)
+  claim @is_ready(smash) and @has_noted(old self, (old @recording).run)
   claim @recording.dropped == old @recording.dropped and @position == old @position
   claim if (old self).pending() == 0 { not @has_overflowed() }
 
@@ -345,12 +350,30 @@ internal inline fn can_lead(flow: Flow, following: Address, next: Address) -> Bo
   }
 }
 
+// The room that the next instruction or interrupt needs, given whether it's a smashed return. Even
+// a smash fits in `room_for_event` just after a marker, where its count takes one byte.
+pub inline fn OpenSegment.room_for(self, smash: SmashedReturn?) -> Size {
+  SmashedReturn { to, .. } = smash else return room_for_event
+  size = @writer.size_of(Detour { kind: @kind_of_return(smash), after: @steps, to })
+  max(size + max_ending_size, room_for_event)
+}
+
+// The packet only has to say where a return should have gone if a decoder won't see its call.
+fn OpenSegment.kind_of_return(self, smash: SmashedReturn?) -> DetourKind {
+  if smash is some(found) and @predictor.is_empty() {
+    :smash(found.expected)
+  } else {
+    :unpredicted_return
+  }
+}
+
 internal inline fn OpenSegment.ran(
   edit self,
   edit out: List<u8>,
   flow: Flow,
   following: Address,
   next: Address,
+  smash: SmashedReturn?,
 ) {
   require @steps < max_segment_steps
   claim if (old self).is_sound() and old @writer.bytes_wanted > 0 {
@@ -366,7 +389,10 @@ internal inline fn OpenSegment.ran(
       @predictor.push(following)
       @writer.target(edit out, next)
     }
-    :ret => if @predictor.pop() != next { @detour(edit out, :unpredicted_return, next) }
+    :ret => {
+      kind = @kind_of_return(smash)
+      if @predictor.pop() != next { @detour(edit out, kind, next) }
+    }
   }
 
   @steps += 1

@@ -95,6 +95,45 @@ test "predictions don't outlast a marker" {
     == [Detour { kind: :unpredicted_return, after: 0, to: 0x1001 }]
 }
 
+test "a smashed return has its address in the packet, if a marker came after its call" {
+  var recorder = recorder_for([:call(0x1002), :halt, :ret])
+  recorder.ran(0x1002)
+  recorder.mark()
+  recorder.ran(0xbad)
+  expect segments_of(recorder.trace())[1].detours
+    == [Detour { kind: :smash(0x1001), after: 0, to: 0xbad }]
+}
+
+test "smashes have markers where other returns would" {
+  to = each(u32(0x1000), 0x1001)  // The first is where they should go.
+  var recorder = recorder_for([:ret, :ret], Options { buffer_size: 1000, marker_interval: 30 })
+  for _ in 0..32 { recorder.interrupted(0x1000) }
+  recorder.mark()
+  for _ in 0..32 { recorder.ran(to) }
+  segments = segments_of(recorder.trace()).filter(segment => segment.steps > 0)
+  expect segments.map(segment => segment.steps) == [10, 10, 10, 2]
+}
+
+// It has this much room, and is about to return to a call from before its marker. That was 16
+// instructions ago, so the return's count takes two bytes.
+fn returning_recorder(room: Size) -> Recorder {
+  var recorder = recorder_for([:call(0x1001), :jump_indirect(0), :ret], Options { buffer_size: 91 })
+  var sent = List<u8>()
+  recorder.ran(0x1001)
+  recorder.mark()
+  recorder.follow([u32(0x1001)].repeat(15) + [0x1002])
+  recorder.drain(edit sent, room - recorder.room())
+  expect recorder.room() == room and not recorder.has_overflowed()
+  recorder
+}
+
+test "only a smash that's longer than any other packet needs more room than they do" {
+  (to, room) = (each(u32(0x1001), 0xbad, 0x8000_0000), each(21, 22, 23))
+  var recorder = returning_recorder(room)
+  recorder.ran(to)
+  expect recorder.has_overflowed() == (room < if to == 0x8000_0000 { 23 } else { 22 })
+}
+
 // Each step sends a target of one byte.
 fn jumping_recorder() -> Recorder {
   recorder_for([:jump_indirect(0)], Options { buffer_size: 64 })

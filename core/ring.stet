@@ -108,7 +108,7 @@ internal inline fn Ring.ran(edit self, flow: Flow, next: Address) {
   proved require is_possible(@program, @position.address, next)
   claim @window == (old @window).ran(@program, next)
 
-  @open.ran(edit @open_bytes, flow, @position.address + 1, next)
+  @open.ran(edit @open_bytes, flow, @position.address + 1, next, smash: none)
   @position = Position { step: @position.step + 1, address: next }
   proof runs_validly(@window, @program, next)
   @window = proof_only(@window.ran(@program, next))

@@ -1,14 +1,17 @@
 // Random programs and random paths through them, for the tests beside this file. The path is chosen
 // here and not by a Machine, which would soon fault on code like this.
 
-import branchtrace { Address, Instruction, Interrupt, Piece, Position, Program, Recorder }
+import branchtrace {
+  Address, Instruction, Interrupt, Piece, Position, Program, RecordedReturn, Recorder,
+}
 import random { Rng }
 
 // What really happened.
 pub data Truth {
   addresses: List<Address> = [],
   interrupts: List<Interrupt> = [],
-  stray_returns: List<Int> = [],  // The steps of those that didn't go back to their caller.
+  stray_returns: List<Int> = [],       // The steps of those that didn't go back to their caller.
+  smashes: List<RecordedReturn> = [],  // Those of them whose caller was among the newest 32.
   end: Position,
 }
 
@@ -18,6 +21,7 @@ pub type Run {
   size: Int,
   interrupt_chance: F64,
   callers: List<Address> = [],
+  forgotten: Int = 0,  // How many of the oldest callers have had 32 others on top of them.
   rng: Rng,
 }
 
@@ -79,9 +83,15 @@ pub fn Run.next_event(edit self) -> Event {
     :jump(target) | :call(target) => target
     :jump_indirect(_) | :call_indirect(_) => anywhere
     :ret => {
+      @forgotten = max(@forgotten, @callers.size - 32)
       caller = @callers.pop()
       to = if caller is some(back) and @rng.chance(0.9) { back } else { anywhere }
       if caller != to { @truth.stray_returns.push(step) }
+      if caller is not none and caller != to and @callers.size >= @forgotten {
+        @truth.smashes.push(RecordedReturn { step, predicted: caller, to })
+      }
+
+      @forgotten = min(@forgotten, @callers.size)
       to
     }
     else => address + 1
