@@ -8,8 +8,8 @@ import ../model/snapshot { chain_is_snapshot, is_snapshot }
 import ../model/spans { Point, end_of }
 import ../model/window { seals_to_chain }
 import ./packets { Ending, Position, Step }
-import ./predictor { Predictor, SmashedReturn }
-import ./program { Address, Flow, Program }
+import ./predictor { SmashedReturn }
+import ./program { Address, Program }
 import ./recorder { ImpossibleStep, can_lead }
 import ./ring { Capacity, Ring }
 
@@ -39,7 +39,6 @@ pub type History {
   pub readonly position: Position,
   pub readonly firing: Firing? = none,  // The first one.
   phase: Phase = :recording,
-  predictor: Predictor = Predictor.new(),  // A segment's own would forget its calls at each marker.
   run: ProofOnly<Run>,
 }
   claim @run.addresses.size == @position.step and @run.address == @position.address
@@ -64,11 +63,7 @@ pub type History {
     @phase is :recording
   }
   // No alarm is false, and no visit to the address goes by before the first.
-  claim if @firing is some(firing) {
-    firing.is_true_to(@run, @triggers)
-  } else {
-    @predictor.callers().is_prefix_of(@run.callers)
-  }
+  claim if @firing is some(firing) { firing.is_true_to(@run, @triggers) }
   claim every step, address in @run.addresses {
     if @triggers.address == address { @firing is some(firing) and firing.step <= step }
   }
@@ -136,9 +131,10 @@ pub inline fn History.ran(edit self, next: Address) fails ImpossibleStep {
   flow = @ring.program.flow_at(from) else fail ImpossibleStep { from, to: next }
   if not can_lead(flow, from + 1, next) { fail ImpossibleStep { from, to: next } }
   step = @position.step.checked_add(1) else panic("no run has 2^63 instructions")
-  if @phase is :recording and @ring.make_room(keep: @firing?.step) {
-    @ring.ran(flow, next)
-    if @firing is none and @triggers.watch(edit @predictor, flow, from, next) is some(cause) {
+  smash = @ring.run_predictor.judge(flow, next)
+  if @phase is :recording and @ring.make_room(keep: @firing?.step, smash: smash) {
+    @ring.ran(flow, next, smash)
+    if @firing is none and @triggers.cause_at(from, smash) is some(cause) {
       @firing = Firing { step: @position.step, cause }
     }
 
@@ -159,7 +155,6 @@ pub fn History.interrupted(edit self, handler: Address) {
 
   if @phase is :recording and @ring.make_room(keep: @firing?.step) {
     @ring.interrupted(handler)
-    @predictor.push(@position.address)
   } else {
     @phase = :left_behind
   }
@@ -188,18 +183,8 @@ pub fn History.snapshot(self) -> List<u8> {
   @ring.snapshot(if @phase is :left_behind { @position } else { none })
 }
 
-// Follows the instruction at `from`, and returns why it fires a trigger, if it does.
-inline fn Triggers.watch(
-  self,
-  edit predictor: Predictor,
-  flow: Flow,
-  from: Address,
-  next: Address,
-) -> FiringCause? {
-  if flow is :call(_) | :call_indirect { predictor.push(from + 1) }
-  if flow is :ret and predictor.pop() is some(expected) and expected != next and @smashed_return {
-    return :smashed_return(SmashedReturn { expected, to: next })
-  }
-
+// Why the instruction at `from` fires a trigger, if it does.
+inline fn Triggers.cause_at(self, from: Address, smash: SmashedReturn?) -> FiringCause? {
+  if @smashed_return and smash is some(found) { return :smashed_return(found) }
   if @address == from { :address } else { none }
 }

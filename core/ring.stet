@@ -13,6 +13,7 @@ import ./packets {
   Ending, Position, SegmentNumber, Step, Writer, marker_size, max_detour_size, max_ending_size,
   number_after, put_renumbered, seal_size,
 }
+import ./predictor { Predictor, SmashedReturn }
 import ./program { Address, Flow, Program }
 import ./recorder { OpenSegment, room_for_event }
 
@@ -40,6 +41,8 @@ pub type Ring {
   sealed_size: Size = 0,
   open: OpenSegment,
   open_bytes: List<u8>,
+  // The open segment's own predictor forgets its calls at each marker, and this one doesn't.
+  pub readonly run_predictor: Predictor = Predictor.new(),
   pub readonly has_overwritten: Bool = false,
   pub readonly window: ProofOnly<Window>,
 }
@@ -102,13 +105,15 @@ fn start_segment(
 }
 
 // Adds an instruction, once there's room for it.
-internal inline fn Ring.ran(edit self, flow: Flow, next: Address) {
-  proved require @is_ready() and @position.step < Int.max_value()
+internal inline fn Ring.ran(edit self, flow: Flow, next: Address, smash: SmashedReturn?) {
+  proved require smash == @run_predictor.judge(flow, next)
+  proved require @is_ready(smash) and @position.step < Int.max_value()
   proved require @program.flow(@position.address) == flow
   proved require is_possible(@program, @position.address, next)
   claim @window == (old @window).ran(@program, next)
 
-  @open.ran(edit @open_bytes, flow, @position.address + 1, next, smash: none)
+  @open.ran(edit @open_bytes, flow, @position.address + 1, next, smash)
+  @run_predictor.follow(flow, @position.address + 1)
   @position = Position { step: @position.step + 1, address: next }
   proof runs_validly(@window, @program, next)
   @window = proof_only(@window.ran(@program, next))
@@ -120,14 +125,15 @@ internal fn Ring.interrupted(edit self, handler: Address) {
   claim @window == (old @window).interrupted(handler)
 
   @open.interrupted(edit @open_bytes, @position.address, handler)
+  @run_predictor.push(@position.address)
   @position.address = handler
   proof interrupts_validly(@window, @program, handler)
   @window = proof_only(@window.interrupted(handler))
 }
 
 // Whether the next instruction or interrupt can be added with nothing done first.
-pub inline fn Ring.is_ready(self) -> Bool {
-  not @open.is_long_enough() and @room() >= room_for_event
+pub inline fn Ring.is_ready(self, smash: SmashedReturn? = none) -> Bool {
+  not @open.is_long_enough() and @room() >= @open.room_for(smash)
 }
 
 inline fn Ring.room(self) -> Int { @capacity - room_for_gaps - @sealed_size - @open_bytes.size }
@@ -141,17 +147,19 @@ pub spec fn Ring.holds(self, keep: Step?) -> Bool {
 
 // Makes room for the next instruction or interrupt. If that would lose the instruction of step
 // `keep`, it changes nothing and returns false.
-pub inline fn Ring.make_room(edit self, keep: Step?) -> Bool { @is_ready() or @get_ready(keep) }
+pub inline fn Ring.make_room(edit self, keep: Step?, smash: SmashedReturn? = none) -> Bool {
+  @is_ready(smash) or @get_ready(keep, smash)
+}
 
 // Overwrites as few segments as it can, and writes any marker that's due.
-fn Ring.get_ready(edit self, keep: Step?) -> Bool {
-  claim if result { @is_ready() } else { identical(self, old self) and @is_nearly_full() }
+fn Ring.get_ready(edit self, keep: Step?, smash: SmashedReturn?) -> Bool {
+  claim if result { @is_ready(smash) } else { identical(self, old self) and @is_nearly_full() }
   claim result or keep is not none
   claim @window.run == (old @window).run
   claim if (old self).holds(keep) { @holds(keep) }
 
   is_marker_due = @open.is_long_enough()
-  needed = if is_marker_due { room_for_marked_event } else { room_for_event }
+  needed = if is_marker_due { room_for_marked_event } else { @open.room_for(smash) }
   var count = 0, room = @room()
   spec all = @sealed.items()
   while room < needed {

@@ -22,7 +22,9 @@ test "the snapshot lists the smashed return" {
     decode(machine.program, history.snapshot()) else panic("there's one gap, and then one stretch")
   expect gap == Gap { first_step: 0, steps: stretch.first_step, cause: :overwritten }
   expect stretch.addresses.last() == 0x10c and end == Position { step: 82_612, address: 0xbad }
-  expect stretch.returns.any(listed => listed.step == 82_611 and listed.to == 0xbad)
+  expect stretch.returns.any(
+    listed => listed.step == 82_611 and listed.predicted == 0x104 and listed.to == 0xbad
+  )
 }
 
 test "an instruction that faults doesn't fire a trigger" {

@@ -1,24 +1,35 @@
 // Traces of real machines, compared with what they do when nothing is watching.
 
 import branchtrace {
-  Gap, Instruction, Interrupt, Machine, Options, Position, Program, Rig, Timer, decode, record,
-  record_history,
+  Gap, Instruction, Interrupt, Machine, Options, Position, Program, RecordedReturn, Rig, Timer,
+  decode, record, record_history,
 }
-import ./runs { Truth }
+import ./runs { Callers, Truth }
 
 fn untraced(take machine: Machine, max_steps: Int, timer: Timer?) -> Truth {
   var addresses = List<u32>(), interrupts = List<Interrupt>()
+  var callers = Callers {}, smashes = List<RecordedReturn>()
   for step in 0..max_steps {
     if timer is some(Timer { period, handler }) and step > 0 and step % period == 0 {
       from = machine.address
-      if machine.interrupt(handler) { interrupts.push(Interrupt { step, from, handler }) }
+      if machine.interrupt(handler) {
+        interrupts.push(Interrupt { step, from, handler })
+        callers.push(from)
+      }
     }
 
     address = machine.address
-    if machine.step() { addresses.push(address) }
+    if not machine.step() { continue }
+    addresses.push(address)
+    instruction = machine.program.instruction_at(address)
+    if instruction is some(:call(_) | :call_indirect(_)) { callers.push(address + 1) }
+    if instruction == :ret and callers.returned(step, machine.address) is some(smash) {
+      smashes.push(smash)
+    }
   }
 
-  Truth { addresses, interrupts, end: Position { step: addresses.size, address: machine.address } }
+  end = Position { step: addresses.size, address: machine.address }
+  Truth { addresses, interrupts, smashes, end }
 }
 
 // Brings a generated target within the code, or just past it, so that runs are long enough to

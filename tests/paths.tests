@@ -28,7 +28,6 @@ test "an unbroken trace decodes to exactly what ran" (seed: u32, marker_interval
   run.truth.expect_agrees_with(pieces)
   [:ran(stretch), :end(end)] = pieces else panic("there's a gap")
   expect stretch.addresses == run.truth.addresses and stretch.interrupts == run.truth.interrupts
-  expect stretch.returns.filter(listed => listed.predicted is not none) == run.truth.smashes
   expect end == run.truth.end
 }
 

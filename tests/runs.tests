@@ -15,13 +15,29 @@ pub data Truth {
   end: Position,
 }
 
+// The calls and interrupts that haven't returned, oldest first. The first `forgotten` of them have
+// had 32 others on top of them.
+pub data Callers { addresses: List<Address> = [], forgotten: Int = 0 }
+
+pub fn Callers.push(edit self, address: Address) {
+  @addresses.push(address)
+  @forgotten = max(@forgotten, @addresses.size - 32)
+}
+
+// Takes a return, and says how it has to be listed if it's smashed.
+pub fn Callers.returned(edit self, step: Int, to: Address) -> RecordedReturn? {
+  is_remembered = @addresses.size > @forgotten
+  predicted = @addresses.pop()
+  @forgotten = min(@forgotten, @addresses.size)
+  if is_remembered and predicted != to { RecordedReturn { step, predicted, to } } else { none }
+}
+
 pub type Run {
   pub readonly program: Program,
   pub readonly truth: Truth,
   size: Int,
   interrupt_chance: F64,
-  callers: List<Address> = [],
-  forgotten: Int = 0,  // How many of the oldest callers have had 32 others on top of them.
+  callers: Callers = Callers {},
   rng: Rng,
 }
 
@@ -83,15 +99,10 @@ pub fn Run.next_event(edit self) -> Event {
     :jump(target) | :call(target) => target
     :jump_indirect(_) | :call_indirect(_) => anywhere
     :ret => {
-      @forgotten = max(@forgotten, @callers.size - 32)
-      caller = @callers.pop()
+      caller = @callers.addresses.last()
       to = if caller is some(back) and @rng.chance(0.9) { back } else { anywhere }
       if caller != to { @truth.stray_returns.push(step) }
-      if caller is not none and caller != to and @callers.size >= @forgotten {
-        @truth.smashes.push(RecordedReturn { step, predicted: caller, to })
-      }
-
-      @forgotten = min(@forgotten, @callers.size)
+      if @callers.returned(step, to) is some(smash) { @truth.smashes.push(smash) }
       to
     }
     else => address + 1
@@ -103,7 +114,8 @@ pub fn Run.next_event(edit self) -> Event {
 }
 
 // Expects the pieces to account for every step in order, and to say nothing that didn't happen. The
-// interrupts have to be the real ones, in their order, with at most some left out.
+// interrupts have to be the real ones, in their order, with at most some left out. Just the smashed
+// returns have a predicted address.
 pub fn Truth.expect_agrees_with(self, pieces: [Piece]) {
   var step = 0, interrupts_passed = 0
   for at, piece in pieces {
@@ -124,6 +136,8 @@ pub fn Truth.expect_agrees_with(self, pieces: [Piece]) {
           not (step <= stray < end) or stretch.returns.any(recorded => recorded.step == stray)
         })
 
+        expect stretch.returns.filter(listed => listed.predicted is not none)
+          == @smashes.filter(smash => step <= smash.step < end)
         step = end
       }
       :gap(gap) => {

@@ -1,7 +1,8 @@
 // Where smashed returns should have gone, in small programs that were worked out by hand.
 
 import branchtrace {
-  Address, Interrupt, Options, Piece, Position, Program, RecordedReturn, Recorder, Stretch, decode,
+  Address, Firing, Gap, History, Interrupt, Options, Piece, Position, Program, RecordedReturn,
+  Recorder, SmashedReturn, Stretch, Triggers, decode,
 }
 import codec
 
@@ -79,6 +80,61 @@ test "a return is judged by a call that ran during an overflow" {
   recorder.finish(edit trace)
   [:ran(_), :gap(_), :ran(stretch), :end(_)] = decode(code(), trace) else panic("there's one gap")
   expect stretch.addresses == [3, 4] and stretch.returns == [listed(stretch.first_step + 1, 1, 2)]
+}
+
+test "a snapshot has the address with no trigger, though the call was overwritten long ago" {
+  var history = History.new(code(), 0, 512)
+  for next in [u32(3)].repeat(100_000) + [4] + [u32(2)].repeat(51) { history.ran(next) }
+  expect history.firing is none
+  [:gap(gap), :ran(stretch), last] =
+    decode(code(), history.snapshot()) else panic("there's one gap, and then one stretch")
+  expect gap == Gap { first_step: 0, steps: stretch.first_step, cause: :overwritten }
+  expect stretch.returns == [listed(100_001, 1, 2)] and last == end(100_052, 2)
+}
+
+test "a snapshot has the address for a smashed return after the one that fired" {
+  triggers = Triggers { smashed_return: true, further_steps: 10_000 }
+  var history = History.new(code(), 0, 4096, triggers)
+  for to in [u32(0), 2] {
+    for next in [u32(3)].repeat(5000) + [4, to] { history.ran(next) }
+  }
+
+  smash = SmashedReturn { expected: 1, to: 0 }
+  expect history.firing == Firing { step: 5001, cause: :smashed_return(smash) }
+  [:ran(stretch), last] = decode(code(), history.snapshot()) else panic("there's a gap")
+  expect stretch.returns == [listed(5001, 1, 0), listed(10_003, 1, 2)] and last == end(10_004, 2)
+}
+
+test "a small history stays between half full and full, among segments of nothing but smashes" {
+  capacity = each(512, 513, 535, 600)
+  for spins in 0..70 {
+    var history = History.new(code(), 4, capacity)
+    for _ in 0..3 {
+      for next in [u32(3)].repeat(1 + 7 * spins) + [4] { history.ran(next) }
+      for _ in 0..60 { history.interrupted(4) }
+      for next in [u32(3), 4].repeat(32) {
+        history.ran(next)
+        snapshot = history.snapshot()
+        expect snapshot.size <= capacity
+        if decode(code(), snapshot)[0] is :gap(_) { expect 2 * snapshot.size >= capacity }
+      }
+    }
+  }
+}
+
+test "a history makes room for the longest smash, or freezes before it if it can't" {
+  triggers = Triggers { address: each(u32(0), 1), further_steps: Size.largest() }
+  for spins in 1900..2400 {
+    var history = History.new(code(), 0, 512, triggers)
+    for next in [u32(3)].repeat(spins) + [4, 0x8000_0000] { history.ran(next) }
+    snapshot = history.snapshot()
+    pieces = decode(code(), snapshot)
+    expect snapshot.size <= 512 and pieces.last() == end(spins + 2, 0x8000_0000)
+    [:ran(stretch)] = pieces.filter(piece => piece is :ran(_)) else panic("there's one stretch")
+    expect stretch.returns
+      == if history.is_frozen() { [] } else { [listed(spins + 1, 1, 0x8000_0000)] }
+    expect if history.firing is none { not history.is_frozen() } else { stretch.first_step == 0 }
+  }
 }
 
 test "a trace that was saved before packets had the address decodes as it did" {
