@@ -133,7 +133,7 @@ pub inline fn History.ran(edit self, next: Address) fails ImpossibleStep {
   step = @position.step.checked_add(1) else panic("no run has 2^63 instructions")
   smash = @ring.run_predictor.judge(flow, next)
   if @phase is :recording and @ring.make_room(keep: @firing?.step, smash: smash) {
-    @ring.ran(flow, next, smash)
+    @ring.ran(flow, next)
     if @firing is none and @triggers.cause_at(from, smash) is some(cause) {
       @firing = Firing { step: @position.step, cause }
     }

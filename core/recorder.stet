@@ -190,16 +190,17 @@ pub inline fn Recorder.ran(edit self, next: Address) fails ImpossibleStep {
   from = @position.address
   flow = @program.flow_at(from) else fail ImpossibleStep { from, to: next }
   if not can_lead(flow, from + 1, next) { fail ImpossibleStep { from, to: next } }
-  smash = @run_predictor.judge(flow, next)
-  if not @is_ready(smash) { @get_ready(smash) }
+  if not @is_ready() { @get_ready() }
+  if @run_predictor.judge(flow, next) is some(smash) { @overflow_unless_it_fits(smash) }
   if edit @segment is some(segment) {
     spec (before, earlier) = (@buffer, segment)
-    segment.ran(edit @buffer, flow, from + 1, next, smash)
+    segment.ran(edit @buffer, edit @run_predictor, flow, from + 1, next)
     prove segment.carries_on(earlier, before, @buffer)
     prove segment.draft() == earlier.draft().ran(@program, from, next)
+  } else {
+    @run_predictor.follow(flow, from + 1)
   }
 
-  @run_predictor.follow(flow, from + 1)
   @position.step = @position.step.checked_add(1) else panic("no run has 2^63 instructions")
   @position.address = next
   proof runs_validly(@recording, @program, next)
@@ -298,19 +299,23 @@ inline fn Recorder.room(self) -> Int { @options.buffer_size - @pending() }
 
 // Whether the next instruction or interrupt can be recorded, or dropped, with nothing done first.
 // Tracing only resumes once the buffer is empty, or a busy port would carry little but markers.
-inline fn Recorder.is_ready(self, smash: SmashedReturn? = none) -> Bool {
+inline fn Recorder.is_ready(self) -> Bool {
   segment = @segment else return @pending() > 0
-  not segment.is_long_enough() and @room() >= segment.room_for(smash)
+  not segment.is_long_enough() and @room() >= room_for_event
 }
 
 // Resumes tracing, writes the marker that's due, or overflows.
-fn Recorder.get_ready(edit self, smash: SmashedReturn? = none) {
-  proved require not @is_ready(smash)
-  claim @is_ready(smash) and @has_noted(old self, (old @recording).run)
+fn Recorder.get_ready(edit self) {
+  proved require not @is_ready()
+  claim @is_ready() and @has_noted(old self, (old @recording).run)
   claim @recording.dropped == old @recording.dropped and @position == old @position
   claim if (old self).pending() == 0 { not @has_overflowed() }
 
   if @segment is none { @start_segment() } else if not @mark() { @end_segment(:overflowed) }
+}
+
+fn Recorder.overflow_unless_it_fits(edit self, smash: SmashedReturn) {
+  if @segment is some(segment) and @room() < segment.room_for(smash) { @end_segment(:overflowed) }
 }
 
 fn Recorder.start_segment(edit self) {
@@ -350,30 +355,27 @@ internal inline fn can_lead(flow: Flow, following: Address, next: Address) -> Bo
   }
 }
 
-// The room that the next instruction or interrupt needs, given whether it's a smashed return. Even
-// a smash fits in `room_for_event` just after a marker, where its count takes one byte.
-pub inline fn OpenSegment.room_for(self, smash: SmashedReturn?) -> Size {
-  SmashedReturn { to, .. } = smash else return room_for_event
-  size = @writer.size_of(Detour { kind: @kind_of_return(smash), after: @steps, to })
+// The room that a smashed return needs. Just after a marker that's only `room_for_event`, since its
+// count then takes one byte.
+pub fn OpenSegment.room_for(self, smash: SmashedReturn) -> Size {
+  size = @writer.size_of(Detour { kind: @kind_of_return(smash), after: @steps, to: smash.to })
   max(size + max_ending_size, room_for_event)
 }
 
 // The packet only has to say where a return should have gone if a decoder won't see its call.
-fn OpenSegment.kind_of_return(self, smash: SmashedReturn?) -> DetourKind {
-  if smash is some(found) and @predictor.is_empty() {
-    :smash(found.expected)
-  } else {
-    :unpredicted_return
-  }
+inline fn OpenSegment.kind_of_return(self, smash: SmashedReturn?) -> DetourKind {
+  if smash is some(found) and @predictor.is_empty() { return :smash(found.expected) }
+  :unpredicted_return
 }
 
+// It has the run's predictor follow the instruction too, which is faster than a second `match`.
 internal inline fn OpenSegment.ran(
   edit self,
   edit out: List<u8>,
+  edit run_predictor: Predictor,
   flow: Flow,
   following: Address,
   next: Address,
-  smash: SmashedReturn?,
 ) {
   require @steps < max_segment_steps
   claim if (old self).is_sound() and old @writer.bytes_wanted > 0 {
@@ -384,13 +386,18 @@ internal inline fn OpenSegment.ran(
     :onward | :jump(_) => {}
     :branch(target) => @writer.branch(edit out, next == target)
     :jump_indirect => @writer.target(edit out, next)
-    :call(_) => @predictor.push(following)
+    :call(_) => {
+      @predictor.push(following)
+      run_predictor.push(following)
+    }
     :call_indirect => {
       @predictor.push(following)
+      run_predictor.push(following)
       @writer.target(edit out, next)
     }
     :ret => {
-      kind = @kind_of_return(smash)
+      kind = @kind_of_return(run_predictor.judge(flow, next))
+      _ = run_predictor.pop()
       if @predictor.pop() != next { @detour(edit out, kind, next) }
     }
   }

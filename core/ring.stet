@@ -105,15 +105,14 @@ fn start_segment(
 }
 
 // Adds an instruction, once there's room for it.
-internal inline fn Ring.ran(edit self, flow: Flow, next: Address, smash: SmashedReturn?) {
-  proved require smash == @run_predictor.judge(flow, next)
-  proved require @is_ready(smash) and @position.step < Int.max_value()
+internal inline fn Ring.ran(edit self, flow: Flow, next: Address) {
+  proved require @is_ready_for(@run_predictor.judge(flow, next))
+    and @position.step < Int.max_value()
   proved require @program.flow(@position.address) == flow
   proved require is_possible(@program, @position.address, next)
   claim @window == (old @window).ran(@program, next)
 
-  @open.ran(edit @open_bytes, flow, @position.address + 1, next, smash)
-  @run_predictor.follow(flow, @position.address + 1)
+  @open.ran(edit @open_bytes, edit @run_predictor, flow, @position.address + 1, next)
   @position = Position { step: @position.step + 1, address: next }
   proof runs_validly(@window, @program, next)
   @window = proof_only(@window.ran(@program, next))
@@ -132,8 +131,12 @@ internal fn Ring.interrupted(edit self, handler: Address) {
 }
 
 // Whether the next instruction or interrupt can be added with nothing done first.
-pub inline fn Ring.is_ready(self, smash: SmashedReturn? = none) -> Bool {
-  not @open.is_long_enough() and @room() >= @open.room_for(smash)
+pub inline fn Ring.is_ready(self) -> Bool {
+  not @open.is_long_enough() and @room() >= room_for_event
+}
+
+pub spec fn Ring.is_ready_for(self, smash: SmashedReturn?) -> Bool {
+  @is_ready() and if smash is some(found) { @room() >= @open.room_for(found) } else { true }
 }
 
 inline fn Ring.room(self) -> Int { @capacity - room_for_gaps - @sealed_size - @open_bytes.size }
@@ -148,18 +151,19 @@ pub spec fn Ring.holds(self, keep: Step?) -> Bool {
 // Makes room for the next instruction or interrupt. If that would lose the instruction of step
 // `keep`, it changes nothing and returns false.
 pub inline fn Ring.make_room(edit self, keep: Step?, smash: SmashedReturn? = none) -> Bool {
-  @is_ready(smash) or @get_ready(keep, smash)
+  (smash is none and @is_ready()) or @get_ready(keep, smash)
 }
 
 // Overwrites as few segments as it can, and writes any marker that's due.
 fn Ring.get_ready(edit self, keep: Step?, smash: SmashedReturn?) -> Bool {
-  claim if result { @is_ready(smash) } else { identical(self, old self) and @is_nearly_full() }
+  claim if result { @is_ready_for(smash) } else { identical(self, old self) and @is_nearly_full() }
   claim result or keep is not none
   claim @window.run == (old @window).run
   claim if (old self).holds(keep) { @holds(keep) }
 
   is_marker_due = @open.is_long_enough()
-  needed = if is_marker_due { room_for_marked_event } else { @open.room_for(smash) }
+  room_unmarked = if smash is some(found) { @open.room_for(found) } else { room_for_event }
+  needed = if is_marker_due { room_for_marked_event } else { room_unmarked }
   var count = 0, room = @room()
   spec all = @sealed.items()
   while room < needed {
