@@ -49,6 +49,7 @@ pub type History {
     @run == kept_by(self)
   }
   claim start_of(self).events() < max(end_of(kept_by(self)).events(), 1)
+  claim @ring.is_well_filled()
   // It keeps what fired, and freezes after the further steps, or else for want of space.
   claim if @firing is some(firing) {
     further = @ring.position.step - firing.step - 1
@@ -73,7 +74,7 @@ spec fn Firing.is_true_to(self, run: Run, triggers: Triggers) -> Bool {
     :address => @step < run.addresses.size and triggers.address == run.addresses[@step]
     :smashed_return(SmashedReturn { expected, to }) => triggers.smashed_return
       and expected != to
-      and run.returns.has(Return { step: @step, caller: expected, to })
+      and run.returns.has(Return { step: @step, caller: expected, is_remembered: true, to })
   }
 }
 

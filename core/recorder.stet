@@ -10,10 +10,11 @@ import ../model/recording {
 }
 import ../model/run { Run, is_possible }
 import ./packets {
-  Detour, DetourKind, Ending, Position, SegmentNumber, SegmentStep, Writer, marker_size,
-  max_detour_size, max_ending_size, max_marker_interval, max_segment_steps, number_after,
+  Detour, DetourKind, Ending, Position, SegmentNumber, SegmentStep, Writer, expected_size,
+  marker_size, max_detour_size, max_ending_size, max_marker_interval, max_segment_steps,
+  number_after,
 }
-import ./predictor { Predictor, SmashedReturn }
+import ./predictor { Predictor, SmashedReturn, max_depth }
 import ./program { Address, Flow, Program }
 
 // The most that one instruction or interrupt sends, apart from a smash, and the most that it takes
@@ -56,18 +57,31 @@ pub spec fn OpenSegment.draft(self) -> Draft {
   }
 }
 
-// Only the packet that makes a segment long enough can take it past the interval.
-pub spec fn OpenSegment.is_sound(self) -> Bool {
+// Only the packet that makes a segment long enough can take it past the interval, apart from a
+// smash's extra bytes. Each smash uses up one of the run's callers from before the marker.
+pub spec fn OpenSegment.is_sound(self, run_predictor: Predictor) -> Bool {
   overrun = if @writer.bytes_wanted == 0 { max_detour_size } else { 0 }
+  earlier_callers = run_predictor.callers().size - @predictor.callers().size
+  uncounted = (max_depth - earlier_callers) * expected_size
   @writer.is_sound()
-    and @writer.written.size + @writer.bytes_wanted <= marker_size + max_marker_interval + overrun
+    and earlier_callers >= 0
+    and @writer.written.size + @writer.bytes_wanted
+      <= marker_size + max_marker_interval + overrun + uncounted
 }
 
-// It has added at most one packet to `out`, and is still sound.
-pub spec fn OpenSegment.carries_on(self, earlier: OpenSegment, before: [u8], out: [u8]) -> Bool {
-  @is_sound()
-    and @writer.carries_on(earlier.writer, before, out, uncounted: 0)
-    and out.size <= before.size + max_detour_size
+// It has added at most one packet to `out`, which fits in the room that it asked for.
+pub spec fn OpenSegment.carries_on(
+  self,
+  earlier: OpenSegment,
+  before: [u8],
+  out: [u8],
+  smash: SmashedReturn?,
+) -> Bool {
+  uncounted = earlier.kind_of_return(smash).uncounted()
+  counted = out.size - before.size - uncounted
+  @writer.carries_on(earlier.writer, before, out, uncounted)
+    and (if uncounted > 0 { 3 } else { 0 }) <= counted <= max_detour_size
+    and out.size - before.size + max_ending_size <= earlier.room_for(smash)
 }
 
 pub type Recorder {
@@ -90,8 +104,9 @@ pub type Recorder {
   claim @recording.run.addresses.size == @position.step
     and @recording.run.address == @position.address
   claim @recording.next_number == @next_number
+  claim @run_predictor.callers() == @recording.run.newest_callers()
   claim match @segment {
-    some(segment) => segment.is_sound() and @recording.draft == segment.draft()
+    some(segment) => segment.is_sound(@run_predictor) and @recording.draft == segment.draft()
     none => @recording.draft is none
   }
   claim @drained + @buffer[@sent..] == @sealed + (@segment?.writer.written else [])
@@ -193,10 +208,11 @@ pub inline fn Recorder.ran(edit self, next: Address) fails ImpossibleStep {
   if not @is_ready() { @get_ready() }
   if @run_predictor.judge(flow, next) is some(smash) { @overflow_unless_it_fits(smash) }
   if edit @segment is some(segment) {
-    spec (before, earlier) = (@buffer, segment)
+    spec (before, earlier, newest) = (@buffer, segment, @run_predictor.callers())
+    spec smash = @run_predictor.judge(flow, next)
     segment.ran(edit @buffer, edit @run_predictor, flow, from + 1, next)
-    prove segment.carries_on(earlier, before, @buffer)
-    prove segment.draft() == earlier.draft().ran(@program, from, next)
+    prove segment.carries_on(earlier, before, @buffer, smash)
+    prove segment.draft() == earlier.draft().ran(@program, from, next, newest)
   } else {
     @run_predictor.follow(flow, from + 1)
   }
@@ -355,10 +371,14 @@ internal inline fn can_lead(flow: Flow, following: Address, next: Address) -> Bo
   }
 }
 
-// The room that a smashed return needs. Just after a marker that's only `room_for_event`, since its
-// count then takes one byte.
-pub fn OpenSegment.room_for(self, smash: SmashedReturn) -> Size {
-  size = @writer.size_of(Detour { kind: @kind_of_return(smash), after: @steps, to: smash.to })
+// The room that the next event needs, given whether it's a smashed return. Just after a marker
+// that's only `room_for_event` even so, since a count then takes one byte.
+pub fn OpenSegment.room_for(self, smash: SmashedReturn?) -> Size {
+  claim room_for_event <= result <= room_for_event + expected_size
+  claim if @steps == 0 { result == room_for_event }
+
+  to = smash?.to else return room_for_event
+  size = @writer.size_of(Detour { kind: @kind_of_return(smash), after: @steps, to })
   max(size + max_ending_size, room_for_event)
 }
 
@@ -378,8 +398,9 @@ internal inline fn OpenSegment.ran(
   next: Address,
 ) {
   require @steps < max_segment_steps
-  claim if (old self).is_sound() and old @writer.bytes_wanted > 0 {
-    @carries_on(old self, old out, out)
+  claim if (old self).is_sound(old run_predictor) and old @writer.bytes_wanted > 0 {
+    @is_sound(run_predictor)
+      and @carries_on(old self, old out, out, (old run_predictor).judge(flow, next))
   }
 
   match flow {

@@ -10,8 +10,8 @@ import ../model/window {
   Window, interrupts_validly, marks_validly, overwrites_validly, runs_validly, starts_valid,
 }
 import ./packets {
-  Ending, Position, SegmentNumber, Step, Writer, marker_size, max_detour_size, max_ending_size,
-  number_after, put_renumbered, seal_size,
+  Ending, Position, SegmentNumber, Step, Writer, expected_size, marker_size, max_detour_size,
+  max_ending_size, number_after, put_renumbered, seal_size,
 }
 import ./predictor { Predictor, SmashedReturn }
 import ./program { Address, Flow, Program }
@@ -46,21 +46,22 @@ pub type Ring {
   pub readonly has_overwritten: Bool = false,
   pub readonly window: ProofOnly<Window>,
 }
-  // There's always room to seal the open segment, and nothing is overwritten until space is short.
+  // There's always room to seal the open segment.
   claim @room() >= max_ending_size
-  claim if @has_overwritten { @room() < room_for_marked_event + longest_segment(@capacity) }
   claim @sealed_size == size_of(@sealed.items())
   claim every segment in @sealed.items() {
     marker_size + seal_size <= segment.bytes.size <= longest_segment(@capacity)
   }
-  claim @open.is_sound() and @open_bytes == @open.writer.written
+  claim @open.is_sound(@run_predictor) and @open_bytes == @open.writer.written
   claim @open_bytes.size + max_ending_size <= longest_segment(@capacity)
   claim if @open.writer.bytes_wanted > 0 {
-    @open_bytes.size + @open.writer.bytes_wanted == marker_size + marker_interval(@capacity)
+    counted = marker_interval(@capacity) - @open.writer.bytes_wanted
+    counted <= @open_bytes.size - marker_size <= with_smashes(counted)
   }
   // Its segments are a true record of the newest part of all that it has been given.
   claim @window.is_valid(@program) and @window.draft == @open.draft()
   claim @window.run.addresses.size == @position.step and @window.run.address == @position.address
+  claim @run_predictor.callers() == @window.run.newest_callers()
   claim @sealed.items().size == @window.sealed.size and every at, segment in @sealed.items() {
     is_segment(segment.bytes, @window.sealed[at].segment)
       and segment.end_step == @window.sealed[at].to.position.step
@@ -70,8 +71,17 @@ pub type Ring {
 
 spec fn size_of(segments: [SealedSegment]) -> Int { segments.sum(segment => segment.bytes.size) }
 
+// The most bytes that packets can have, if this many of them count. A smash counts at least three.
+spec fn with_smashes(counted: Int) -> Int { counted + counted * expected_size / 3 }
+
 spec fn longest_segment(capacity: Capacity) -> Int {
-  marker_size + marker_interval(capacity) + max_detour_size + max_ending_size
+  marker_size + with_smashes(marker_interval(capacity)) + room_for_event + expected_size
+}
+
+// Nothing is overwritten until space is short. This can lapse between overwriting for a marker and
+// writing it, so it isn't one of the type's claims.
+pub spec fn Ring.is_well_filled(self) -> Bool {
+  not @has_overwritten or @room() < room_for_event + expected_size + longest_segment(@capacity)
 }
 
 pub fn Ring.new(program: Program, address: Address, capacity: Capacity) -> Ring {
@@ -111,6 +121,7 @@ internal inline fn Ring.ran(edit self, flow: Flow, next: Address) {
   proved require @program.flow(@position.address) == flow
   proved require is_possible(@program, @position.address, next)
   claim @window == (old @window).ran(@program, next)
+  claim if (old self).is_well_filled() { @is_well_filled() }
 
   @open.ran(edit @open_bytes, edit @run_predictor, flow, @position.address + 1, next)
   @position = Position { step: @position.step + 1, address: next }
@@ -122,6 +133,7 @@ internal inline fn Ring.ran(edit self, flow: Flow, next: Address) {
 internal fn Ring.interrupted(edit self, handler: Address) {
   proved require @is_ready()
   claim @window == (old @window).interrupted(handler)
+  claim if (old self).is_well_filled() { @is_well_filled() }
 
   @open.interrupted(edit @open_bytes, @position.address, handler)
   @run_predictor.push(@position.address)
@@ -136,7 +148,7 @@ pub inline fn Ring.is_ready(self) -> Bool {
 }
 
 pub spec fn Ring.is_ready_for(self, smash: SmashedReturn?) -> Bool {
-  @is_ready() and if smash is some(found) { @room() >= @open.room_for(found) } else { true }
+  not @open.is_long_enough() and @room() >= @open.room_for(smash)
 }
 
 inline fn Ring.room(self) -> Int { @capacity - room_for_gaps - @sealed_size - @open_bytes.size }
@@ -160,10 +172,10 @@ fn Ring.get_ready(edit self, keep: Step?, smash: SmashedReturn?) -> Bool {
   claim result or keep is not none
   claim @window.run == (old @window).run
   claim if (old self).holds(keep) { @holds(keep) }
+  claim if (old self).is_well_filled() { @is_well_filled() }
 
   is_marker_due = @open.is_long_enough()
-  room_unmarked = if smash is some(found) { @open.room_for(found) } else { room_for_event }
-  needed = if is_marker_due { room_for_marked_event } else { room_unmarked }
+  needed = if is_marker_due { room_for_marked_event } else { @open.room_for(smash) }
   var count = 0, room = @room()
   spec all = @sealed.items()
   while room < needed {
@@ -181,6 +193,12 @@ fn Ring.get_ready(edit self, keep: Step?, smash: SmashedReturn?) -> Bool {
   for done in 0..count {
     // The first loop checked each of these segments, so none has the step that's to be kept.
     invariant @sealed.items() == all[done..]
+    invariant if done == 0 {
+      identical(self, old self)
+    } else {
+      @room() < needed + longest_segment(@capacity)
+    }
+
     invariant if (old self).holds(keep) { @holds(keep) }
 
     @overwrite_oldest()
@@ -207,6 +225,7 @@ fn Ring.mark(edit self) {
   proved require @open.is_long_enough() and @room() >= room_for_marked_event
   claim @is_ready() and @window.run == (old @window).run
   claim @window.start() == (old @window).start()
+  claim @open.steps == 0 and @room() <= (old self).room() - marker_size - seal_size
 
   bytes = @sealed_copy(:continued)
   @sealed_size += bytes.size
@@ -230,6 +249,7 @@ fn Ring.sealed_copy(self, ending: Ending) -> List<u8> {
 // Returns what it holds, as a whole trace. If more has happened than it was given, `ran_on_to` is
 // where the machine is now.
 pub fn Ring.snapshot(self, ran_on_to: Position?) -> List<u8> {
+  proved require @is_well_filled()
   spec spans = @window.spans(@program, if ran_on_to is none { :finished } else { :frozen })
   spec chain = segments_for(@program, @first_address, @window.start(), spans)
 

@@ -1,7 +1,7 @@
 // Which packets a segment gets for each instruction and interrupt, and why they lead a walk along
 // the path that really ran.
 
-import ../core/packets { Detour, Ending, Position, SegmentStep, max_segment_steps }
+import ../core/packets { Detour, DetourKind, Ending, Position, SegmentStep, max_segment_steps }
 import ../core/predictor { with_caller, without_caller }
 import ../core/program { Address, Program }
 import ../core/walk { Interrupt, RecordedReturn }
@@ -17,8 +17,25 @@ pub spec data Draft {
   callers: List<Address> = [],
 }
 
+// The packet for a return that it doesn't predict. `newest` has the run's newest callers.
+spec fn Draft.detour_to(self, next: Address, newest: [Address]) -> Detour {
+  kind: DetourKind = if @callers.is_empty() and newest.first() is some(caller) and caller != next {
+    :smash(caller)
+  } else {
+    :unpredicted_return
+  }
+
+  Detour { kind, after: @steps, to: next }
+}
+
 // The instruction at `from` ran, and the machine went on to `next`.
-pub spec fn Draft.ran(self, program: Program, from: Address, next: Address) -> Draft {
+pub spec fn Draft.ran(
+  self,
+  program: Program,
+  from: Address,
+  next: Address,
+  newest: [Address],
+) -> Draft {
   require @steps < max_segment_steps
 
   Packets { bits, targets, detours } = @packets
@@ -28,7 +45,7 @@ pub spec fn Draft.ran(self, program: Program, from: Address, next: Address) -> D
     some(:jump_indirect(_) | :call_indirect(_)) => Packets { ..@packets, targets: targets + [next] }
     some(:ret) if @callers.first() != next => Packets {
       ..@packets,
-      detours: detours + [Detour { kind: :unpredicted_return, after: @steps, to: next }],
+      detours: detours + [@detour_to(next, newest)],
     }
     else => @packets
   }
@@ -70,7 +87,7 @@ pub spec fn Draft.tracks(self, program: Program, run: Run) -> Bool {
     and progress.place.callers == @callers
     and progress.place.address == run.address
     and progress.step() == run.addresses.size
-    and @callers.is_prefix_of(run.callers)
+    and @callers.is_prefix_of(run.newest_callers())
     and run.bears_out(progress.path())
 }
 
@@ -84,7 +101,7 @@ pub proof fn tracks_instruction(program: Program, run: Run, draft: Draft, next: 
   require draft.tracks(program, run), draft.steps < max_segment_steps
   require is_possible(program, run.address, next), run.addresses.size <= Int.max_value()
 
-  spec later = draft.ran(program, run.address, next)
+  spec later = draft.ran(program, run.address, next, run.newest_callers())
   claim later.tracks(program, run.ran(program, next))
   claim later.walk(program)?.interrupts == draft.walk(program)?.interrupts
 
@@ -92,16 +109,15 @@ pub proof fn tracks_instruction(program: Program, run: Run, draft: Draft, next: 
     step = Path { first_step: before.step(), addresses: [run.address] }
     stays_true(run, run.ran(program, next), before.path())
     if program.instruction_at(run.address) == :ret and draft.callers.first() != next {
-      detour = Detour { kind: :unpredicted_return, after: draft.steps, to: next }
-      walks_detour(program, draft, detour)
+      walks_detour(program, draft, draft.detour_to(next, run.newest_callers()))
+      caller = run.newest_callers().first()
+      predicted = if caller == next { none } else { caller }
       listed = Path {
         ..step,
-        returns: [
-          RecordedReturn { step: before.step(), predicted: draft.callers.first(), to: next },
-        ],
+        returns: [RecordedReturn { step: before.step(), predicted, to: next }],
       }
 
-      // The walk lists this return, and its prediction is the real caller if it has one.
+      // The walk lists this return, and has its caller from the segment's calls or else its packet.
       prove run.ran(program, next).bears_out(listed)
       prove later.walk(program) is some(after) and after.path() == before.path().then(listed)
     } else {
@@ -150,7 +166,7 @@ proof fn walks_detour(program: Program, draft: Draft, detour: Detour) {
   require detour.after == draft.steps
 
   spec packets = Packets { ..draft.packets, detours: draft.packets.detours + [detour] }
-  spec steps = draft.steps + Int(detour.kind is :unpredicted_return)
+  spec steps = draft.steps + Int(detour.kind is not :interrupt)
   claim if draft.walk(program) is some(before) {
     walked(program, draft.marker.start, packets, steps) == before.detoured(program, detour)
   }

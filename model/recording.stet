@@ -132,7 +132,7 @@ pub spec fn Recording.ran(self, program: Program, next: Address) -> Recording {
 
   run = @run.ran(program, next)
   if @draft is some(draft) {
-    Recording { ..self, run, draft: draft.ran(program, @run.address, next) }
+    Recording { ..self, run, draft: draft.ran(program, @run.address, next, @run.newest_callers()) }
   } else {
     Recording { ..self, run, has_overflowed: true, dropped: @dropped + [@run.addresses.size] }
   }

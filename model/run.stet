@@ -2,20 +2,40 @@
 
 import ../core/packets { Position }
 import ../core/program { Address, Program }
-import ../core/walk { Interrupt }
+import ../core/walk { Interrupt, RecordedReturn }
 import ./path { Path }
 
-// `caller` is where the latest call or interrupt that hadn't returned would have gone back to.
-pub spec data Return { step: Int, caller: Address?, to: Address }
+// `caller` is where the latest call or interrupt that hadn't returned would have gone back to. It's
+// remembered if it had always been among the newest 32.
+pub spec data Return { step: Int, caller: Address?, is_remembered: Bool, to: Address }
 
-// `address` is where the machine is now. `callers` has the newest first, and forgets none.
+// Where it should have gone, if it was smashed.
+pub spec fn Return.missed(self) -> Address? {
+  if @is_remembered and @caller != @to { @caller } else { none }
+}
+
+pub spec fn Return.is_listed_as(self, listed: RecordedReturn) -> Bool {
+  listed.step == @step and listed.to == @to and listed.predicted == @missed()
+}
+
+// `address` is where the machine is now. `callers` has the newest first, and forgets none. The
+// first `remembered` of them have always been among the newest 32.
 pub spec data Run {
   address: Address,
   addresses: List<Address> = [],
   interrupts: List<Interrupt> = [],
   returns: List<Return> = [],
   callers: List<Address> = [],
-} where every taken in returns { taken.step < addresses.size }
+  remembered: Int = 0,
+}
+  where 0 <= remembered <= min(callers.size, 32)
+    and every taken in returns { taken.step < addresses.size }
+
+pub spec fn Run.newest_callers(self) -> [Address] { @callers[..@remembered] }
+
+spec fn Run.called_from(self, caller: Address) -> Run {
+  Run { ..self, callers: [caller] + @callers, remembered: min(@remembered + 1, 32) }
+}
 
 // A recorder would panic before the limit mattered.
 pub spec fn Run.position(self) -> Position {
@@ -37,11 +57,19 @@ pub spec fn is_possible(program: Program, from: Address, to: Address) -> Bool {
 pub spec fn Run.ran(self, program: Program, next: Address) -> Run {
   moved = Run { ..self, address: next, addresses: @addresses + [@address] }
   match program.instruction_at(@address) {
-    some(:call(_) | :call_indirect(_)) => Run { ..moved, callers: [u32(@address + 1)] + @callers }
+    some(:call(_) | :call_indirect(_)) => moved.called_from(u32(@address + 1))
     some(:ret) => Run {
       ..moved,
-      returns: @returns + [Return { step: @addresses.size, caller: @callers.first(), to: next }],
+      returns: @returns + [
+        Return {
+          step: @addresses.size,
+          caller: @callers.first(),
+          is_remembered: @remembered > 0,
+          to: next,
+        },
+      ],
       callers: @callers[min(@callers.size, 1)..],
+      remembered: max(@remembered - 1, 0),
     }
     else => moved
   }
@@ -49,10 +77,9 @@ pub spec fn Run.ran(self, program: Program, next: Address) -> Run {
 
 pub spec fn Run.interrupted(self, handler: Address) -> Run {
   Run {
-    ..self,
+    ..@called_from(@address),
     address: handler,
     interrupts: @interrupts + [Interrupt { step: @position().step, from: @address, handler }],
-    callers: [@address] + @callers,
   }
 }
 
@@ -72,7 +99,8 @@ pub spec fn run_after(program: Program, address: Address, events: [Event]) -> Ru
   run_after(program, address, events[..events.size - 1]).after(program, last)
 }
 
-// The path says nothing that didn't happen, and lists each of its returns that went astray.
+// The path says nothing that didn't happen, and lists each of its returns that went astray. Just
+// the smashed ones have a predicted address, which is where they should have gone.
 pub spec fn Run.bears_out(self, path: Path) -> Bool {
   opaque
 
@@ -83,15 +111,11 @@ pub spec fn Run.bears_out(self, path: Path) -> Bool {
     and path.addresses == @addresses[path.first_step..path.end_step()]
     and (every interrupt in path.interrupts { @interrupts.has(interrupt) })
     and (every listed in path.returns {
-      path.has_step(listed.step) and any taken in @returns {
-        taken.step == listed.step
-          and taken.to == listed.to
-          and (listed.predicted is none or listed.predicted == taken.caller)
-      }
+      path.has_step(listed.step) and any taken in @returns { taken.is_listed_as(listed) }
     })
     and (every taken in @returns {
       if path.has_step(taken.step) and taken.caller != taken.to {
-        any listed in path.returns { listed.step == taken.step and listed.to == taken.to }
+        any listed in path.returns { taken.is_listed_as(listed) }
       }
     })
 }

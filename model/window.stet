@@ -65,7 +65,8 @@ pub proof fn starts_valid(program: Program, address: Address) {
 pub spec fn Window.ran(self, program: Program, next: Address) -> Window {
   require @draft.steps < max_segment_steps
 
-  Window { ..self, run: @run.ran(program, next), draft: @draft.ran(program, @run.address, next) }
+  draft = @draft.ran(program, @run.address, next, @run.newest_callers())
+  Window { ..self, run: @run.ran(program, next), draft }
 }
 
 pub proof fn runs_validly(window: Window, program: Program, next: Address) {
