@@ -9,12 +9,13 @@ import ./core/decoder { parts_of }
 import ./core/history { kept_by, run_of, setup_of, start_of }
 import ./core/recorder { drained_from, program_of, recording_of }
 import ./core/rig { run_since }
+import ./core/walk { RecordedReturn }
 import ./model/finding { is_found_anywhere, segments_in }
 import ./model/format { Contents, is_segment }
 import ./model/promises {
   accounts_for_every_step, any_segments_are_accounted_for, invents_nothing, is_left_of,
-  is_true_trace, is_whole_run, is_whole_trace, lacks_only, losing_some_keeps_order, recorded_trace,
-  shows_step, true_segments_are_shown, true_segments_invent_nothing,
+  is_true_trace, is_whole_run, is_whole_trace, lacks_only, lists_return, losing_some_keeps_order,
+  recorded_trace, shows_step, true_segments_are_shown, true_segments_invent_nothing,
 }
 import ./model/run { Event, Run, run_after }
 import ./model/snapshot { shows_newest }
@@ -116,6 +117,27 @@ pub proof fn nothing_is_invented(session: Session, arrived: [u8], max_steps: Siz
   }
 }
 
+// On that condition, no harmless return is blamed. One with a predicted address really had its
+// caller there, and didn't go back to it.
+pub proof fn no_return_is_blamed_falsely(
+  session: Session,
+  arrived: [u8],
+  max_steps: Size,
+  listed: RecordedReturn,
+) {
+  require listed.predicted is not none
+  claim if session.record() returns sent
+      and (every segment in segments_in(arrived) { segments_in(sent.trace).has(segment) })
+      and decode(session.program, arrived, max_steps) returns pieces
+      and lists_return(parts_of(pieces), listed) {
+    any taken in session.run().returns {
+      taken.step == listed.step and taken.caller == listed.predicted and taken.caller != taken.to
+    }
+  } by {
+    true_segments_invent_nothing(segments_in(arrived), session.program, session.run())
+  }
+}
+
 // Whatever bytes arrive, each step that isn't shown is inside a gap.
 pub proof fn missing_steps_are_marked(program: Program, arrived: [u8], max_steps: Size) {
   claim if decode(program, arrived, max_steps) returns pieces {
@@ -177,6 +199,15 @@ pub fn decode_snapshot(history: History, program: Program) -> List<Piece>
 
   // The evidence is never lost.
   claim if succeeds and history.firing is some(firing) { shows_step(parts_of(result), firing.step) }
+
+  // The snapshot alone says all that the firing does about a smashed return.
+  claim if succeeds and history.firing is some(firing) and firing.cause is :smashed_return(smash) {
+    lists_return(parts_of(result), RecordedReturn {
+      step: firing.step,
+      predicted: smash.expected,
+      to: smash.to,
+    })
+  }
 
   decode(program, history.snapshot(), max_steps: history.position.step)
 }

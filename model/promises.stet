@@ -1,6 +1,7 @@
 // What a trace of a run decodes to, whether it arrives whole or not.
 
 import ../core/program { Program }
+import ../core/walk { RecordedReturn }
 import ./decoding { Part, decoding, decoding_of, joined }
 import ./finding { segments_in }
 import ./format { Contents }
@@ -56,6 +57,10 @@ pub spec fn accounts_for_every_step(parts: [Part]) -> Bool {
 
 pub spec fn shows_step(parts: [Part], step: Int) -> Bool {
   any part in parts { part is :ran(path) and path.has_step(step) }
+}
+
+pub spec fn lists_return(parts: [Part], listed: RecordedReturn) -> Bool {
+  any part in parts { part is :ran(path) and path.returns.has(listed) }
 }
 
 // Whether `kept` is `all` with any of its items left out.
