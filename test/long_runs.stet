@@ -9,6 +9,7 @@ fn main() {
   long_backlog(program)
   endless_noise(program)
   interrupt_storm(program)
+  storm_after_smashes()
   large_history(program)
   quiet_history()
   Console.print("ok")
@@ -67,6 +68,23 @@ fn interrupt_storm(program: Program) {
   }
 
   if sizes.size != 2 or sizes.sum() != count { fail Wrong { what: "the interrupts, {sizes}" } }
+}
+
+// The longest segment is longer still if it has a smash for each call that's remembered.
+fn storm_after_smashes() {
+  program = Program.new(0, [:ret, :ret])
+  var recorder =
+    Recorder.new(program, 0, Options { buffer_size: 1 << 30, marker_interval: 1 << 40 })
+  for _ in 0..32 { recorder.interrupted(0) }
+  recorder.mark()
+  for _ in 0..32 { recorder.ran(1) }
+  for at in 0..3_000_000 { recorder.interrupted(u32(at % 2) << 31) }
+  var trace = List<u8>()
+  recorder.finish(edit trace)
+  if not (decode(program, trace) is [:ran(stretch), :end(_)]
+      and stretch.returns.count(listed => listed.predicted == 0) == 32) {
+    fail Wrong { what: "the smashes in the longest segment" }
+  }
 }
 
 // The snapshot has so many segments that their numbers wrap, and no steps to put them in order.

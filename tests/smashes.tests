@@ -145,3 +145,20 @@ test "a trace that was saved before packets had the address decodes as it did" {
 
   expect decode(code(), saved) == one_call([listed(2, none, 2)], 2)
 }
+
+// The call ran, the branch was taken 449 times, and the smashed return froze it before one jump.
+test "a snapshot that was saved before packets had the address decodes as it did" {
+  saved = codec.from_hex(
+    "ff0000000000000000000000000000460e70290a00007f7f7f7f7f7f7f7f7f7f7f7f7f7f7f7f7f7f7f7f7f7f"
+      + "7f7f7f7f7f7f7f7f7f7f7f7f7f7f7f7f7f7f7f7f7f7f7f7f7f7f7f7f7f7f7f7f7f7f7f7f7f7f7f7f7f7f4103"
+      + "000044440a0a09feff0300000000410300000000000000460e70290a0100c182810103000004026f612300fe"
+      + "ff0200000000450300000000000000460e70290a0200000000026674126e08fe"
+  ) else panic("it's hexadecimal")
+
+  addresses = [u32(0)] + [u32(3)].repeat(450) + [4]
+  expect decode(code(), saved) == [
+    :ran(Stretch { first_step: 0, addresses, returns: [listed(451, none, 2)] }),
+    :gap(Gap { first_step: 452, steps: 1, cause: :frozen }),
+    end(453, 2),
+  ]
+}
