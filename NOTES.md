@@ -27,14 +27,11 @@ None.
 - Segment numbers wrap, which only matters if over 8,192 segments in a row have no instructions.
   Then one that's repeated from that far back can be shown twice, and losing a multiple of 16,384
   can leave no gap.
-- A return is smashed if it goes anywhere but back to its own call or interrupt, and that's among
-  the run's newest 32. It counts even if the call was in a gap, or before a marker.
-- A return costs nothing if it goes back to one of those 32 that came since the last marker. Any
-  other is listed, with a `predicted` address only if it's smashed.
-- A smashed return costs 4 more bytes if a marker came after its call. They don't count towards the
-  marker interval, so they add no marker and move none.
-- A trace that was saved before smashed returns had those bytes lists such a return with no
-  `predicted` address. A decoder from that time takes a segment that has them for damage.
+- Returns are predicted from the newest 32 calls and interrupts since the last marker. Any other
+  return is listed, with a `predicted` address only if it's smashed.
+- The 4 bytes that say where a smashed return should have gone don't count towards the marker
+  interval, so they add no marker and move none. They do take room in a buffer or a history.
+- A decoder from before packets had those bytes takes a segment that has them for damage.
 - A `halt` counts as having run. An instruction that faults doesn't, and the path's end is its
   address, even if that's outside the code.
 - A run that finishes during an overflow still reports its last address and its number of steps.
@@ -43,7 +40,8 @@ None.
 - A segment with no instructions that comes again, or after a later one, gives a gap of 0 steps in
   place of its interrupts. Segment numbers wrap, so "later" means by 1 to 8,192.
 - Stray bytes between a seal and a marker, or at either end of a trace, are ignored.
-- A `marker_interval` over 2^24 bytes counts as 2^24, and a longer segment counts as damage.
+- A `marker_interval` over 2^24 bytes counts as 2^24, and a segment that's longer than that allows
+  counts as damage.
 - Decoding fails if the trace is of code with another base or length, or other branches, jumps,
   calls or returns. Code that differs only in its arithmetic, comparisons or halts takes the same
   trace to the same path, so it's accepted.

@@ -38,8 +38,11 @@ stopped at 104
 ```
 
 A *step* is an instruction's number in the run, from 0. A stretch also lists its interrupts, and the
-returns that weren't predicted. demo/main.stet uses those to find a smashed stack, and shows what
-lost bytes and a slow port do. Build it with `stet build demo/main.stet -o tmp/demo`.
+returns that weren't predicted. A return is *smashed* if it doesn't go back to its own call or
+interrupt, and that's among the run's newest 32. Just those returns have a `predicted` address,
+which is where they should have gone, wherever the markers fall. demo/main.stet uses it to find a
+smashed stack, and shows what lost bytes and a slow port do. Build it with
+`stet build demo/main.stet -o tmp/demo`.
 
 ## Catching a crash
 
@@ -113,6 +116,7 @@ freeze, and the machine's position. `stet run demo/crash.stet` catches a crash 8
 | A conditional branch | One bit, packed seven to a byte |
 | An indirect jump or call | 1 to 5 bytes, for the part of the address that changed |
 | An interrupt, or any other return | 3 to 11 bytes |
+| A smashed return, if a marker came after its call | 4 more, for where it should have gone |
 | Every 1,024 bytes (`marker_interval`), or 2^20 instructions | 32 bytes: a seal with a CRC-32, and a marker with the full position |
 
 The top of core/packets.stet gives the format. When the recorder's 256 bytes (`buffer_size`) fill
@@ -148,15 +152,19 @@ out.
   costs no instructions but those that ran during it, and it ends once the buffer has been emptied.
 - **Unexpected returns.** Under the same condition, a stretch lists each of its returns that didn't
   go back to the call or interrupt that it belonged to, with where it went. It also lists ordinary
-  ones whose call it can't see, such as one before a marker. If it gives a `predicted` address,
-  that's the real caller's.
+  ones whose call it can't see, such as one before a marker.
+- **Smashed returns.** Under the same condition, in a port's trace or a snapshot, each smashed
+  return that's shown has its real caller as its `predicted` address, even if the call was lost or
+  overwritten. No other return has one. This is about new traces. One that was saved before packets
+  had the address still has none if a marker came after the call.
 - **Gaps.** For any bytes that decode, the pieces follow on from one another with no step skipped or
   given twice, and the last is the end, or a gap of unknown length.
 - **Streaming.** However the bytes are cut up, a `Decoder` gives the pieces that `decode` does,
   before their stretches are joined, and gives each as soon as its seal has arrived. That doesn't
   cover a `push` after `close`.
 - **Cost.** Unless a marker or a seal is due, a conditional branch takes one of a byte's seven bits,
-  and straight code, direct jumps and calls, and predicted returns take nothing.
+  and straight code, direct jumps and calls, and predicted returns take nothing. A smashed return's
+  address takes at most 4 bytes.
 - **The buffer.** It never holds more than `buffer_size` unsent bytes, and draining takes the
   oldest, unchanged. The recorder refuses just the steps that the code can't take, and then changes
   nothing. It lets a `halt` lead to the next address, like any straight code.
@@ -164,7 +172,7 @@ out.
   in `push` that the stream is under 2^56 bytes. If you call `next` until it returns none before
   each `push`, a `Decoder` holds at most the new chunk and about 32 MiB of earlier bytes, which is
   twice the longest segment, however many stray ones come. That leaves out the segment that it's
-  decoding: 16 MiB of interrupts took 190 MB in all.
+  decoding: 16 MiB of interrupts took 200 MB in all.
 - **Forged lengths.** `decode` succeeds only if the trace's segments add up to at most `max_steps`
   instructions, and one call of `next` takes on at most 2^20.
 - **Snapshots.** However a history is driven, its snapshot fits the capacity, and decodes to exactly
@@ -174,21 +182,23 @@ out.
   has been overwritten, or after an early freeze. As ever, `max_steps` has to allow the run.
 - **Triggers.** Once one has fired, `firing` never changes, and every snapshot shows that
   instruction. An address fires at its first visit, unless a return already has. A smashed return
-  that's reported really happened, with those addresses. A history freezes only after a firing,
-  keeps no more than the further instructions, and fewer only if it's half full. Its path then stays
-  as it is, and it still counts steps and refuses just the impossible ones.
+  that's reported really happened, with those addresses, and every snapshot lists it with both. A
+  history freezes only after a firing, keeps no more than the further instructions, and fewer only
+  if it's half full. Its path then stays as it is, and it still counts steps and refuses just the
+  impossible ones.
 
 ## What's only tested
 
 - The checksum catches damage. Tests lose each run of bytes and flip each bit of a sample segment,
   and damage random traces.
 - Markers come at the interval, `mark()` writes one if there's room, and the buffer overflows no
-  sooner than NOTES.md says.
+  sooner than NOTES.md says. A smashed return's address moves no marker.
+- A trace and a snapshot that were saved before packets had that address decode as they did.
 - With the default options, a branch costs under 1.2 bits, markers included.
 - In a broken trace, no interrupt is shown twice or out of order, a stretch has all of its own, and
   missing ones are marked by a gap. NOTES.md gives the limit on that.
-- The return trigger misses no smashed return among the newest 32 calls and interrupts, fires for no
-  other, and outranks the address.
+- The return trigger misses no smashed return among the newest 32 calls and interrupts, and
+  outranks the address.
 - A history keeps no interrupt from after its last further instruction, and `record_history` keeps
   its timer's period. A damaged byte costs a snapshot at most one segment. A history's time and
   memory were only measured.
