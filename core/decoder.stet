@@ -81,6 +81,7 @@ pub fn decode(program: Program, trace: [u8], max_steps: Size) -> List<Piece>
   decoder.push(trace)
   decoder.close()
   while decoder.next() is some(piece) {
+    // The decoder has the whole trace, so its pieces are those that the bytes stand for.
     invariant decoder.is_sound() and decoder.is_closed and identical(decoder.program, program)
     invariant decoder.scanner.received() == trace and decoder.read().refusals == 0
     invariant parts_of(pieces) == joined(decoder.given) and steps_left >= max_steps - decoder.step

@@ -208,10 +208,6 @@ pub inline fn Writer.branch(edit self, edit out: List<u8>, is_taken: Bool) {
   }
 
   @branches |= u8(Int(is_taken)) << @branch_count
-  prove if (old self).is_sound() {
-    bits_of(@branches)[..@branch_count + 1] == bits_of(old @branches)[..@branch_count] + [is_taken]
-  }
-
   if @branch_count == branches_per_byte - 1 { @put_branches(edit out) } else { @branch_count += 1 }
 }
 
@@ -326,6 +322,7 @@ fn Writer.put_branches(edit self, edit out: List<u8>) {
 fn Writer.account_for(edit self, written: [u8], uncounted: Size = 0) {
   require uncounted <= written.size
 
+  // A checksum can be carried on from that of the earlier bytes.
   proof crc32_of_concatenation(0, @written, written)
   @written = proof_only(@written + written)
   @checksum = crc32(@checksum, written)

@@ -191,7 +191,6 @@ fn Ring.get_ready(edit self, keep: Step?, smash: SmashedReturn?) -> Bool {
   }
 
   for done in 0..count {
-    // The first loop checked each of these segments, so none has the step that's to be kept.
     invariant @sealed.items() == all[done..]
     invariant if done == 0 {
       identical(self, old self)
@@ -199,6 +198,7 @@ fn Ring.get_ready(edit self, keep: Step?, smash: SmashedReturn?) -> Bool {
       @room() < needed + longest_segment(@capacity)
     }
 
+    // The first loop checked each of these segments, so none has the step that's to be kept.
     invariant if (old self).holds(keep) { @holds(keep) }
 
     @overwrite_oldest()

@@ -138,7 +138,6 @@ pub proof fn tracks_interrupt(program: Program, run: Run, draft: Draft, handler:
     and after.interrupts == before.interrupts + [interrupt]
 
   unfold draft.tracks(program, run)
-  unfold later.tracks(program, run.interrupted(handler))
   walks_detour(program, draft, Detour { kind: :interrupt, after: draft.steps, to: handler })
 }
 

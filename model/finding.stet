@@ -70,7 +70,9 @@ pub proof fn is_found_anywhere(bytes: [u8], from: Int, to: Int, contents: Conten
   require 0 <= from <= to <= bytes.size, is_segment(bytes[from..to], contents)
   claim segments_in(bytes).has(contents)
 
-  // It's found when its seal arrives, and stays found.
+  // It's found when its seal arrives.
   intact_segment_is_found(bytes[..from], bytes[from..to], contents)
+
+  // It then stays found.
   later_bytes_lose_nothing(bytes[..from] + bytes[from..to], bytes[to..])
 }

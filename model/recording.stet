@@ -172,9 +172,7 @@ pub proof fn interrupts_validly(recording: Recording, program: Program, handler:
 // What was true of the run is still true when more has happened.
 proof fn past_stays_true(recording: Recording, program: Program, run: Run) {
   require recording.is_valid(program), run.follows(recording.run)
-  claim every segment in recording.sealed { is_true_to(segment, program, run) } by {
-    unfold recording.is_valid(program)
-  }
+  claim every segment in recording.sealed { is_true_to(segment, program, run) }
 
   claim recording.has_overflowed or run.bears_out(recording.shown)
 }

@@ -109,6 +109,8 @@ proof fn chain_is_true(
   if spans.last() is some(last) {
     earlier = spans[..spans.size - 1]
     chain_is_true(earlier, program, first_address, from, kept, run)
+
+    // What was true at the freeze is still true after it.
     stays_true(kept, run, last.path)
   }
 }

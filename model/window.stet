@@ -94,7 +94,6 @@ pub proof fn interrupts_validly(window: Window, program: Program, handler: Addre
   spec later = window.interrupted(handler)
   claim later.is_valid(program)
 
-  unfold later.is_valid(program)
   chain_stays_true(window.sealed, program, window.run, later.run)
   tracks_interrupt(program, window.run, window.draft, handler)
 }
@@ -124,6 +123,8 @@ pub proof fn marks_validly(window: Window, program: Program) {
   claim later.is_valid(program) and later.start() == window.start()
 
   seals_to_chain(window, program, :continued)
+
+  // The new marker has the full position, so a walk from it starts in the right place.
   tracks_from_marker(program, window.run, later.draft.marker)
 }
 

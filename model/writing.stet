@@ -31,6 +31,7 @@ proof fn packet_moves(read: Reading, bytes: [u8], other: [u8], at: Int) {
     Reading { ..read, at }.next(other) == Reading { ..next, at: at + next.at - read.at }
   }
 
+  // A target is just a short number.
   short_moves(bytes, read.at, other, at)
 }
 
