@@ -247,7 +247,12 @@ pub fn Writer.detour(edit self, edit out: List<u8>, detour: Detour) {
   claim old out.size + 3 <= out.size - uncounted <= old out.size + max_detour_size
   claim out.size == old out.size + (old self).size_of(detour)
   claim only_packets_added(old out, out)
-  claim out[old out.size] == detour.kind.first_byte()
+  claim out[old out.size] == match detour.kind {
+    :interrupt => interrupt_byte
+    :unpredicted_return => return_byte
+    :smash(expected) => smash_byte + u8(expected % 16)
+  }
+
   claim read_short(out, old out.size + 1) is some((count, middle))
     and count == detour.after - old @last_detour
     and read_short(out, middle) == (detour.to ^ old @last_address, out.size - uncounted)
