@@ -39,9 +39,10 @@ stopped at 104
 
 A *step* is an instruction's number in the run, from 0. A stretch also lists its interrupts, and the
 returns that weren't predicted. A return is *smashed* if it doesn't go back to its own call or
-interrupt, and that's among the run's newest 32. Just those returns have a `predicted` address,
-which is where they should have gone, wherever the markers fall. demo/main.stet uses it to find a
-smashed stack, and shows what lost bytes and a slow port do. Build it with
+interrupt, and that's among the run's newest 32. A call is forgotten for good once 32 more are open
+inside it, even if they all return. Just the smashed returns have a `predicted` address, which is
+where they should have gone, wherever the markers fall. demo/main.stet uses it to find a smashed
+stack, and shows what lost bytes and a slow port do. Build it with
 `stet build demo/main.stet -o tmp/demo`.
 
 ## Catching a crash
@@ -123,8 +124,9 @@ The top of core/packets.stet gives the format. When the recorder's 256 bytes (`b
 up, it seals what it has, drops the path until the port has emptied them, and then sends a marker.
 Bytes that are lost or changed later cost the path between the markers on either side. Either way
 the decoder reports a gap, with the exact number of missing instructions if the trace resumes.
-A trace that's cut off loses everything since its last marker, so `mark()` and drain before anything
-risky. Damage can pass a CRC-32 about once in four billion times, and it doesn't stop a forgery.
+A trace that's cut off loses everything since its last marker. So before anything risky, drain,
+`mark()` and drain again, since a nearly full buffer has no room for the marker.
+Damage can pass a CRC-32 about once in four billion times, and it doesn't stop a forgery.
 
 On one core of a Xeon server, bench/main.stet records in about 7 ns an instruction, and decodes in
 about 2. It has checked a run of 4.4 billion instructions, at half a bit each, in under 5 MB.
@@ -134,37 +136,46 @@ A history took about 8.5 ns for each of a billion branches, at capacities from 5
 
 proved.stet states the promises from end to end, on the real calls. They compare the result with a
 `Run` (model/run.stet), which is a plain list of what happened. The rest of model/ says what a trace
-means, and the code in core/ is proved to agree with it. The proofs suppose that memory doesn't run
-out.
+means, and the code in core/ is proved to agree with it. The promises share these limits:
+
+- They suppose that memory doesn't run out. `decode` keeps 4 bytes for each instruction, and has no
+  `max_steps` unless you give one, so 30 KB from an endless loop can take 4 GB.
+- A promise that something is shown supposes that `max_steps` allows the whole run.
+- A *segment* is the bytes from a marker to its seal. A trace is *genuine* if each segment that
+  arrives with a right checksum was written for that trace. Lost or garbled bytes leave it genuine,
+  unless the damage gets past the CRC-32. A forgery doesn't, nor does a second run after a reset.
+- For `record` with a slow port (`steps_per_byte`), it's proved that what's shown is true, and only
+  tested that the rest of the path is kept. A `Recorder` that you drive has both proved.
+
+These are the promises:
 
 - **The round trip.** If the recorder never overflows and its trace arrives unchanged, `decode`
   gives exactly the instructions and interrupts that happened, with no gap, and then the end. That
-  holds for any program, options and timing of the port, whether you use `record` or drive a
-  `Recorder`, as long as `max_steps` allows the run. There's no overflow if the buffer is emptied
-  before each instruction and interrupt.
-- **Nothing is invented.** Whatever is lost, garbled, repeated or reordered, each instruction,
-  interrupt, return and end that's shown really happened, at that step. This has one condition: each
-  segment that arrives with a right checksum is one that the recorder wrote for this run. A forgery
-  or a second run breaks it, and so does damage that gets past the CRC-32. `decode` may fail
-  instead, and does if a segment's instructions come again or out of order.
-- **Resuming.** Under that condition, and if no segment is repeated or out of order, every
-  instruction of a segment that arrives intact is shown, whatever bytes are around it. An overflow
-  costs no instructions but those that ran during it, and it ends once the buffer has been emptied.
-- **Unexpected returns.** Under the same condition, a stretch lists each of its returns that didn't
-  go back to the call or interrupt that it belonged to, with where it went. It also lists ordinary
-  ones whose call it can't see, such as one before a marker.
-- **Smashed returns.** Under the same condition, in a port's trace or a snapshot, each smashed
-  return that's shown has its real caller as its `predicted` address, even if the call was lost or
-  overwritten. No other return has one. This is about new traces. One that was saved before packets
-  had the address still has none if a marker came after the call.
+  holds for any program, options and timing of the port. There's no overflow if the buffer is
+  emptied before each instruction and interrupt, as `record` does by default.
+- **Nothing is invented.** In a genuine trace, each instruction, interrupt, return and end that's
+  shown really happened, at that step, whatever was lost, garbled, repeated or reordered. `decode`
+  may fail instead, and does if a segment's instructions come again or out of order.
+- **Resuming.** In a genuine trace with no segment repeated or out of order, every instruction of a
+  segment that arrives intact is shown, whatever bytes are around it. An overflow costs no
+  instructions but those that ran during it. Once the buffer has been emptied, the next instruction
+  or interrupt is recorded.
+- **Unexpected returns.** In a genuine trace, a stretch lists each of its returns that didn't go
+  back to its own call or interrupt, with where it went. It also lists ordinary ones whose call it
+  can't see, such as one before a marker.
+- **Smashed returns.** In a genuine trace or snapshot, each smashed return that's shown has the
+  address that it should have gone to as `predicted`, even if the call was lost or overwritten. No
+  other return has one, so a bad return whose call was forgotten looks like an ordinary one. In a
+  trace from an older recorder, so does one with a marker after its call.
 - **Gaps.** For any bytes that decode, the pieces follow on from one another with no step skipped or
   given twice, and the last is the end, or a gap of unknown length.
 - **Streaming.** However the bytes are cut up, a `Decoder` gives the pieces that `decode` does,
   before their stretches are joined, and gives each as soon as its seal has arrived. That doesn't
   cover a `push` after `close`.
-- **Cost.** Unless a marker or a seal is due, a conditional branch takes one of a byte's seven bits,
-  and straight code, direct jumps and calls, and predicted returns take nothing. A smashed return's
-  address takes at most 4 bytes.
+- **Cost.** In a port's trace, unless a marker or a seal is due, a conditional branch takes one of a
+  byte's seven bits, and straight code, direct jumps and direct calls take nothing. A return takes
+  nothing if it goes back to its own call or interrupt, and that's remembered and came after the
+  last marker. A smashed return's address takes at most 4 bytes.
 - **The buffer.** It never holds more than `buffer_size` unsent bytes, and draining takes the
   oldest, unchanged. The recorder refuses just the steps that the code can't take, and then changes
   nothing. It lets a `halt` lead to the next address, like any straight code.
@@ -177,15 +188,16 @@ out.
   instructions, and one call of `next` takes on at most 2^20.
 - **Snapshots.** However a history is driven, its snapshot fits the capacity, and decodes to exactly
   the newest instructions and interrupts, with no hole, up to the latest or the freeze. There's an
-  `overwritten` or `frozen` gap, of the exact length, just where something is left out. A damaged
-  one invents nothing, on the condition above. It fills at least half of the capacity once anything
-  has been overwritten, or after an early freeze. As ever, `max_steps` has to allow the run.
+  `overwritten` or `frozen` gap, of the exact length, just where something is left out. It fills
+  at least half of the capacity once anything has been overwritten, or after an early freeze. A
+  damaged one invents nothing, if it's genuine.
 - **Triggers.** Once one has fired, `firing` never changes, and every snapshot shows that
   instruction. An address fires at its first visit, unless a return already has. A smashed return
-  that's reported really happened, with those addresses, and every snapshot lists it with both. A
-  history freezes only after a firing, keeps no more than the further instructions, and fewer only
-  if it's half full. Its path then stays as it is, and it still counts steps and refuses just the
-  impossible ones.
+  that's reported really happened, with those addresses, and every snapshot lists it with both.
+  That the return trigger fires when it should is only tested.
+- **Freezing.** A history freezes only after a firing. It keeps at most `further_steps` more
+  instructions, and freezes sooner only if it's at least half full. Its path then stays as it is,
+  and it still counts steps and refuses just the impossible ones.
 
 ## What's only tested
 
