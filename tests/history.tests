@@ -4,6 +4,7 @@ import branchtrace {
   Address, Capacity, Firing, Gap, GapCause, History, ImpossibleStep, Interrupt, Machine, Piece,
   Position, Program, SmashedReturn, Stretch, Timer, Triggers, decode, record_history,
 }
+import ./samples { end, gap }
 
 fn countdown() -> Program {
   Program.new(100, [
@@ -25,12 +26,6 @@ const countdown_path: List<Address> = [
 fn from_start(addresses: [Address]) -> Piece {
   :ran(Stretch { first_step: 0, addresses: copy addresses })
 }
-
-fn gap(cause: GapCause, first_step: Int, steps: Int?) -> Piece {
-  :gap(Gap { first_step, steps, cause })
-}
-
-fn end(step: Int, address: Address) -> Piece { :end(Position { step, address }) }
 
 test "a capacity under 512 is refused" {
   expect Capacity.of(511) is none and Capacity.of(512) == 512

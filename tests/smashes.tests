@@ -5,18 +5,7 @@ import branchtrace {
   Recorder, SmashedReturn, Stretch, Triggers, decode,
 }
 import codec
-
-fn code() -> Program {
-  Program.new(0, [:call(3), :jump(1), :jump(2), :branch(:equal, 0, 0, 3), :ret]) catch _ {
-    panic("it fits")
-  }
-}
-
-fn listed(step: Int, predicted: Address?, to: Address) -> RecordedReturn {
-  RecordedReturn { step, predicted, to }
-}
-
-fn end(step: Int, address: Address) -> Piece { :end(Position { step, address }) }
+import ./samples { code, end, listed }
 
 type Action = ran(Address) | interrupted(Address) | mark
 
