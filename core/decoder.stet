@@ -223,6 +223,9 @@ pub fn Decoder.next(edit self) -> Piece? fails DecodeError {
     @read_comes_first()
   }
 
+  // Once it has seen another run, no later bytes add anything to the path.
+  claim if (old self).is_sound() and fails :another_run(_) { @whole().closed() == @read().closed() }
+
   loop {
     invariant @given == old @given and @work_left() <= (old self).work_left()
     invariant if (old self).is_sound() {

@@ -72,6 +72,12 @@ pub fn Run.new(seed: u32) -> Run {
   }
 }
 
+// Starts the same program again, on a path of its own.
+pub fn Run.reset(edit self) {
+  @truth = Truth { end: Position { step: 0, address: @program.base } }
+  @callers = Callers {}
+}
+
 pub type Event = ran(Address) | interrupted(Address)
 
 // Runs one instruction or takes one interrupt, and tells the recorder.
