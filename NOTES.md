@@ -6,7 +6,8 @@ None.
 ## Rules that must always hold
 1. An unbroken trace decodes to exactly the instructions that ran, in order.
 2. The decoder never shows me an instruction or an interrupt that didn't happen, whatever was lost.
-3. Whatever is missing is marked as a gap, and the path picks up again at the next marker.
+3. Whatever is missing is marked as a gap, and the path picks up again at the next marker, unless the
+   decoder has seen a second run.
 4. A return to an unexpected address is always recorded, or else is inside a marked gap.
 5. A conditional branch costs about a bit, and a predictable return costs nothing.
 6. The recorder never holds more unsent bytes than its buffer has room for.
@@ -17,6 +18,7 @@ None.
 10. Every smashed return that a new trace shows says where it should have gone, and that address is
     right.
 11. No other return has a `predicted` address.
+12. Once the decoder has seen a second run, it shows me nothing of it.
 
 ## Other rules
 - What follows the last marker of a trace that's cut off is a gap, and is never shown unchecked.
@@ -46,9 +48,8 @@ None.
   calls or returns. Code that differs only in its arithmetic, comparisons or halts takes the same
   trace to the same path, so it's accepted.
 - A segment with a right checksum whose packets don't fit the code counts as being of other code.
-  After any failure, a `Decoder` can carry on with the next segment.
-- A trace holds one run. Decoding fails, with the byte's offset, at a marker that goes back in steps
-  or comes after the end. A second run that shows neither sign is taken to be more of the first.
+- After a failure for another run, a segment with another program's fingerprint still fails as being
+  of other code. Every other one fails as another run.
 - The recorder refuses a step that the code can't take, and records nothing of it.
 - The recorder's buffer has at least 64 bytes, and it overflows when fewer than 22 are free, or when
   a marker is due and fewer than 55 are. A smashed return whose packet has 12 to 15 bytes needs 23

@@ -120,10 +120,13 @@ freeze, and the machine's position. `stet run demo/crash.stet` catches a crash 8
 | A smashed return, if a marker came after its call | 4 more, for where it should have gone |
 | Every 1,024 bytes (`marker_interval`), or 2^20 instructions | 32 bytes: a seal with a CRC-32, and a marker with the full position |
 
-The top of core/packets.stet gives the format. When the recorder's 256 bytes (`buffer_size`) fill
-up, it seals what it has, drops the path until the port has emptied them, and then sends a marker.
-Bytes that are lost or changed later cost the path between the markers on either side. Either way
-the decoder reports a gap, with the exact number of missing instructions if the trace resumes.
+The top of core/packets.stet gives the format. A *segment* is the bytes from a marker to its seal.
+
+When the recorder's 256 bytes (`buffer_size`) fill up, it seals what it has, drops the path until
+the port has emptied them, and then sends a marker. Bytes that are lost or changed later cost the
+path between the markers on either side. Either way the decoder reports a gap, with the exact number
+of missing instructions if the trace resumes.
+
 A trace that's cut off loses everything since its last marker. So before anything risky, drain,
 `mark()` and drain again, since a nearly full buffer has no room for the marker.
 Damage can pass a CRC-32 about once in four billion times, and it doesn't stop a forgery.
@@ -131,6 +134,22 @@ Damage can pass a CRC-32 about once in four billion times, and it doesn't stop a
 On one core of a Xeon server, bench/main.stet records in about 7 ns an instruction, and decodes in
 about 2. It has checked a run of 4.4 billion instructions, at half a bit each, in under 5 MB.
 A history took about 8.5 ns for each of a billion branches, at capacities from 512 bytes to 50 MB.
+
+## Resets
+
+A trace holds one run. If the firmware resets while the capture goes on, decoding fails with
+`another_run` at the first marker that goes back in steps or comes after the end. A segment that's
+repeated or out of order can do that too, and counts as another run. A `Decoder` then refuses every
+later segment, each with its own offset, and `close()` gives the first run's gap of unknown length,
+unless that run had ended. After `wrong_program`, it just carries on with the next segment.
+
+To decode each run, cut the capture at the first failure's offset. The bytes before it are the first
+run. Give the rest to `decode` or a new `Decoder`, and cut again if that fails, counting from the
+start of the rest.
+
+If the wire loses every sign of the reset, nothing can tell the runs apart. That happens when the
+first run's end doesn't arrive, and nor does any segment of the second that starts before the step
+where the first stopped. The second run is then shown as more of the first, perhaps with no gap.
 
 ## What's proved
 
@@ -141,9 +160,9 @@ means, and the code in core/ is proved to agree with it. The promises share thes
 - They suppose that memory doesn't run out. `decode` keeps 4 bytes for each instruction, and has no
   `max_steps` unless you give one, so 30 KB from an endless loop can take 4 GB.
 - A promise that something is shown supposes that `max_steps` allows the whole run.
-- A *segment* is the bytes from a marker to its seal. A trace is *genuine* if each segment that
-  arrives with a right checksum was written for that trace. Lost or garbled bytes leave it genuine,
-  unless the damage gets past the CRC-32. A forgery doesn't, nor does a second run after a reset.
+- A trace is *genuine* if each segment that arrives with a right checksum was written for that
+  trace. Lost or garbled bytes leave it genuine, unless the damage gets past the CRC-32. A forgery
+  doesn't, nor does a second run after a reset.
 - For `record` with a slow port (`steps_per_byte`), it's proved that what's shown is true, and only
   tested that the rest of the path is kept. A `Recorder` that you drive has both proved.
 
@@ -172,6 +191,8 @@ These are the promises:
 - **Streaming.** However the bytes are cut up, a `Decoder` gives the pieces that `decode` does,
   before their stretches are joined, and gives each as soon as its seal has arrived. That doesn't
   cover a `push` after `close`.
+- **Another run.** Once a `Decoder` has failed with `another_run`, it refuses every later segment,
+  and shows nothing of them.
 - **Cost.** In a port's trace, unless a marker or a seal is due, a conditional branch takes one of a
   byte's seven bits, and straight code, direct jumps and direct calls take nothing. A return takes
   nothing if it goes back to its own call or interrupt, and that's remembered and came after the
@@ -215,7 +236,8 @@ These are the promises:
   its timer's period. A damaged byte costs a snapshot at most one segment. A history's time and
   memory were only measured.
 - Outside an intact snapshot, a gap has the right cause, and a run that overflowed still has its end.
-- A fingerprint tells programs apart, and an error gives the right offset.
+- A fingerprint tells programs apart, an error has the right kind and offset, and cutting a capture
+  there gives each run.
 - `Program.new` puts each instruction at its address, the machine's instructions do what their names
   say, and `record` keeps its timer's and its port's periods. It's proved only that the machine goes
   where its code can lead.

@@ -114,6 +114,7 @@ pub type Decoder {
   last: LastSegment? = none,
   is_closed: Bool = false,
   has_ended: Bool = false,
+  has_seen_another_run: Bool = false,
   given: ProofOnly<List<Part>> = proof_only([]),  // Every piece that `next` has returned.
 } where if waiting is some(stretch) { step <= Int.max_value() - stretch.addresses.size }
   claim if @waiting is some(stretch) { stretch.first_step == @step }
@@ -146,6 +147,7 @@ spec fn Decoder.holds(self, read: Decoding) -> Bool {
   }
 
   @last == read.last
+    and @has_seen_another_run == read.has_another_run
     and @step + (if @waiting is some(next) { next.addresses.size } else { 0 }) == read.step
     and if @has_ended {
       @waiting is none and @given == read.closed()
@@ -184,8 +186,8 @@ pub fn Decoder.close(edit self) {
 }
 
 // Returns the path's next piece, or none if that needs more bytes or the path is over. A stretch is
-// only returned once its seal has arrived, and has at most 2^20 addresses. A failure skips just the
-// segment that caused it.
+// only returned once its seal has arrived, and has at most 2^20 addresses. A failure for other code
+// skips just the segment that caused it. After one for another run, every later segment fails too.
 pub fn Decoder.next(edit self) -> Piece? fails DecodeError {
   claim terminates
   claim never panics
@@ -224,7 +226,11 @@ pub fn Decoder.next(edit self) -> Piece? fails DecodeError {
   }
 
   // Once it has seen another run, no later bytes add anything to the path.
-  claim if (old self).is_sound() and fails :another_run(_) { @whole().closed() == @read().closed() }
+  claim if (old self).is_sound() and fails :another_run(_) {
+    @read().has_another_run and @whole().closed() == @read().closed()
+  } by {
+    @read_comes_first()
+  }
 
   loop {
     invariant @given == old @given and @work_left() <= (old self).work_left()
@@ -267,6 +273,7 @@ inline fn Decoder.give(edit self, take piece: Piece) -> Piece {
 proof fn Decoder.read_comes_first(self) {
   claim @read().parts.is_prefix_of(@whole().parts)
   claim @read().step <= @whole().step and @read().refusals <= @whole().refusals
+  claim if @read().has_another_run { @whole().closed() == @read().closed() }
 
   found_come_first(@scanner)
   later_segments_only_add(@program, @scanner.found(), segments_in(@scanner.received()))
@@ -294,8 +301,10 @@ fn Decoder.accept(edit self, found: Found) -> Gap? fails DecodeError {
   segment = found.segment
   if segment.fingerprint != @program.fingerprint { fail :wrong_program(found.offset) }
 
-  // Going on would join two runs into a path that neither took.
-  if @has_ended or segment.start.step < @step { fail :another_run(found.offset) }
+  // Going on would join two runs into a path that neither took. So would any later segment, once
+  // the other run had caught up with this one.
+  if @has_ended or segment.start.step < @step { @has_seen_another_run = true }
+  if @has_seen_another_run { fail :another_run(found.offset) }
 
   // Numbers wrap, so a segment that seems to be behind may really be far ahead. A gap in its place
   // shows nothing twice, and hides no loss.

@@ -16,7 +16,8 @@ pub spec data Decoding {
   step: Int = 0,
   last: LastSegment? = none,
   refusals: Int = 0,
-} where 0 <= step <= Int.max_value() and refusals >= 0
+  has_another_run: Bool = false,  // Whether one was refused for that. All later ones are too.
+} where 0 <= step <= Int.max_value() and refusals >= Int(has_another_run)
 
 pub spec fn Decoding.is_finished(self) -> Bool { @last?.ending == :finished }
 
@@ -60,10 +61,12 @@ pub spec fn Decoding.after(self, program: Program, segment: Contents) -> Decodin
   opaque
 
   claim @parts.is_prefix_of(result.parts) and @step <= result.step and @refusals <= result.refusals
+  claim if @has_another_run { result == Decoding { ..self, refusals: @refusals + 1 } }
 
   Marker { start, fingerprint, number } = segment.marker
   refused = Decoding { ..self, refusals: @refusals + 1 }
-  if fingerprint != program.fingerprint or @is_finished() or start.step < @step { return refused }
+  if @has_another_run or fingerprint != program.fingerprint { return refused }
+  if @is_finished() or start.step < @step { return Decoding { ..refused, has_another_run: true } }
 
   missing = Gap { first_step: @step, steps: start.step - @step, cause: @gap_cause() }
   if @may_be_past(segment) { return Decoding { ..self, parts: @parts + [:gap(missing)] } }
@@ -114,6 +117,11 @@ pub proof fn later_segments_only_add(program: Program, some_of: [Contents], all:
   claim early.parts.is_prefix_of(late.parts)
     and early.step <= late.step
     and early.refusals <= late.refusals
+
+  // After another run has been seen, each of them is refused.
+  claim if early.has_another_run {
+    late == Decoding { ..early, refusals: early.refusals + all.size - some_of.size }
+  }
 
   if some_of.size < all.size {
     later_segments_only_add(program, some_of, all[..all.size - 1])

@@ -89,34 +89,51 @@ fn accepted(program: Program, trace: [u8]) -> List<Piece> {
   }
 }
 
+// A segment that goes back in steps ends the path, so some captures let few of those through.
+fn chance_of_going_back(seed: u32) -> F64 { [1.0, 0.01, 0.0][random.stream(seed, 2).below(3)] }
+
 test "nothing is invented when segments are lost, repeated and reordered" (
   seed: u32,
   marker_interval: ShortInterval,
 ) {
   (run, trace) = recorded(seed, marker_interval)
   segments = trace.split_inclusive(0xfe)
-  var rng = random.stream(seed, 1), arrived = List<u8>()
+  starts = segments.map(first_step_of) + [run.truth.end.step]
+  var rng = random.stream(seed, 1), arrived = List<u8>(), reached = 0
   for at in 0..segments.size {
-    for _ in 0..rng.below(3) { arrived.extend(segments[max(at - rng.below(4), 0)]) }
+    for _ in 0..rng.below(3) {
+      next = max(at - rng.below(4), 0)
+      if starts[next] < reached and not rng.chance(chance_of_going_back(seed)) { continue }
+      arrived.extend(segments[next])
+      reached = max(reached, starts[next + 1])
+    }
   }
 
   run.truth.expect_agrees_with(accepted(run.program, arrived))
 }
 
-test "segments that come again add nothing to the path, and take nothing from it" (
+test "segments that come again add nothing to the path, and end it just if they go back in steps" (
   seed: u32,
   marker_interval: ShortInterval,
 ) {
   (run, trace) = recorded(seed, marker_interval)
   segments = trace.split_inclusive(0xfe)
-  var rng = random.stream(seed, 1), arrived = List<u8>()
+  starts = segments.map(first_step_of) + [run.truth.end.step]
+  var rng = random.stream(seed, 1), arrived = List<u8>(), kept = segments.size
   for at, segment in segments {
     arrived.extend(segment)
-    if rng.chance(0.5) { arrived.extend(segments[max(at - rng.below(4), 0)]) }
+    if rng.chance(0.5) { continue }
+    again = max(at - rng.below(4), 0)
+    if starts[again] < starts[at + 1] {
+      if not rng.chance(chance_of_going_back(seed)) { continue }
+      kept = min(kept, at + 1)
+    }
+
+    arrived.extend(segments[again])
   }
 
   expect accepted(run.program, arrived).filter(piece => piece is not :gap(Gap { steps: 0, .. }))
-    == accepted(run.program, trace)
+    == accepted(run.program, concat(segments[..kept]))
 }
 
 test "a slow port loses just what ran during an overflow, and says so" (

@@ -65,6 +65,29 @@ test "cutting a capture at the first failure's offset gives each run" {
     == [ran(0, [0] + spins(20) + [4], [listed(21, 1, 2)]), end(22, 2)]
 }
 
+fn finished(program: Program) -> List<u8> {
+  var trace = List<u8>()
+  Recorder.new(program, 0).finish(edit trace)
+  trace
+}
+
+test "other code is still refused as that, and doesn't make a Decoder forget a second run" {
+  (runs, other) = (two_runs(), finished(Program.new(0, [:halt])))
+  expect streamed(code(), concat([other, runs[..90], other, runs[90..]]), 1) == [
+    :refused(:wrong_program(0)),
+    :piece(ran(0, [0] + spins(9))),
+    :refused(:another_run(other.size + 56)),
+    :refused(:wrong_program(other.size + 90)),
+    :refused(:another_run(2 * other.size + 90)),
+    :piece(gap(:damage, 10, none)),
+  ]
+}
+
+test "a second run is taken for more of the first if the wire loses every sign of the reset" {
+  runs = two_runs()
+  expect decode(code(), concat([runs[..56], runs[90..]])) == decode(code(), runs[56..])
+}
+
 // Starts the program again, and returns a trace with an instruction in it, which may be cut off.
 fn next_trace(edit run: Run, edit rng: Rng) -> List<u8> {
   run.reset()
