@@ -13,9 +13,10 @@ import ./core/walk { RecordedReturn }
 import ./model/finding { is_found_anywhere, segments_in }
 import ./model/format { Contents, is_segment }
 import ./model/promises {
-  accounts_for_every_step, any_segments_are_accounted_for, invents_nothing, is_left_of,
-  is_true_trace, is_whole_run, is_whole_trace, lacks_only, lists_return, losing_some_keeps_order,
-  recorded_trace, shows_step, true_segments_are_shown, true_segments_invent_nothing,
+  accounts_for_every_step, any_segments_are_accounted_for, has_every_segment, invents_nothing,
+  is_left_of, is_true_trace, is_whole_run, is_whole_trace, lacks_only, lists_return, looks_intact,
+  losing_some_keeps_order, only_whole_traces_look_intact, recorded_trace, shows_step,
+  true_segments_are_shown, true_segments_invent_nothing,
 }
 import ./model/run { Event, Run, run_after }
 import ./model/snapshot { shows_newest }
@@ -145,6 +146,16 @@ pub proof fn missing_steps_are_marked(program: Program, arrived: [u8], max_steps
   }
 
   any_segments_are_accounted_for(segments_in(arrived), program)
+}
+
+// Whatever bytes arrive, a trace or a snapshot that has lost a segment never looks intact, as far
+// as the segments' numbers can tell.
+pub proof fn no_loss_is_hidden(program: Program, arrived: [u8], max_steps: Size) {
+  claim if decode(program, arrived, max_steps) returns pieces and looks_intact(parts_of(pieces)) {
+    has_every_segment(segments_in(arrived))
+  }
+
+  only_whole_traces_look_intact(segments_in(arrived), program)
 }
 
 // If the trace arrives as it was sent, all that's missing is what ran during an overflow.

@@ -55,6 +55,24 @@ pub spec fn accounts_for_every_step(parts: [Part]) -> Bool {
     and (parts.last() is some(:end(_)) or parts.last() is some(:gap(gap)) and gap.steps is none)
 }
 
+spec fn shows_damage(parts: [Part]) -> Bool {
+  any part in parts { part is :gap(gap) and gap.cause is :damage }
+}
+
+// Nothing in the parts says that the trace is worth sending again.
+pub spec fn looks_intact(parts: [Part]) -> Bool {
+  parts.last() is some(:end(_)) and not shows_damage(parts)
+}
+
+spec fn are_numbered_from_zero(segments: [Contents]) -> Bool {
+  every at in 0..segments.size { segments[at].marker.number == at % 16_384 }
+}
+
+// No number is left out, from the first segment of a run to the one that finishes it.
+pub spec fn has_every_segment(segments: [Contents]) -> Bool {
+  are_numbered_from_zero(segments) and segments.last()?.ending == :finished
+}
+
 pub spec fn shows_step(parts: [Part], step: Int) -> Bool {
   any part in parts { part is :ran(path) and path.has_step(step) }
 }
@@ -186,6 +204,37 @@ proof fn joining_keeps_steps(parts: [Part]) {
   claim if steps_in(parts) is some(steps) { steps_in(joined(parts)) == steps }
 
   if parts.size > 0 { joining_keeps_steps(parts[..parts.size - 1]) }
+}
+
+pub proof fn only_whole_traces_look_intact(segments: [Contents], program: Program) {
+  spec read = decoding(program, segments)
+  claim if read.refusals == 0 and looks_intact(joined(read.closed())) {
+    has_every_segment(segments)
+  }
+
+  skipped_numbers_show(segments, program)
+  joining_shows_damage(read.closed())
+}
+
+proof fn skipped_numbers_show(segments: [Contents], program: Program) {
+  spec read = decoding(program, segments)
+  claim if read.refusals == 0 and not shows_damage(read.parts) {
+    are_numbered_from_zero(segments)
+      and read.last?.number == segments.last()?.marker.number
+      and read.last?.ending == segments.last()?.ending
+  }
+
+  if segments.last() is some(last) {
+    earlier = segments[..segments.size - 1]
+    skipped_numbers_show(earlier, program)
+    unfold decoding(program, earlier).after(program, last)
+  }
+}
+
+proof fn joining_shows_damage(parts: [Part]) {
+  claim if shows_damage(parts) { shows_damage(joined(parts)) }
+
+  if parts.size > 0 { joining_shows_damage(parts[..parts.size - 1]) }
 }
 
 // A path that comes straight after another starts where that one stopped.
