@@ -19,6 +19,8 @@ None.
     right.
 11. No other return has a `predicted` address.
 12. Once the decoder has seen a second run, it shows me nothing of it.
+13. A trace or snapshot that has lost a segment never looks intact, within the limit on segment
+    numbers.
 
 ## Other rules
 - What follows the last marker of a trace that's cut off is a gap, and is never shown unchecked.
@@ -26,9 +28,9 @@ None.
   are used whole or not at all.
 - The recorder never stalls the machine, so a return during an overflow is only inside a gap.
 - A `halt` is straight code to a trace, and steps after one are accepted.
-- Segment numbers wrap, which only matters if over 8,192 segments in a row have no instructions.
-  Then one that's repeated from that far back can be shown twice, and losing a multiple of 16,384
-  can leave no gap.
+- Segment numbers wrap. If over 8,192 segments in a row have no instructions, one that's repeated
+  from that far back can be shown twice, and losing a multiple of 16,384 can leave no gap. Losing
+  such a multiple of any segments, just after an overflow or overwriting, leaves that as the cause.
 - Returns are predicted from the newest 32 calls and interrupts since the last marker. Any other
   return is listed, with a `predicted` address only if it's smashed.
 - The 4 bytes that say where a smashed return should have gone don't count towards the marker
@@ -37,10 +39,10 @@ None.
 - A `halt` counts as having run. An instruction that faults doesn't, and the path's end is its
   address, even if that's outside the code.
 - A run that finishes during an overflow still reports its last address and its number of steps.
-- A gap has 0 steps if only interrupts can be missing. Its cause is whatever began it, and a capture
-  that starts late or is cut off counts as damage.
-- A segment with no instructions that comes again, or after a later one, gives a gap of 0 steps in
-  place of its interrupts. Segment numbers wrap, so "later" means by 1 to 8,192.
+- A gap has 0 steps if only interrupts can be missing. A capture that starts late counts as damage,
+  as does one that's cut off, unless its last seal gives another cause.
+- A segment with no instructions that comes again, or after a later one, gives a `damage` gap of 0
+  steps in place of its interrupts. Segment numbers wrap, so "later" means by 1 to 8,192.
 - Stray bytes between a seal and a marker, or at either end of a trace, are ignored.
 - A `marker_interval` over 2^24 bytes counts as 2^24, and a segment that's longer than that allows
   counts as damage.

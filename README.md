@@ -127,6 +127,11 @@ the port has emptied them, and then sends a marker. Bytes that are lost or chang
 path between the markers on either side. Either way the decoder reports a gap, with the exact number
 of missing instructions if the trace resumes.
 
+A gap's `cause` is whatever began it. But one of known length is from `damage` if a segment in it
+was lost or broken, even if it began with an overflow, overwriting or a freeze. So a trace or a
+snapshot arrived whole if it has an end and no `damage` gap. Segment numbers wrap, so losing an
+exact multiple of 16,384 in a row can escape that.
+
 A trace that's cut off loses everything since its last marker. So before anything risky, drain,
 `mark()` and drain again, since a nearly full buffer has no room for the marker.
 Damage can pass a CRC-32 about once in four billion times, and it doesn't stop a forgery.
@@ -188,6 +193,9 @@ These are the promises:
   trace from an older recorder, so does one with a marker after its call.
 - **Gaps.** For any bytes that decode, the pieces follow on from one another with no step skipped or
   given twice, and the last is the end, or a gap of unknown length.
+- **Losses.** If any bytes decode to a path with an end and no `damage` gap, then no number is
+  skipped from segment 0 to the one that finishes the run. The numbers wrap at 16,384. That a
+  recorder numbers its segments in turn through an overflow is only tested.
 - **Streaming.** However the bytes are cut up, a `Decoder` gives the pieces that `decode` does,
   before their stretches are joined, and gives each as soon as its seal has arrived. That doesn't
   cover a `push` after `close`.
@@ -235,7 +243,8 @@ These are the promises:
 - A history keeps no interrupt from after its last further instruction, and `record_history` keeps
   its timer's period. A damaged byte costs a snapshot at most one segment. A history's time and
   memory were only measured.
-- Outside an intact snapshot, a gap has the right cause, and a run that overflowed still has its end.
+- Outside an intact snapshot, each gap has the right cause. So an intact trace that overflowed has
+  no `damage` gap, and it still has its end.
 - A fingerprint tells programs apart, an error has the right kind and offset, and cutting a capture
   there gives each run.
 - `Program.new` puts each instruction at its address, the machine's instructions do what their names

@@ -30,7 +30,8 @@ pub spec fn parts_of(pieces: [Piece]) -> [Part] { pieces.map(piece => part_of(pi
 // `steps` is how many instructions are missing. It's none if the trace doesn't resume.
 pub data Gap { first_step: Step, steps: Step?, cause: GapCause }
 
-// Why a gap began.
+// Why a gap began. But one of known length is from `damage` if any of its segments didn't arrive
+// intact, whatever began it.
 pub type GapCause =
   | overflow     // The recorder's buffer was full.
   | damage       // Bytes of the trace didn't arrive intact.
@@ -306,9 +307,12 @@ fn Decoder.accept(edit self, found: Found) -> Gap? fails DecodeError {
   if @has_ended or segment.start.step < @step { @has_seen_another_run = true }
   if @has_seen_another_run { fail :another_run(found.offset) }
 
+  // An overflow, overwriting and a freeze skip no numbers, so only damage can.
+  cause: GapCause = if segment.number == @next_number() { @gap_cause() } else { :damage }
+  gap = Gap { first_step: @step, steps: segment.start.step - @step, cause }
+
   // Numbers wrap, so a segment that seems to be behind may really be far ahead. A gap in its place
   // shows nothing twice, and hides no loss.
-  gap = Gap { first_step: @step, steps: segment.start.step - @step, cause: @gap_cause() }
   if @seems_behind(segment) { return gap }
 
   // Its checksum is right, so if it doesn't fit this code, it wasn't recorded from it. Going on
@@ -331,13 +335,18 @@ fn Decoder.seems_behind(self, segment: Segment) -> Bool {
     and not is_later(segment.number, last.number)
 }
 
+fn Decoder.next_number(self) -> SegmentNumber {
+  if @last is some(last) { number_after(last.number) } else { 0 }
+}
+
 fn Decoder.continues_with(self, segment: Segment) -> Bool {
-  last = @last else return segment.number == 0 and segment.start.step == 0
+  if segment.number != @next_number() { return false }
+  last = @last else return segment.start.step == 0
   last.ending is :continued
-    and segment.number == number_after(last.number)
     and segment.start == Position { step: @step, address: last.next_address }
 }
 
+// What the last seal says began the gap after it.
 fn Decoder.gap_cause(self) -> GapCause {
   match @last?.ending {
     some(:overflowed) => :overflow

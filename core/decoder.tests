@@ -174,6 +174,26 @@ test "a gap's cause comes from the seal before it, whether or not the trace resu
     == [:gap(Gap { first_step: 0, steps: 7, cause }), end]
 }
 
+test "a gap of known length is from damage if a number is skipped, as far as wrapping shows" {
+  (ending, cause) =
+    each((Ending.overflowed, GapCause.overflow), (:overwritten, :overwritten), (:frozen, :frozen))
+  (number, skipped) = (each(0, 16_383), each(0, 1, 8192, 16_383, 16_384))
+  resumed = empty_segment(7, (number + 1 + skipped) % 16_384, :finished)
+  between = Gap {
+    first_step: 0,
+    steps: 7,
+    cause: if skipped % 16_384 == 0 { cause } else { :damage },
+  }
+
+  expect pieces_of(empty_segment(0, number, ending) + resumed).last_items(2) == [:gap(between), end]
+}
+
+test "an empty segment that seems to be behind is a gap from damage, whatever came before it" {
+  before = empty_segment(0, 0, :overflowed)
+  expect pieces_of(before + empty_segment(0, each(0, 9000), :continued))
+    == [damage(0, 0), :gap(Gap { first_step: 0, steps: none, cause: :overflow })]
+}
+
 test "a trace of other code is refused" {
   var decoder = Decoder.new(Program.new(100, [:halt, :halt, :halt]))
   decoder.push(concat(["noise", three_segments().flatten()]))

@@ -42,6 +42,11 @@ pub spec fn Decoding.may_be_past(self, segment: Contents) -> Bool {
     and (last.number + 16_384 - segment.marker.number) % 16_384 < 8192
 }
 
+// Whether the numbers show that a segment is missing between the latest one and this marker.
+pub spec fn Decoding.has_lost_one_before(self, marker: Marker) -> Bool {
+  marker.number != if @last is some(last) { (last.number + 1) % 16_384 } else { 0 }
+}
+
 pub spec fn Decoding.gap_cause(self) -> GapCause {
   match @last?.ending {
     some(:overflowed) => :overflow
@@ -68,7 +73,8 @@ pub spec fn Decoding.after(self, program: Program, segment: Contents) -> Decodin
   if @has_another_run or fingerprint != program.fingerprint { return refused }
   if @is_finished() or start.step < @step { return Decoding { ..refused, has_another_run: true } }
 
-  missing = Gap { first_step: @step, steps: start.step - @step, cause: @gap_cause() }
+  cause: GapCause = if @has_lost_one_before(segment.marker) { :damage } else { @gap_cause() }
+  missing = Gap { first_step: @step, steps: start.step - @step, cause }
   if @may_be_past(segment) { return Decoding { ..self, parts: @parts + [:gap(missing)] } }
 
   end = walk_of(program, segment) else return refused
