@@ -10,7 +10,8 @@ import ./core/history { kept_by, run_of, setup_of, start_of }
 import ./core/recorder { drained_from, program_of, recording_of }
 import ./core/rig { run_since }
 import ./core/walk { RecordedReturn }
-import ./model/finding { is_found_anywhere, segments_in }
+import ./model/decoding { decoding_of }
+import ./model/finding { is_found_anywhere, segments_in, total_steps }
 import ./model/format { Contents, is_segment }
 import ./model/promises {
   accounts_for_every_step, any_segments_are_accounted_for, has_every_segment, invents_nothing,
@@ -156,6 +157,16 @@ pub proof fn no_loss_is_hidden(program: Program, arrived: [u8], max_steps: Size)
   }
 
   only_whole_traces_look_intact(segments_in(arrived), program)
+}
+
+// Whatever bytes arrive, a caller who gives no limit gets at most 100,000,000 instructions, and is
+// only told that a path is too long if it goes beyond that.
+pub fn decode_by_default(program: Program, arrived: [u8]) -> List<Piece>
+    fails DecodeError | PathTooLong {
+  claim if succeeds { total_steps(segments_in(arrived)) <= 100_000_000 }
+  claim if fails PathTooLong(_) { decoding_of(program, arrived).step > 100_000_000 }
+
+  decode(program, arrived)
 }
 
 // If the trace arrives as it was sent, all that's missing is what ran during an overflow.
