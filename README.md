@@ -103,11 +103,11 @@ freeze, and the machine's position. `stet run demo/crash.stet` catches a crash 8
 | `Program.new(base, instructions)` | Places code at an address. core/program.stet lists the instructions. |
 | `Machine.new(program, memory_words)` | Makes a machine, which has `step()`, `interrupt(handler)`, and `stop` for why it stopped. |
 | `record(edit machine, max_steps, rig)` | Runs it and returns the trace. The optional `Rig` sets a timer interrupt, the port's speed and the recorder's `Options`. |
-| `decode(program, trace, max_steps)` | Returns the path, as stretches, gaps and an end. Set the optional `max_steps` for a trace that you don't trust. |
+| `decode(program, trace, max_steps)` | Returns the path, as stretches, gaps and an end. It fails with `PathTooLong` beyond `max_steps` instructions, which is 100,000,000 by default. Those in gaps don't count. |
 | `Recorder.new(program, address, options)` | Records a run that you drive. Call `ran(next)` after each instruction, `interrupted(handler)` after each interrupt, `drain(edit out, max_bytes)` as the port has time, and `finish(edit out)`. `mark()` writes a marker early. |
 | `record_history(edit machine, max_steps, capacity, triggers, timer)` | Runs the machine, even past a freeze, and returns its `History`. The last two are optional. |
 | `History.new(program, address, capacity, triggers)` | Keeps the newest path of a run that you drive, by `ran(next)` and `interrupted(handler)`. At any moment it has `snapshot()`, `firing`, `is_frozen()` and `position`. |
-| `Decoder.new(program)` | Decodes a trace as it arrives. `push(chunk)`, call `next()` until it returns none, and at the end `close()` and call `next()` again. |
+| `Decoder.new(program)` | Decodes a trace of any length as it arrives. `push(chunk)`, call `next()` until it returns none, and at the end `close()` and call `next()` again. |
 
 ## The trace
 
@@ -162,8 +162,8 @@ proved.stet states the promises from end to end, on the real calls. They compare
 `Run` (model/run.stet), which is a plain list of what happened. The rest of model/ says what a trace
 means, and the code in core/ is proved to agree with it. The promises share these limits:
 
-- They suppose that memory doesn't run out. `decode` keeps 4 bytes for each instruction, and has no
-  `max_steps` unless you give one, so 30 KB from an endless loop can take 4 GB.
+- They suppose that memory doesn't run out. `decode` keeps 4 bytes for each instruction, so with
+  the default `max_steps`, 3 KB from an endless loop can take 400 MB.
 - A promise that something is shown supposes that `max_steps` allows the whole run.
 - A trace is *genuine* if each segment that arrives with a right checksum was written for that
   trace. Lost or garbled bytes leave it genuine, unless the damage gets past the CRC-32. A forgery
@@ -214,7 +214,8 @@ These are the promises:
   twice the longest segment, however many stray ones come. That leaves out the segment that it's
   decoding: 16 MiB of interrupts took 200 MB in all.
 - **Forged lengths.** `decode` succeeds only if the trace's segments add up to at most `max_steps`
-  instructions, and one call of `next` takes on at most 2^20.
+  instructions, or 100,000,000 if you give none. It fails as too long only for a run that goes
+  beyond that. One call of `next` takes on at most 2^20.
 - **Snapshots.** However a history is driven, its snapshot fits the capacity, and decodes to exactly
   the newest instructions and interrupts, with no hole, up to the latest or the freeze. There's an
   `overwritten` or `frozen` gap, of the exact length, just where something is left out. It fills
@@ -235,6 +236,8 @@ These are the promises:
 - Markers come at the interval, `mark()` writes one if there's room, and the buffer overflows no
   sooner than NOTES.md says. A smashed return's address moves no marker.
 - A trace and a snapshot that were saved before packets had that address decode as they did.
+- `PathTooLong` names the limit. The memory that `decode` takes before that failure was only
+  measured: about 400 MB by default, for a trace of a billion steps.
 - With the default options, a branch costs under 1.2 bits, markers included.
 - In a broken trace, no interrupt is shown twice or out of order, a stretch has all of its own, and
   missing ones are marked by a gap. NOTES.md gives the limit on that.

@@ -5,7 +5,6 @@ pub module
 
 must only panic explicitly
 
-import system
 import ./core/decoder
 import ./core/history
 import ./core/machine
@@ -81,12 +80,10 @@ pub type GapCause = decoder.GapCause
 pub type PathTooLong = decoder.PathTooLong
 
 // Decodes a whole trace. An unbroken one gives a single stretch, and then its end. A few dozen
-// bytes can stand for a million instructions, so give a trace that you don't trust a `max_steps`.
-pub fn decode(
-  program: Program,
-  trace: [u8],
-  max_steps: Size = system.default_decode_limit,
-) -> List<Piece> fails DecodeError | PathTooLong {
+// bytes can stand for a million instructions, and each takes 4 bytes here. So it fails as soon as
+// the path would have more than `max_steps`. A Decoder has no such limit.
+pub fn decode(program: Program, trace: [u8], max_steps: Size = 100_000_000) -> List<Piece>
+    fails DecodeError | PathTooLong {
   spec whole = decoding_of(program, trace)
 
   claim terminates
