@@ -246,6 +246,21 @@ pub fn Recorder.interrupted(edit self, handler: Address) {
 pub fn Recorder.mark(edit self) -> ignorable Bool {
   claim @recording.is_like(old @recording) and @drained == old @drained
 
+  // With an empty buffer there's always room. During an overflow, there's none until then.
+  claim if (old self).pending() == 0 { result }
+  claim if (old self).has_overflowed() and (old self).pending() > 0 { not result }
+
+  // The answer is true. It has written a new marker for this position, or else changed nothing.
+  claim if result {
+    @recording.draft is some(draft)
+      and draft == Draft { marker: draft.marker }
+      and draft.marker.start == old @position
+      and draft.marker.number == old @next_number
+      and @pending() >= (old self).pending() + marker_size
+  } else {
+    identical(self, old self)
+  }
+
   if @segment is none or @room() < max_ending_size + marker_size + room_for_event { return false }
   @end_segment(:continued)
   @start_segment()
