@@ -21,6 +21,7 @@ None.
 12. Once the decoder has seen a second run, it shows me nothing of it.
 13. A trace or snapshot that has lost a segment never looks intact, within the limit on segment
     numbers.
+14. With an empty buffer, I can always get a marker.
 
 ## Other rules
 - What follows the last marker of a trace that's cut off is a gap, and is never shown unchecked.

@@ -104,7 +104,7 @@ freeze, and the machine's position. `stet run demo/crash.stet` catches a crash 8
 | `Machine.new(program, memory_words)` | Makes a machine, which has `step()`, `interrupt(handler)`, and `stop` for why it stopped. |
 | `record(edit machine, max_steps, rig)` | Runs it and returns the trace. The optional `Rig` sets a timer interrupt, the port's speed and the recorder's `Options`. |
 | `decode(program, trace, max_steps)` | Returns the path, as stretches, gaps and an end. It fails with `PathTooLong` beyond `max_steps` instructions, which is 100,000,000 by default. Those in gaps don't count. |
-| `Recorder.new(program, address, options)` | Records a run that you drive. Call `ran(next)` after each instruction, `interrupted(handler)` after each interrupt, `drain(edit out, max_bytes)` as the port has time, and `finish(edit out)`. `mark()` writes a marker early. |
+| `Recorder.new(program, address, options)` | Records a run that you drive. Call `ran(next)` after each instruction, `interrupted(handler)` after each interrupt, `drain(edit out, max_bytes)` as the port has time, and `finish(edit out)`. `mark()` writes a marker early, and returns whether it did. |
 | `record_history(edit machine, max_steps, capacity, triggers, timer)` | Runs the machine, even past a freeze, and returns its `History`. The last two are optional. |
 | `History.new(program, address, capacity, triggers)` | Keeps the newest path of a run that you drive, by `ran(next)` and `interrupted(handler)`. At any moment it has `snapshot()`, `firing`, `is_frozen()` and `position`. |
 | `Decoder.new(program)` | Decodes a trace of any length as it arrives. `push(chunk)`, call `next()` until it returns none, and at the end `close()` and call `next()` again. |
@@ -133,7 +133,10 @@ snapshot arrived whole if it has an end and no `damage` gap. Segment numbers wra
 exact multiple of 16,384 in a row can escape that.
 
 A trace that's cut off loses everything since its last marker. So before anything risky, drain,
-`mark()` and drain again, since a nearly full buffer has no room for the marker.
+`mark()` and drain again. With an empty buffer, `mark()` always writes a marker and returns true,
+and that ends an overflow. It's refused during an overflow while any bytes are waiting, and at other
+times if fewer than 55 are free. It then returns false, and changes nothing.
+
 Damage can pass a CRC-32 about once in four billion times, and it doesn't stop a forgery.
 
 On one core of a Xeon server, bench/main.stet records in about 7 ns an instruction, and decodes in
@@ -208,6 +211,8 @@ These are the promises:
 - **The buffer.** It never holds more than `buffer_size` unsent bytes, and draining takes the
   oldest, unchanged. The recorder refuses just the steps that the code can't take, and then changes
   nothing. It lets a `halt` lead to the next address, like any straight code.
+- **Asking for a marker.** `mark()` writes one whenever the buffer is empty, and never during an
+  overflow with bytes waiting. If it returns false, nothing has changed.
 - **Bad input.** No trace can make `decode` or a `Decoder` loop forever or panic, apart from a check
   in `push` that the stream is under 2^56 bytes. If you call `next` until it returns none before
   each `push`, a `Decoder` holds at most the new chunk and about 32 MiB of earlier bytes, which is
@@ -233,8 +238,8 @@ These are the promises:
 
 - The checksum catches damage. Tests lose each run of bytes and flip each bit of a sample segment,
   and damage random traces.
-- Markers come at the interval, `mark()` writes one if there's room, and the buffer overflows no
-  sooner than NOTES.md says. A smashed return's address moves no marker.
+- Markers come at the interval, `mark()` needs 55 free bytes outside an overflow, and the buffer
+  overflows no sooner than NOTES.md says. A smashed return's address moves no marker.
 - A trace and a snapshot that were saved before packets had that address decode as they did.
 - `PathTooLong` names the limit. The memory that `decode` takes before that failure was only
   measured: about 400 MB by default, for a trace of a billion steps.

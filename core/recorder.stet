@@ -147,7 +147,7 @@ pub fn Recorder.new(program: Program, address: Address, options: Options = Optio
 pub inline fn Recorder.pending(self) -> Size { @buffer.size - @sent }
 
 // Whether the path is being dropped. That lasts from when the buffer fills until the first
-// instruction or interrupt after it has been emptied.
+// instruction, interrupt or `mark` after it has been emptied.
 pub fn Recorder.has_overflowed(self) -> Bool { @segment is none }
 
 // Where the latest call or interrupt that hasn't returned would go back to, if that's remembered.
@@ -240,9 +240,10 @@ pub fn Recorder.interrupted(edit self, handler: Address) {
   @recording = proof_only(@recording.interrupted(handler))
 }
 
-// Writes a marker now, without waiting for the interval, and returns whether there was room to. A
-// decoder only trusts the path up to its last marker, so call this before something that might cut
-// the trace off.
+// Writes a marker now, without waiting for the interval, and returns whether it did. A decoder only
+// trusts the path up to its last marker, so call this before something that might cut the trace
+// off. It always works with an empty buffer, and that ends an overflow. Otherwise it's refused
+// during an overflow, or if fewer than 55 bytes are free.
 pub fn Recorder.mark(edit self) -> ignorable Bool {
   claim @recording.is_like(old @recording) and @drained == old @drained
 
@@ -261,8 +262,13 @@ pub fn Recorder.mark(edit self) -> ignorable Bool {
     identical(self, old self)
   }
 
-  if @segment is none or @room() < max_ending_size + marker_size + room_for_event { return false }
-  @end_segment(:continued)
+  if @segment is none {
+    if @pending() > 0 { return false }
+  } else {
+    if @room() < max_ending_size + marker_size + room_for_event { return false }
+    @end_segment(:continued)
+  }
+
   @start_segment()
   true
 }
@@ -342,7 +348,7 @@ fn Recorder.get_ready(edit self) {
   claim @recording.dropped == old @recording.dropped and @position == old @position
   claim if (old self).pending() == 0 { not @has_overflowed() }
 
-  if @segment is none { @start_segment() } else if not @mark() { @end_segment(:overflowed) }
+  if not @mark() { @end_segment(:overflowed) }
 }
 
 fn Recorder.overflow_unless_it_fits(edit self, smash: SmashedReturn) {
