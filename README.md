@@ -185,8 +185,8 @@ These are the promises:
   may fail instead, and does if a segment's instructions come again or out of order.
 - **Resuming.** In a genuine trace with no segment repeated or out of order, every instruction of a
   segment that arrives intact is shown, whatever bytes are around it. An overflow costs no
-  instructions but those that ran during it. Once the buffer has been emptied, the next instruction
-  or interrupt is recorded.
+  instructions but those that ran during it. An instruction or interrupt that finds the buffer
+  empty is recorded.
 - **Unexpected returns.** In a genuine trace, a stretch lists each of its returns that didn't go
   back to its own call or interrupt, with where it went. It also lists ordinary ones whose call it
   can't see, such as one before a marker.

@@ -35,8 +35,9 @@ pub fn record_and_decode(
   decode(program, record(edit machine, max_steps, Rig { timer, options }), max_steps)
 }
 
-// The port takes up to `port_bytes`, the caller may ask for a marker, and then the event happens.
-pub data Turn { port_bytes: Size, asks_for_marker: Bool, event: Event }
+// The port takes up to `early_bytes`, the caller may ask for a marker, the port takes up to
+// `port_bytes`, and then the event happens.
+pub data Turn { early_bytes: Size = 0, asks_for_marker: Bool, port_bytes: Size, event: Event }
 
 // Any way to drive a Recorder.
 pub data Session { program: Program, address: Address, options: Options, turns: List<Turn> }
@@ -77,6 +78,7 @@ pub fn Session.record(self) -> Recorded {
     invariant drained_from(recorder) == trace and identical(program_of(recorder), @program)
     invariant if @keeps_up() { not has_overflowed }
 
+    recorder.drain(edit trace, turn.early_bytes)
     if turn.asks_for_marker { recorder.mark() }
     recorder.drain(edit trace, turn.port_bytes)
     prove @run_before(count + 1) == @run_before(count).after(@program, turn.event)

@@ -22,6 +22,14 @@ test "a session whose port carries nothing keeps the steps from before its overf
   expect dropped == List.filled_by(21, at => 21 + at)
 }
 
+test "a session that ends its overflow with a marker keeps the steps after that too" {
+  var session = jumps(0)
+  session.turns[30] = Turn { ..session.turns[30], early_bytes: 64, asks_for_marker: true }
+  (pieces, dropped) = decode_overflowed(session)
+  expect pieces is [:ran(_), :gap(_), :ran(_), :end(_)]
+  expect dropped == List.filled_by(9, at => 21 + at)
+}
+
 test "a machine's run is recorded and decoded, interrupts and all" {
   var machine = Machine.new(Program.new(0, [:set(0, 0), :set(0, 0), :halt, :ret]), 4)
   pieces = record_and_decode(edit machine, 100, Timer { period: 2, handler: 3 }, Options {})
