@@ -16,7 +16,7 @@ None.
    to the latest step or the freeze. All else is in a marked gap.
 9. Once a trigger has fired, every snapshot shows the instruction that fired it.
 10. Every smashed return that a new trace shows says where it should have gone, and that address is
-    right.
+    right. It's that of the latest call or interrupt that hasn't yet had a return.
 11. No other return has a `predicted` address.
 12. Once the decoder has seen a second run, it shows me nothing of it.
 13. A trace or snapshot that has lost a segment never looks intact, within the limit on segment

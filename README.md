@@ -38,12 +38,18 @@ stopped at 104
 ```
 
 A *step* is an instruction's number in the run, from 0. A stretch also lists its interrupts, and the
-returns that weren't predicted. A return is *smashed* if it doesn't go back to its own call or
-interrupt, and that's among the run's newest 32. A call is forgotten for good once 32 more are open
-inside it, even if they all return. Just the smashed returns have a `predicted` address, which is
-where they should have gone, wherever the markers fall. demo/main.stet uses it to find a smashed
-stack, and shows what lost bytes and a slow port do. Build it with
-`stet build demo/main.stet -o tmp/demo`.
+returns that weren't predicted. A return's *own call* is the latest call or interrupt that hasn't
+yet had a return. A return is *smashed* if it doesn't go back to its own call, and that's among the
+run's newest 32. A call is forgotten for good once 32 more are open inside it, even if they all
+return. Just the smashed returns have a `predicted` address, which is where their own call would
+have led back to, wherever the markers fall. demo/main.stet uses it to find a smashed stack, and
+shows what lost bytes and a slow port do. Build it with `stet build demo/main.stet -o tmp/demo`.
+
+A trace can't see the stack pointer, so that rule misjudges firmware that unwinds or switches
+stacks. A call that's abandoned, or left on another stack, still counts as waiting for its return.
+So a sound return after that can be listed as smashed and fire the return trigger, as can the
+returns of the calls around it. And a bad return that happens to go back to such a call looks sound.
+The path itself is still exact.
 
 ## Catching a crash
 
@@ -93,7 +99,7 @@ freeze, and the machine's position. `stet run demo/crash.stet` catches a crash 8
 | In `Triggers` | What it does |
 |-|-|
 | `address` | Fires when the instruction there has run. One that faults hasn't. |
-| `smashed_return` | Fires when a return doesn't go back to its own call or interrupt, if that's among the newest 32. A step that fires both counts as this. |
+| `smashed_return` | Fires when a return doesn't go back to its own call, if that's among the newest 32. A sound return can fire it after the stack is unwound or switched. A step that fires both counts as this. |
 | `further_steps` | How many more instructions are recorded after the first firing, 0 by default. The history freezes sooner if going on would overwrite the one that fired. |
 
 ## The calls
@@ -171,6 +177,8 @@ means, and the code in core/ is proved to agree with it. The promises share thes
 - A trace is *genuine* if each segment that arrives with a right checksum was written for that
   trace. Lost or garbled bytes leave it genuine, unless the damage gets past the CRC-32. A forgery
   doesn't, nor does a second run after a reset.
+- A return's own call is the latest call or interrupt that hasn't yet had a return, whatever the
+  stack holds. So in firmware that unwinds or switches stacks, a smashed return may be sound.
 - For `record` with a slow port (`steps_per_byte`), it's proved that what's shown is true, and only
   tested that the rest of the path is kept. A `Recorder` that you drive has both proved.
 
@@ -188,8 +196,8 @@ These are the promises:
   instructions but those that ran during it. An instruction or interrupt that finds the buffer
   empty is recorded.
 - **Unexpected returns.** In a genuine trace, a stretch lists each of its returns that didn't go
-  back to its own call or interrupt, with where it went. It also lists ordinary ones whose call it
-  can't see, such as one before a marker.
+  back to its own call, with where it went. It also lists ordinary ones whose call it can't see,
+  such as one before a marker.
 - **Smashed returns.** In a genuine trace or snapshot, each smashed return that's shown has the
   address that it should have gone to as `predicted`, even if the call was lost or overwritten. No
   other return has one, so a bad return whose call was forgotten looks like an ordinary one. In a
@@ -206,8 +214,8 @@ These are the promises:
   and shows nothing of them.
 - **Cost.** In a port's trace, unless a marker or a seal is due, a conditional branch takes one of a
   byte's seven bits, and straight code, direct jumps and direct calls take nothing. A return takes
-  nothing if it goes back to its own call or interrupt, and that's remembered and came after the
-  last marker. A smashed return's address takes at most 4 bytes.
+  nothing if it goes back to its own call, and that's remembered and came after the last marker. A
+  smashed return's address takes at most 4 bytes.
 - **The buffer.** It never holds more than `buffer_size` unsent bytes, and draining takes the
   oldest, unchanged. The recorder refuses just the steps that the code can't take, and then changes
   nothing. It lets a `halt` lead to the next address, like any straight code.

@@ -121,8 +121,9 @@ pub proof fn nothing_is_invented(session: Session, arrived: [u8], max_steps: Siz
   }
 }
 
-// On that condition, no harmless return is blamed. One with a predicted address really had its
-// caller there, and didn't go back to it.
+// On that condition, a return has a predicted address only if it didn't go back to its own call,
+// which is the latest call or interrupt that hadn't had a return. If the firmware unwinds or
+// switches stacks, that can be so of a sound one.
 pub proof fn no_return_is_blamed_falsely(
   session: Session,
   arrived: [u8],

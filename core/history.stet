@@ -17,8 +17,8 @@ pub data Triggers {
   // Fires when the instruction at this address has run.
   address: Address? = none,
 
-  // Fires when a return goes anywhere but back to its own call or interrupt, if that's among the
-  // newest 32.
+  // Fires when a return goes anywhere but back to the latest call or interrupt that hasn't yet had
+  // a return, if that's among the newest 32. Unwinding or switching stacks can cause that too.
   smashed_return: Bool = false,
 
   // How many more instructions are recorded after the first firing. The history then freezes. It

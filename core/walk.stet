@@ -31,8 +31,8 @@ pub spec fn path_of(stretch: Stretch) -> Path {
 pub data Interrupt { step: Step, from: Address, handler: Address }
 
 // The return at `step` went to `to`. If it has a `predicted` address, it should have gone there, so
-// the stack was switched or overwritten. Otherwise it went back to a call from before the last
-// marker, or else it has no call among the run's newest 32.
+// the stack was unwound, switched or overwritten. Otherwise it went back to a call from before the
+// last marker, or else it has no call among the run's newest 32.
 pub data RecordedReturn { step: Step, predicted: Address?, to: Address }
 
 // At least this many addresses are written at a time, so that most blocks take one store and no

@@ -1,11 +1,11 @@
 // Where smashed returns should have gone, in small programs that were worked out by hand.
 
 import branchtrace {
-  Address, Firing, Gap, History, Interrupt, Options, Piece, Position, Program, RecordedReturn,
-  Recorder, SmashedReturn, Stretch, Triggers, decode,
+  Address, Firing, Gap, History, Interrupt, Machine, Options, Piece, Program, RecordedReturn,
+  Recorder, SmashedReturn, Stretch, Triggers, decode, record, record_history, stack_pointer,
 }
 import codec
-import ./samples { code, end, listed }
+import ./samples { code, end, listed, ran }
 
 type Action = ran(Address) | interrupted(Address) | mark
 
@@ -51,6 +51,29 @@ test "a return from an interrupt is judged across a marker too" {
 
   expect decoded(2, [:ran(2), :interrupted(3), :ran(3), :mark, :ran(4), :ran(1)])
     == [:ran(stretch), end(4, 1)]
+}
+
+test "a call that's abandoned by unwinding the stack counts as the next return's own" {
+  program = Program.new(0, [
+    :call(4),
+    :call(10),
+    :halt,
+    :halt,
+    :compute(:add, 1, stack_pointer, 0),  // 4: saves the stack pointer
+    :call(7),                             // 5: never gets a return
+    :ret,                                 // 6: soundly, to the call at 0
+    :compute(:add, stack_pointer, 1, 0),  // 7: restores the stack pointer
+    :jump(6),
+    :halt,
+    :store(0, stack_pointer),  // 10: overwrites the return address
+    :ret,
+  ])
+
+  var machine = Machine.new(program, 64), twin = Machine.new(program, 64)
+  expect decode(program, record(edit machine, 10))
+    == [ran(0, [0, 4, 5, 7, 8, 6, 1, 10, 11, 0], [listed(5, 6, 1), listed(8, 2, 0)]), end(10, 4)]
+  expect record_history(edit twin, 10, 512, Triggers { smashed_return: true }).firing
+    == Firing { step: 5, cause: :smashed_return(SmashedReturn { expected: 6, to: 1 }) }
 }
 
 test "only returns to the newest 32 calls and interrupts have a predicted address" {
