@@ -4,10 +4,11 @@
 None.
 
 ## Rules that must always hold
-1. An unbroken trace decodes to exactly the instructions that ran, in order.
+1. An unbroken trace decodes to exactly the instructions that ran, in order. `decode` fails instead
+   if they're more than its `max_steps`.
 2. The decoder never shows me an instruction or an interrupt that didn't happen, whatever was lost.
-3. Whatever is missing is marked as a gap, and the path picks up again at the next marker, unless the
-   decoder has seen a second run.
+3. Whatever is missing is marked as a gap, and the path picks up again at the next marker, unless
+   the decoder has seen a second run.
 4. A return to an unexpected address is always recorded, or else is inside a marked gap.
 5. A conditional branch costs about a bit, and a predictable return costs nothing.
 6. The recorder never holds more unsent bytes than its buffer has room for.

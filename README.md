@@ -161,9 +161,10 @@ To decode each run, cut the capture at the first failure's offset. The bytes bef
 run. Give the rest to `decode` or a new `Decoder`, and cut again if that fails, counting from the
 start of the rest.
 
-If the wire loses every sign of the reset, nothing can tell the runs apart. That happens when the
-first run's end doesn't arrive, and nor does any segment of the second that starts before the step
-where the first stopped. The second run is then shown as more of the first, perhaps with no gap.
+If the wire loses every sign of the reset, nothing can tell the runs apart. The signs that the
+decoder goes by are the first run's end, and any segment of the second that starts before the step
+where the first stopped. With neither, it shows the second as more of the first, and there may
+be no gap.
 
 ## What's proved
 
