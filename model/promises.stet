@@ -227,7 +227,6 @@ proof fn skipped_numbers_show(segments: [Contents], program: Program) {
   if segments.last() is some(last) {
     earlier = segments[..segments.size - 1]
     skipped_numbers_show(earlier, program)
-    unfold decoding(program, earlier).after(program, last)
   }
 }
 
