@@ -6,23 +6,21 @@ None.
 ## Rules that must always hold
 1. An unbroken trace decodes to exactly the instructions that ran, in order. `decode` fails instead
    if they're more than its `max_steps`.
-2. The decoder never shows me an instruction or an interrupt that didn't happen, whatever was lost.
-3. Whatever is missing is marked as a gap, and the path picks up again at the next marker, unless
-   the decoder has seen a second run.
-4. A return to an unexpected address is always recorded, or else is inside a marked gap.
+2. The decoder never shows an instruction or an interrupt that didn't happen, whatever was lost.
+   Once it has seen a second run, it shows nothing of it.
+3. Whatever is missing is marked as a gap, so a trace or snapshot that has lost a segment never
+   looks intact, within the limit on segment numbers. The path picks up again at the next marker,
+   unless the decoder has seen a second run.
+4. A return to an unexpected address is always recorded, or else is inside a marked gap. Just the
+   smashed ones have a `predicted` address, which is that of the latest call or interrupt that
+   hasn't yet had a return. Only a trace from an older recorder can lack it.
 5. A conditional branch costs about a bit, and a predictable return costs nothing.
-6. The recorder never holds more unsent bytes than its buffer has room for.
+6. The recorder never holds more unsent bytes than its buffer has room for, and an empty buffer
+   always has room for a marker that's asked for.
 7. No trace, however damaged, can crash or hang the decoder, or make a streaming one hold ever more.
-8. A snapshot never exceeds the capacity, and an intact one shows exactly what ran, with no hole, up
-   to the latest step or the freeze. All else is in a marked gap.
-9. Once a trigger has fired, every snapshot shows the instruction that fired it.
-10. Every smashed return that a new trace shows says where it should have gone, and that address is
-    right. It's that of the latest call or interrupt that hasn't yet had a return.
-11. No other return has a `predicted` address.
-12. Once the decoder has seen a second run, it shows me nothing of it.
-13. A trace or snapshot that has lost a segment never looks intact, within the limit on segment
-    numbers.
-14. With an empty buffer, I can always get a marker.
+8. A snapshot never exceeds the capacity. An intact one shows exactly what ran, with no hole, up to
+   the latest step or the freeze, and that includes any instruction that fired a trigger. All else
+   is in a marked gap.
 
 ## Other rules
 - What follows the last marker of a trace that's cut off is a gap, and is never shown unchecked.
