@@ -1,11 +1,10 @@
 // Segments that are lost or broken next to a gap that the recorder or the history made itself.
 
-import branchtrace {
-  Decoder, Gap, GapCause, History, Options, Piece, Program, Recorder, Triggers, decode,
-}
+import branchtrace { Decoder, GapCause, History, Options, Program, Recorder, Triggers, decode }
 import random { Rng }
-import ./runs { Run }
+import ./runs { Run, tell }
 import ./samples { code, end, gap, listed, ran, spins }
+import ./streams { fed, pieces_in }
 
 // Its smashed return is in the first segment that wasn't overwritten.
 fn crash_snapshot() -> List<u8> {
@@ -64,20 +63,13 @@ test "an overflow's gap is from damage if the segment after it is lost, and the 
     == [first, gap(:damage, 1492, 1519), ran(3011, [3, 4], [smash]), end(3013, 2)]
 }
 
-fn fed(edit decoder: Decoder, bytes: [u8]) -> List<Piece> {
-  var pieces = List<Piece>()
-  decoder.push(bytes)
-  while decoder.next() is some(piece) { pieces.push(piece) }
-  pieces
-}
-
 // Loses or breaks some of the segments. Each of the others has to give what it does in the intact
 // trace, but with one gap from damage before it, if the segment before it didn't arrive.
 fn expect_losses_show(program: Program, trace: [u8], edit rng: Rng) {
   var intact = Decoder.new(program), damaged = Decoder.new(program)
   var reached = 0, first_cause: GapCause? = none  // What began the loss that it's in, if any.
   for segment in trace.split_inclusive(0xfe) {
-    var start = intact.step, cause = GapCause.damage, pieces = fed(edit intact, segment)
+    var start = intact.step, cause = GapCause.damage, pieces = pieces_in(fed(edit intact, segment))
     own_gaps = pieces.filter(piece => piece is :gap(_))
     if own_gaps is [:gap(own)] {
       expect own.cause is not :damage
@@ -95,7 +87,7 @@ fn expect_losses_show(program: Program, trace: [u8], edit rng: Rng) {
       pieces = [gap(:damage, reached, start - reached)] + pieces[own_gaps.size..]
     }
 
-    expect fed(edit damaged, segment) == pieces
+    expect pieces_in(fed(edit damaged, segment)) == pieces
     (reached, first_cause) = (intact.step, none)
   }
 
@@ -121,13 +113,7 @@ test "each loss from a snapshot is a gap from damage, and no other gap is" (seed
   var run = Run.new(seed), rng = random.stream(seed, 1)
   triggers = Triggers { smashed_return: rng.chance(0.5), further_steps: rng.below(500) }
   var history = History.new(run.program, run.program.base, 512 + rng.below(200), triggers)
-  for _ in 0..2000 {
-    match run.next_event() {
-      :ran(next) => history.ran(next)
-      :interrupted(handler) => history.interrupted(handler)
-    }
-  }
-
+  for _ in 0..2000 { tell(edit history, run.next_event()) }
   for _ in 0..5 {
     expect_losses_show(run.program, history.snapshot(), edit rng)
   }

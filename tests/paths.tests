@@ -1,8 +1,9 @@
 // The package's promises, tried through its public names on random runs.
 
-import branchtrace { Decoder, Gap, Options, Piece, Program, Recorder, decode }
+import branchtrace { Gap, Options, Piece, Program, Recorder, decode }
 import random
 import ./runs { Run }
+import ./streams { pieces_in, streamed }
 
 type Interval = Int where 1 <= it <= 200
 type ShortInterval = Int where 1 <= it <= 8  // Many segments then have nothing but interrupts.
@@ -78,15 +79,9 @@ test "damage costs just the segments that it touches, and nothing is invented" (
   }
 }
 
-// What a Decoder gives a caller who carries on after each segment that it refuses.
+// The pieces that a Decoder shows. It may refuse segments, but only as being of another run.
 fn accepted(program: Program, trace: [u8]) -> List<Piece> {
-  var decoder = Decoder.new(program), pieces = List<Piece>()
-  decoder.push(trace)
-  decoder.close()
-  loop {
-    piece = decoder.next() catch :another_run(_) { continue }
-    pieces.push(piece else return pieces)
-  }
+  pieces_in(streamed(program, trace).filter(answer => answer is not :refused(:another_run(_))))
 }
 
 // A segment that goes back in steps ends the path, so some captures let few of those through.

@@ -1,35 +1,10 @@
 // Captures that go on while the firmware resets, and so hold more than one run.
 
-import branchtrace { DecodeError, Decoder, Options, Piece, Program, Recorder, decode }
+import branchtrace { DecodeError, Options, Program, Recorder, decode }
 import random { Rng }
 import ./runs { Run }
 import ./samples { code, end, gap, listed, ran, spins }
-
-type Answer = piece(Piece) | refused(DecodeError)
-
-// Adds what a Decoder gives a caller who carries on after each failure.
-fn ask(edit decoder: Decoder, edit answers: List<Answer>) {
-  loop {
-    piece = decoder.next() catch error {
-      answers.push(:refused(error))
-      continue
-    }
-
-    answers.push(:piece(piece else return))
-  }
-}
-
-fn streamed(program: Program, capture: [u8], chunk_size: Size) -> List<Answer> {
-  var decoder = Decoder.new(program), answers = List<Answer>()
-  for chunk in capture.chunks(chunk_size) {
-    decoder.push(chunk)
-    ask(edit decoder, edit answers)
-  }
-
-  decoder.close()
-  ask(edit decoder, edit answers)
-  answers
-}
+import ./streams { Answer, streamed }
 
 // The first run is cut off just after a marker. The second gets further, and smashes its return.
 fn two_runs() -> List<u8> {

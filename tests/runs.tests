@@ -2,7 +2,7 @@
 // here and not by a Machine, which would soon fault on code like this.
 
 import branchtrace {
-  Address, Instruction, Interrupt, Piece, Position, Program, RecordedReturn, Recorder,
+  Address, History, Instruction, Interrupt, Piece, Position, Program, RecordedReturn, Recorder,
 }
 import random { Rng }
 
@@ -85,6 +85,13 @@ pub fn Run.advance(edit self, edit recorder: Recorder) {
   match @next_event() {
     :ran(next) => recorder.ran(next) catch error { panic("{error}") }
     :interrupted(handler) => recorder.interrupted(handler)
+  }
+}
+
+pub fn tell(edit history: History, event: Event) {
+  match event {
+    :ran(next) => history.ran(next)
+    :interrupted(handler) => history.interrupted(handler)
   }
 }
 

@@ -1,11 +1,11 @@
 // Histories of random runs, compared after every instruction and interrupt with a plain model.
 
 import branchtrace {
-  Address, Capacity, Decoder, Firing, Gap, History, Instruction, Piece, Program, SmashedReturn,
-  Triggers, decode,
+  Address, Firing, Gap, History, Instruction, Piece, SmashedReturn, Triggers, decode,
 }
 import random
-import ./runs { Event, Run, Truth }
+import ./runs { Event, Run, Truth, tell }
+import ./streams { pieces_in, streamed }
 
 type SmallCapacity = Int where 512 <= it <= 900
 
@@ -43,13 +43,6 @@ fn triggers_for(seed: u32) -> Triggers {
     address: if rng.chance(0.6) { run.truth.addresses.last() } else { none },
     smashed_return: rng.chance(0.4),
     further_steps: [0, 1, 20, 200, Size.largest()][rng.below(5)],
-  }
-}
-
-fn tell(edit history: History, event: Event) {
-  match event {
-    :ran(next) => history.ran(next)
-    :interrupted(handler) => history.interrupted(handler)
   }
 }
 
@@ -111,18 +104,6 @@ test "every snapshot fits, uses its space, and shows the newest path and what fi
   }
 }
 
-fn streamed(program: Program, trace: [u8]) -> List<Piece> {
-  var decoder = Decoder.new(program), pieces = List<Piece>()
-  for byte in trace {
-    decoder.push([byte])
-    while decoder.next() is some(piece) { pieces.push(piece) }
-  }
-
-  decoder.close()
-  while decoder.next() is some(piece) { pieces.push(piece) }
-  pieces
-}
-
 test "a Decoder reads a snapshot, and a damaged byte costs at most one stretch" (
   seed: u32,
   capacity: SmallCapacity,
@@ -130,7 +111,7 @@ test "a Decoder reads a snapshot, and a damaged byte costs at most one stretch" 
   var run = Run.new(seed), rng = random.stream(seed, 2)
   var history = History.new(run.program, run.program.base, capacity, triggers_for(seed))
   for _ in 0..2000 { tell(edit history, run.next_event()) }
-  intact = streamed(run.program, history.snapshot())
+  intact = pieces_in(streamed(run.program, history.snapshot(), 1))
   run.truth.expect_agrees_with(intact)
   expect intact.all(piece => piece is not :gap(Gap { cause: :damage, .. }))
 
@@ -138,7 +119,7 @@ test "a Decoder reads a snapshot, and a damaged byte costs at most one stretch" 
     var damaged = history.snapshot()
     at = rng.below(damaged.size)
     if rng.chance(0.5) { _ = damaged.remove(at) } else { damaged[at] ^= u8(1 + rng.below(255)) }
-    pieces = streamed(run.program, damaged)
+    pieces = pieces_in(streamed(run.program, damaged, 1))
     run.truth.expect_agrees_with(pieces)
     expect pieces.any(piece => piece is :gap(_))
     expect intact.count(piece => piece is :ran(_) and not pieces.has(piece)) <= 1
