@@ -2,7 +2,7 @@ import ./packets { Writer, max_segment_steps }
 import ./recorder { Options, Recorder }
 import ./walk { Interrupt }
 
-fn countdown() -> Program {
+fn short_loop() -> Program {
   Program.new(100, [:add_constant(1, -1), :branch(:less, 0, 1, 100), :halt]) catch _ {
     panic("it fits")
   }
@@ -16,7 +16,7 @@ fn trace_of(take recorder: Recorder) -> List<u8> {
 
 // Three segments, of which the first two go around the loop once, and the last leaves it.
 fn three_segments() -> List<List<u8>> {
-  var recorder = Recorder.new(countdown(), 100)
+  var recorder = Recorder.new(short_loop(), 100)
   for at, next in [u32(101), 100, 101, 100, 101, 102, 103] {
     if at == 2 or at == 4 { recorder.mark() }
     recorder.ran(next) catch _ { panic("it's the program's path") }
@@ -32,7 +32,7 @@ fn Decoder.ready(edit self) -> List<Piece> {
 }
 
 fn pieces_of(trace: [u8]) -> List<Piece> {
-  var decoder = Decoder.new(countdown())
+  var decoder = Decoder.new(short_loop())
   decoder.push(trace)
   decoder.close()
   decoder.ready()
@@ -57,7 +57,7 @@ const end = Piece.end(Position { step: 7, address: 103 })
 
 test "an unbroken trace has no gaps, however it's cut into chunks" {
   trace = three_segments().flatten()
-  var decoder = Decoder.new(countdown()), pieces = List<Piece>()
+  var decoder = Decoder.new(short_loop()), pieces = List<Piece>()
   for chunk in trace.chunks(each(1, 2, 7, 31, 32, 1000)) {
     decoder.push(chunk)
     pieces.append(decoder.ready())
@@ -99,7 +99,7 @@ test "stray bytes between segments lose nothing" {
 }
 
 test "a lost segment is a gap, even if all it had was an interrupt that led nowhere new" {
-  var recorder = Recorder.new(countdown(), 100)
+  var recorder = Recorder.new(short_loop(), 100)
   for _ in 0..2 {
     recorder.interrupted(100)
     recorder.mark()
@@ -114,7 +114,7 @@ test "a lost segment is a gap, even if all it had was an interrupt that led nowh
 }
 
 test "a segment with only an interrupt isn't shown twice, or after a later one" {
-  var recorder = Recorder.new(countdown(), 100)
+  var recorder = Recorder.new(short_loop(), 100)
   for handler in [u32(101), 102] {
     recorder.interrupted(handler)
     recorder.mark()
@@ -129,13 +129,13 @@ test "a segment with only an interrupt isn't shown twice, or after a later one" 
 }
 
 test "segment numbers wrap without a gap" {
-  var recorder = Recorder.new(countdown(), 100, Options { buffer_size: 1 << 20 })
+  var recorder = Recorder.new(short_loop(), 100, Options { buffer_size: 1 << 20 })
   for _ in 0..1 << 14 { expect recorder.mark() }
   expect pieces_of(trace_of(recorder)) == [:end(Position { step: 0, address: 100 })]
 }
 
 test "after a loss of so many segments that the numbers seem to go back, the path still resumes" {
-  var recorder = Recorder.new(countdown(), 100, Options { buffer_size: 1 << 20 })
+  var recorder = Recorder.new(short_loop(), 100, Options { buffer_size: 1 << 20 })
   for _ in 0..9000 {
     recorder.interrupted(100)
     recorder.mark()
@@ -156,7 +156,7 @@ test "after a loss of so many segments that the numbers seem to go back, the pat
 fn empty_segment(step: Step, number: SegmentNumber, ending: Ending) -> List<u8> {
   var bytes = List<u8>()
   start = Position { step, address: 103 }
-  var writer = Writer.start(edit bytes, start, countdown().fingerprint, number, 0)
+  var writer = Writer.start(edit bytes, start, short_loop().fingerprint, number, 0)
   writer.end(edit bytes, 0, ending)
   bytes
 }
@@ -218,8 +218,8 @@ test "decoding stops at the first forged segment that doesn't fit the code" {
 
 test "a Decoder can carry on past a segment that it refuses, and marks what's missing" {
   [a, _, c] = three_segments() else panic("there are three")
-  var decoder = Decoder.new(countdown())
-  decoder.push(concat([forged_segment(countdown()), a, c]))
+  var decoder = Decoder.new(short_loop())
+  decoder.push(concat([forged_segment(short_loop()), a, c]))
   expect decoder.next() fails :wrong_program(0)
   expect decoder.ready() == [first, damage(2, 2), third, end]
 }
@@ -227,7 +227,7 @@ test "a Decoder can carry on past a segment that it refuses, and marks what's mi
 test "a second run is refused, with the offset at which it starts" {
   [a, b, c] = three_segments() else panic("there are three")
   earlier = each(a + b, a + b + c)
-  var decoder = Decoder.new(countdown())
+  var decoder = Decoder.new(short_loop())
   decoder.push(earlier)
   _ = decoder.ready()
   decoder.push(a)
@@ -241,9 +241,9 @@ test "a second run is refused, with the offset at which it starts" {
 
 test "decoding a whole trace joins its stretches, up to a limit on their instructions" {
   [a, b, c] = three_segments() else panic("there are three")
-  expect decode(countdown(), a + b + c, 7) == [ran(0, [100, 101, 100, 101, 100, 101, 102]), end]
-  expect decode(countdown(), a + b + c, 6) fails PathTooLong { max_steps: 6 }
-  expect decode(countdown(), a + c, 5) == [first, damage(2, 2), third, end]
+  expect decode(short_loop(), a + b + c, 7) == [ran(0, [100, 101, 100, 101, 100, 101, 102]), end]
+  expect decode(short_loop(), a + b + c, 6) fails PathTooLong { max_steps: 6 }
+  expect decode(short_loop(), a + c, 5) == [first, damage(2, 2), third, end]
 }
 
 test "a failure says where the problem is, or which limit was reached" {

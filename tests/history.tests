@@ -1,31 +1,10 @@
 // Histories of small programs, whose snapshots were worked out by hand.
 
 import branchtrace {
-  Address, Capacity, Firing, Gap, GapCause, History, ImpossibleStep, Interrupt, Machine, Piece,
-  Position, Program, SmashedReturn, Stretch, Timer, Triggers, decode, record_history,
+  Capacity, Firing, History, ImpossibleStep, Interrupt, Machine, Piece, Program, Timer, Triggers,
+  decode, record_history,
 }
-import ./samples { end, gap }
-
-fn countdown() -> Program {
-  Program.new(100, [
-    :set(1, 3),
-    :call(104),
-    :branch(:less, 0, 1, 101),
-    :halt,
-    :add_constant(1, -1),
-    :ret,
-  ]) catch _ {
-    panic("it fits")
-  }
-}
-
-const countdown_path: List<Address> = [
-  100, 101, 104, 105, 102, 101, 104, 105, 102, 101, 104, 105, 102, 103,
-]
-
-fn from_start(addresses: [Address]) -> Piece {
-  :ran(Stretch { first_step: 0, addresses: copy addresses })
-}
+import ./samples { code, countdown, countdown_path, end, gap, ran, smashed, spins }
 
 test "a capacity under 512 is refused" {
   expect Capacity.of(511) is none and Capacity.of(512) == 512
@@ -36,9 +15,9 @@ test "a snapshot shows the run so far, and changes nothing that's recorded later
   nexts = countdown_path[1..] + [104]
   expect decode(countdown(), history.snapshot()) == [end(0, 100)]
   for next in nexts[..5] { history.ran(next) }
-  expect decode(countdown(), history.snapshot()) == [from_start(countdown_path[..5]), end(5, 101)]
+  expect decode(countdown(), history.snapshot()) == [ran(0, countdown_path[..5]), end(5, 101)]
   for next in nexts[5..] { history.ran(next) }
-  expect decode(countdown(), history.snapshot()) == [from_start(countdown_path), end(14, 104)]
+  expect decode(countdown(), history.snapshot()) == [ran(0, countdown_path), end(14, 104)]
 
   for next in nexts { unwatched.ran(next) }
   expect history.snapshot() == unwatched.snapshot()
@@ -96,16 +75,11 @@ test "overwritten interrupts leave a gap of 0 steps, even if the snapshot's star
   expect decode(countdown(), snapshot[1..]) == [gap(:damage, 0, 0), :ran(stretch), last]
 }
 
-fn smashed(step: Int, expected: Address, to: Address) -> Firing {
-  Firing { step, cause: :smashed_return(SmashedReturn { expected, to }) }
-}
-
 test "a return is judged by its call, even one that was overwritten long ago" {
-  program = Program.new(0, [:call(3), :jump(1), :jump(2), :branch(:equal, 0, 0, 3), :ret])
   to = each(u32(1), 2)
-  var history = History.new(program, 0, 512, Triggers { smashed_return: true })
-  for next in [u32(3)].repeat(100_000) + [4] + [to].repeat(51) { history.ran(next) }
-  pieces = decode(program, history.snapshot())
+  var history = History.new(code(), 0, 512, Triggers { smashed_return: true })
+  for next in spins(100_000) + [4] + [to].repeat(51) { history.ran(next) }
+  pieces = decode(code(), history.snapshot())
   [first, :ran(stretch), ..] = pieces else panic("there's a stretch after the gap")
   expect first == gap(:overwritten, 0, stretch.first_step)
   if to == 1 {
@@ -145,7 +119,7 @@ fn interrupted_after_firing(further_steps: Size) -> History {
 
 test "an interrupt after the freeze leaves a gap of 0 steps" {
   expect decode(countdown(), interrupted_after_firing(0).snapshot())
-    == [from_start([100, 101]), gap(:frozen, 2, 0), end(2, 105)]
+    == [ran(0, [100, 101]), gap(:frozen, 2, 0), end(2, 105)]
 }
 
 test "a further instruction comes with its interrupts, and a frozen history still refuses steps" {
@@ -155,7 +129,7 @@ test "a further instruction comes with its interrupts, and a frozen history stil
   snapshot = history.snapshot()
   interrupts: List<Interrupt> = [Interrupt { step: 2, from: 104, handler: 105 }]
   expect decode(countdown(), snapshot)
-    == [:ran(Stretch { first_step: 0, addresses: [100, 101, 105], interrupts }), end(3, 104)]
+    == [ran(0, [100, 101, 105], interrupts: interrupts), end(3, 104)]
 
   expect history.is_frozen()
   expect history.ran(100) fails ImpossibleStep { from: 104, to: 100 }
@@ -163,8 +137,8 @@ test "a further instruction comes with its interrupts, and a frozen history stil
 }
 
 test "an address trigger is followed by its further instructions, as far as the run goes" {
-  whole: List<Piece> = [from_start(countdown_path)]
-  cut_short: List<Piece> = [from_start(countdown_path[..5]), gap(:frozen, 5, 9)]
+  whole: List<Piece> = [ran(0, countdown_path)]
+  cut_short: List<Piece> = [ran(0, countdown_path[..5]), gap(:frozen, 5, 9)]
   (address, further_steps, step, path) =
     each((104, 2, 2, cut_short), (104, 100, 2, whole), (103, 0, 13, whole))
   var machine = Machine.new(countdown(), 64)
@@ -192,5 +166,5 @@ test "a timer's interrupts are in a machine's history" {
   history = record_history(edit machine, 100, 512, timer: Timer { period: 2, handler: 3 })
   interrupts: List<Interrupt> = [Interrupt { step: 2, from: 2, handler: 3 }]
   expect decode(machine.program, history.snapshot())
-    == [:ran(Stretch { first_step: 0, addresses: [0, 1, 3, 2], interrupts }), end(4, 3)]
+    == [ran(0, [0, 1, 3, 2], interrupts: interrupts), end(4, 3)]
 }

@@ -1,11 +1,11 @@
 // Where smashed returns should have gone, in small programs that were worked out by hand.
 
 import branchtrace {
-  Address, Firing, Gap, History, Interrupt, Machine, Options, Piece, Program, RecordedReturn,
-  Recorder, SmashedReturn, Stretch, Triggers, decode, record, record_history, stack_pointer,
+  Address, History, Interrupt, Machine, Options, Piece, Program, RecordedReturn, Recorder, Triggers,
+  decode, record, record_history, stack_pointer,
 }
 import codec
-import ./samples { code, end, listed, ran }
+import ./samples { code, end, gap, listed, ran, smashed, spins }
 
 type Action = ran(Address) | interrupted(Address) | mark
 
@@ -27,7 +27,7 @@ fn decoded(address: Address, actions: [Action]) -> List<Piece> {
 }
 
 fn one_call(returns: [RecordedReturn], to: Address) -> List<Piece> {
-  [:ran(Stretch { first_step: 0, addresses: [0, 3, 4], returns: copy returns }), end(3, to)]
+  [ran(0, [0, 3, 4], returns), end(3, to)]
 }
 
 test "a smashed return says where it should have gone, with or without a marker after its call" {
@@ -42,15 +42,9 @@ test "a return to its own call has no predicted address, and is only listed afte
 }
 
 test "a return from an interrupt is judged across a marker too" {
-  stretch = Stretch {
-    first_step: 0,
-    addresses: [2, 3, 3, 4],
-    interrupts: [Interrupt { step: 1, from: 2, handler: 3 }],
-    returns: [listed(3, 2, 1)],
-  }
-
+  interrupts: List<Interrupt> = [Interrupt { step: 1, from: 2, handler: 3 }]
   expect decoded(2, [:ran(2), :interrupted(3), :ran(3), :mark, :ran(4), :ran(1)])
-    == [:ran(stretch), end(4, 1)]
+    == [ran(0, [2, 3, 3, 4], [listed(3, 2, 1)], interrupts), end(4, 1)]
 }
 
 test "a call that's abandoned by unwinding the stack counts as the next return's own" {
@@ -73,7 +67,7 @@ test "a call that's abandoned by unwinding the stack counts as the next return's
   expect decode(program, record(edit machine, 10))
     == [ran(0, [0, 4, 5, 7, 8, 6, 1, 10, 11, 0], [listed(5, 6, 1), listed(8, 2, 0)]), end(10, 4)]
   expect record_history(edit twin, 10, 512, Triggers { smashed_return: true }).firing
-    == Firing { step: 5, cause: :smashed_return(SmashedReturn { expected: 6, to: 1 }) }
+    == smashed(5, 6, 1)
 }
 
 test "only returns to the newest 32 calls and interrupts have a predicted address" {
@@ -96,11 +90,11 @@ test "a return is judged by a call that ran during an overflow" {
 
 test "a snapshot has the address with no trigger, though the call was overwritten long ago" {
   var history = History.new(code(), 0, 512)
-  for next in [u32(3)].repeat(100_000) + [4] + [u32(2)].repeat(51) { history.ran(next) }
+  for next in spins(100_000) + [4] + [u32(2)].repeat(51) { history.ran(next) }
   expect history.firing is none
-  [:gap(gap), :ran(stretch), last] =
+  [first, :ran(stretch), last] =
     decode(code(), history.snapshot()) else panic("there's one gap, and then one stretch")
-  expect gap == Gap { first_step: 0, steps: stretch.first_step, cause: :overwritten }
+  expect first == gap(:overwritten, 0, stretch.first_step)
   expect stretch.returns == [listed(100_001, 1, 2)] and last == end(100_052, 2)
 }
 
@@ -108,21 +102,20 @@ test "a snapshot has the address for a smashed return after the one that fired" 
   triggers = Triggers { smashed_return: true, further_steps: 10_000 }
   var history = History.new(code(), 0, 4096, triggers)
   for to in [u32(0), 2] {
-    for next in [u32(3)].repeat(5000) + [4, to] { history.ran(next) }
+    for next in spins(5000) + [4, to] { history.ran(next) }
   }
 
-  smash = SmashedReturn { expected: 1, to: 0 }
-  expect history.firing == Firing { step: 5001, cause: :smashed_return(smash) }
+  expect history.firing == smashed(5001, 1, 0)
   [:ran(stretch), last] = decode(code(), history.snapshot()) else panic("there's a gap")
   expect stretch.returns == [listed(5001, 1, 0), listed(10_003, 1, 2)] and last == end(10_004, 2)
 }
 
 test "a small history stays between half full and full, among segments of nothing but smashes" {
   capacity = each(512, 513, 535, 600)
-  for spins in 0..70 {
+  for count in 0..70 {
     var history = History.new(code(), 4, capacity)
     for _ in 0..3 {
-      for next in [u32(3)].repeat(1 + 7 * spins) + [4] { history.ran(next) }
+      for next in spins(1 + 7 * count) + [4] { history.ran(next) }
       for _ in 0..60 { history.interrupted(4) }
       for next in [u32(3), 4].repeat(32) {
         history.ran(next)
@@ -136,15 +129,15 @@ test "a small history stays between half full and full, among segments of nothin
 
 test "a history makes room for the longest smash, or freezes before it if it can't" {
   triggers = Triggers { address: each(u32(0), 1), further_steps: Size.largest() }
-  for spins in 1900..2400 {
+  for count in 1900..2400 {
     var history = History.new(code(), 0, 512, triggers)
-    for next in [u32(3)].repeat(spins) + [4, 0x8000_0000] { history.ran(next) }
+    for next in spins(count) + [4, 0x8000_0000] { history.ran(next) }
     snapshot = history.snapshot()
     pieces = decode(code(), snapshot)
-    expect snapshot.size <= 512 and pieces.last() == end(spins + 2, 0x8000_0000)
+    expect snapshot.size <= 512 and pieces.last() == end(count + 2, 0x8000_0000)
     [:ran(stretch)] = pieces.filter(piece => piece is :ran(_)) else panic("there's one stretch")
     expect stretch.returns
-      == if history.is_frozen() { [] } else { [listed(spins + 1, 1, 0x8000_0000)] }
+      == if history.is_frozen() { [] } else { [listed(count + 1, 1, 0x8000_0000)] }
     expect if history.firing is none { not history.is_frozen() } else { stretch.first_step == 0 }
   }
 }
@@ -167,10 +160,6 @@ test "a snapshot that was saved before packets had the address decodes as it did
       + "ff0200000000450300000000000000460e70290a0200000000026674126e08fe"
   ) else panic("it's hexadecimal")
 
-  addresses = [u32(0)] + [u32(3)].repeat(450) + [4]
-  expect decode(code(), saved) == [
-    :ran(Stretch { first_step: 0, addresses, returns: [listed(451, none, 2)] }),
-    :gap(Gap { first_step: 452, steps: 1, cause: :frozen }),
-    end(453, 2),
-  ]
+  expect decode(code(), saved)
+    == [ran(0, [0] + spins(450) + [4], [listed(451, none, 2)]), gap(:frozen, 452, 1), end(453, 2)]
 }

@@ -1,10 +1,9 @@
 // Histories of random runs, compared after every instruction and interrupt with a plain model.
 
-import branchtrace {
-  Address, Firing, Gap, History, Instruction, Piece, SmashedReturn, Triggers, decode,
-}
+import branchtrace { Address, Firing, Gap, History, Instruction, Piece, Triggers, decode }
 import random
 import ./runs { Event, Run, Truth, tell }
+import ./samples { gap, smashed }
 import ./streams { pieces_in, streamed }
 
 type SmallCapacity = Int where 512 <= it <= 900
@@ -19,8 +18,7 @@ fn Model.follow(edit self, step: Int, from: Address, instruction: Instruction?, 
       if instruction is some(:call(_) | :call_indirect(_)) { @callers.push(from + 1) }
       caller = if instruction == :ret { @callers.pop() } else { none }
       if @triggers.smashed_return and caller is some(expected) and expected != to {
-        @firing = @firing
-          else Firing { step, cause: :smashed_return(SmashedReturn { expected, to }) }
+        @firing = @firing else smashed(step, expected, to)
       }
 
       if @triggers.address == from { @firing = @firing else Firing { step, cause: :address } }
@@ -55,13 +53,12 @@ fn expect_shows_newest(pieces: [Piece], kept: Truth, whole: Truth) {
 
   var expected = List<Piece>()
   if stretch.first_step > 0 or stretch.interrupts.size < kept.interrupts.size {
-    expected.push(:gap(Gap { first_step: 0, steps: stretch.first_step, cause: :overwritten }))
+    expected.push(gap(:overwritten, 0, stretch.first_step))
   }
 
   expected.push(:ran(stretch))
   if kept != whole {
-    steps = whole.end.step - kept.end.step
-    expected.push(:gap(Gap { first_step: kept.end.step, steps, cause: :frozen }))
+    expected.push(gap(:frozen, kept.end.step, whole.end.step - kept.end.step))
   }
 
   expect pieces == expected + [:end(whole.end)]
