@@ -5,6 +5,7 @@ import branchtrace {
   decode, record, record_history,
 }
 import ./runs { Callers, Truth }
+import ./samples { end, ran }
 
 fn untraced(take machine: Machine, max_steps: Int, timer: Timer?) -> Truth {
   var addresses = List<u32>(), interrupts = List<Interrupt>()
@@ -28,8 +29,8 @@ fn untraced(take machine: Machine, max_steps: Int, timer: Timer?) -> Truth {
     }
   }
 
-  end = Position { step: addresses.size, address: machine.address }
-  Truth { addresses, interrupts, smashes, end }
+  position = Position { step: addresses.size, address: machine.address }
+  Truth { addresses, interrupts, smashes, end: position }
 }
 
 // Brings a generated target within the code, or just past it, so that runs are long enough to
@@ -78,6 +79,18 @@ test "a port that keeps up does so between an interrupt and its first instructio
   options = Options { buffer_size: 64, marker_interval: 3 }
   trace = record(edit machine, 500, Rig { timer: Timer { period: 1, handler: 1 }, options })
   expect decode(machine.program, trace) is [:ran(_), :end(_)]
+}
+
+test "an interrupt that finds no stack stops the machine, and isn't recorded" {
+  program = Program.new(0, [:jump(0)])
+  timer = Timer { period: 3, handler: 0 }
+  var machine = Machine.new(program, 2), twin = Machine.new(program, 2)
+  trace = record(edit machine, 10, Rig { timer })
+  expect machine.stop == :outside_memory
+  interrupts = List.filled_by(2, at => Interrupt { step: 3 * (at + 1), from: 0, handler: 0 })
+  expect decode(program, trace)
+    == [ran(0, List.filled(9, u32(0)), interrupts: interrupts), end(9, 0)]
+  expect record_history(edit twin, 10, 512, timer: timer).snapshot() == trace
 }
 
 // Calls a function that branches on a random bit, forever.
