@@ -1,4 +1,4 @@
-import ./packets { Segment, read_segment, seal_byte, seal_size }
+import ./packets { Detour, Segment, max_segment_steps, read_segment, seal_byte, seal_size }
 import ./program { Instruction }
 
 fn recorder_for(instructions: [Instruction], options: Options = Options {}) -> Recorder {

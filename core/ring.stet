@@ -9,13 +9,13 @@ import ../model/spans { appended, empty_at, end_of, segments_for }
 import ../model/window {
   Window, interrupts_validly, marks_validly, overwrites_validly, runs_validly, starts_valid,
 }
+import ./open_segment { OpenSegment, room_for_event }
 import ./packets {
   Ending, Position, SegmentNumber, Step, Writer, expected_size, marker_size, max_detour_size,
   max_ending_size, number_after, put_renumbered, seal_size,
 }
 import ./predictor { Predictor, SmashedReturn }
 import ./program { Address, Flow, Program }
-import ./recorder { OpenSegment, room_for_event }
 
 // The most bytes that a snapshot may have.
 pub type Capacity = Size where it >= 512
