@@ -35,7 +35,7 @@ pub type Recorder = recorder.Recorder
 pub type Options = recorder.Options
 pub type BufferSize = recorder.BufferSize
 pub type MarkerInterval = recorder.MarkerInterval
-pub type ImpossibleStep = recorder.ImpossibleStep
+pub type ImpossibleStep = program.ImpossibleStep
 pub type Position = packets.Position
 pub type Step = packets.Step
 pub type Rig = rigs.Rig

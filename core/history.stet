@@ -9,8 +9,7 @@ import ../model/spans { Point, end_of }
 import ../model/window { seals_to_chain }
 import ./packets { Ending, Position, Step }
 import ./predictor { SmashedReturn }
-import ./program { Address, Program }
-import ./recorder { ImpossibleStep, can_lead }
+import ./program { Address, ImpossibleStep, Program }
 import ./ring { Capacity, Ring }
 
 pub data Triggers {
@@ -129,8 +128,7 @@ pub inline fn History.ran(edit self, next: Address) fails ImpossibleStep {
   claim @carries_on(old self)
 
   from = @position.address
-  flow = @ring.program.flow_at(from) else fail ImpossibleStep { from, to: next }
-  if not can_lead(flow, from + 1, next) { fail ImpossibleStep { from, to: next } }
+  flow = @ring.program.checked_flow(from, next)
   step = @position.step.checked_add(1) else panic("no run has 2^63 instructions")
   smash = @ring.run_predictor.judge(flow, next)
   if @phase is :recording and @ring.make_room(keep: @firing?.step, smash: smash) {

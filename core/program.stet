@@ -70,6 +70,13 @@ ProgramTooLong is Shown {
   fn text(self) -> Text { "the program doesn't fit below the highest address" }
 }
 
+// There's no instruction at `from`, or it can't lead to `to`.
+pub data ImpossibleStep { from: Address, to: Address }
+
+ImpossibleStep is Shown {
+  fn text(self) -> Text { "the code can't go from 0x{@from.hex(1)} to 0x{@to.hex(1)}" }
+}
+
 // The address after the last instruction has to exist too, since the machine can arrive there.
 // Copies of a Program share its code.
 pub type Program {
@@ -137,6 +144,25 @@ internal inline fn Program.flow_at(self, address: Address) -> Flow? {
   claim result == @flow(address)
 
   try @flows.get(Int(address) - @base)
+}
+
+// The flow of the instruction at `from`, once it's checked that it can lead to `to`.
+internal inline fn Program.checked_flow(self, from: Address, to: Address) -> Flow
+    fails ImpossibleStep {
+  claim if succeeds { from < u32.max_value() and result == @flow(from) }
+
+  flow = @flow_at(from) else fail ImpossibleStep { from, to }
+  if not can_lead(flow, from + 1, to) { fail ImpossibleStep { from, to } }
+  flow
+}
+
+inline fn can_lead(flow: Flow, following: Address, next: Address) -> Bool {
+  match flow {
+    :onward => next == following
+    :branch(target) => (next == target) | (next == following)
+    :jump(target) | :call(target) => next == target
+    :jump_indirect | :call_indirect | :ret => true
+  }
 }
 
 fn blocks_of(flows: [Flow]) -> List<Block> {

@@ -15,7 +15,7 @@ import ./packets {
   number_after,
 }
 import ./predictor { Predictor, SmashedReturn }
-import ./program { Address, Flow, Program }
+import ./program { Address, ImpossibleStep, Program }
 
 // An empty buffer has to hold the end of one segment, a marker, and the room for an event.
 pub type BufferSize = Size where it >= 64
@@ -28,13 +28,6 @@ pub data Options {
   // How many bytes of packets go between markers. Fewer make the trace longer, but mean that less
   // of the path is lost along with a damaged byte. More than 2^24 counts as 2^24.
   marker_interval: MarkerInterval = 1024,
-}
-
-// There's no instruction at `from`, or it can't lead to `to`.
-pub data ImpossibleStep { from: Address, to: Address }
-
-ImpossibleStep is Shown {
-  fn text(self) -> Text { "the code can't go from 0x{@from.hex(1)} to 0x{@to.hex(1)}" }
 }
 
 pub type Recorder {
@@ -156,8 +149,7 @@ pub inline fn Recorder.ran(edit self, next: Address) fails ImpossibleStep {
   claim if succeeds and (old self).pending() == 0 { not @has_overflowed() }
 
   from = @position.address
-  flow = @program.flow_at(from) else fail ImpossibleStep { from, to: next }
-  if not can_lead(flow, from + 1, next) { fail ImpossibleStep { from, to: next } }
+  flow = @program.checked_flow(from, next)
   if not @is_ready() { @get_ready() }
   if @run_predictor.judge(flow, next) is some(smash) { @overflow_unless_it_fits(smash) }
   if edit @segment is some(segment) {
@@ -334,13 +326,4 @@ fn Recorder.end_segment(edit self, ending: Ending) {
   @sealed = proof_only(@sealed + ((open.segment?.writer.written else []) + seal))
   @recording = proof_only(@recording.ended(@program, ending))
   @segment = none
-}
-
-internal inline fn can_lead(flow: Flow, following: Address, next: Address) -> Bool {
-  match flow {
-    :onward => next == following
-    :branch(target) => (next == target) | (next == following)
-    :jump(target) | :call(target) => next == target
-    :jump_indirect | :call_indirect | :ret => true
-  }
 }
