@@ -1,5 +1,10 @@
 // The segment that's being recorded, by a Recorder or a Ring, and the packets that it gets for each
 // instruction and interrupt.
+//
+// Its owner keeps a predictor for the whole run, and lends it with each instruction and interrupt.
+// The segment moves that on along with its own. So an owner never does, except for a Recorder in an
+// overflow, which has no segment. Leaving it to the owners would take a second `match` on each
+// instruction, which makes recording about a tenth slower.
 
 must only panic explicitly
 
@@ -75,7 +80,7 @@ inline fn OpenSegment.kind_of_return(self, smash: SmashedReturn?) -> DetourKind 
   :unpredicted_return
 }
 
-// It has the run's predictor follow the instruction too, which is faster than a second `match`.
+// Adds an instruction, and moves both predictors on. `following` is the address after it.
 internal inline fn OpenSegment.ran(
   edit self,
   edit out: List<u8>,
@@ -94,28 +99,44 @@ internal inline fn OpenSegment.ran(
     :onward | :jump(_) => {}
     :branch(target) => @writer.branch(edit out, next == target)
     :jump_indirect => @writer.target(edit out, next)
-    :call(_) => {
-      @predictor.push(following)
-      run_predictor.push(following)
-    }
+    :call(_) => @called(edit run_predictor, following)
     :call_indirect => {
-      @predictor.push(following)
-      run_predictor.push(following)
+      @called(edit run_predictor, following)
       @writer.target(edit out, next)
     }
-    :ret => {
-      kind = @kind_of_return(run_predictor.judge(flow, next))
-      _ = run_predictor.pop()
-      if @predictor.pop() != next { @detour(edit out, kind, next) }
-    }
+    :ret => @returned(edit out, edit run_predictor, next)
   }
 
   @steps += 1
 }
 
-pub fn OpenSegment.interrupted(edit self, edit out: List<u8>, from: Address, handler: Address) {
-  @predictor.push(from)
+// Adds an interrupt that came before the instruction at `from`, and moves both predictors on.
+pub fn OpenSegment.interrupted(
+  edit self,
+  edit out: List<u8>,
+  edit run_predictor: Predictor,
+  from: Address,
+  handler: Address,
+) {
+  @called(edit run_predictor, from)
   @detour(edit out, :interrupt, handler)
+}
+
+// A call or an interrupt should come back to `caller`.
+inline fn OpenSegment.called(edit self, edit run_predictor: Predictor, caller: Address) {
+  @predictor.push(caller)
+  run_predictor.push(caller)
+}
+
+inline fn OpenSegment.returned(
+  edit self,
+  edit out: List<u8>,
+  edit run_predictor: Predictor,
+  to: Address,
+) {
+  kind = @kind_of_return(run_predictor.judge(:ret, to))
+  _ = run_predictor.pop()
+  if @predictor.pop() != to { @detour(edit out, kind, to) }
 }
 
 fn OpenSegment.detour(edit self, edit out: List<u8>, kind: DetourKind, to: Address) {

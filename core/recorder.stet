@@ -34,8 +34,9 @@ pub type Recorder {
   program: Program,
   options: Options,
   pub readonly position: Position,
-  segment: OpenSegment? = none,                // It's none from an overflow until the next marker.
-  run_predictor: Predictor = Predictor.new(),  // It carries on through markers and overflows.
+  segment: OpenSegment? = none,  // It's none from an overflow until the next marker.
+  // The segment keeps this up to date. During an overflow the recorder stands in for it.
+  run_predictor: Predictor = Predictor.new(),
   next_number: SegmentNumber = 0,
   buffer: List<u8> = [],
   sent: Size = 0,  // How many bytes at the front of the buffer have been drained.
@@ -176,10 +177,11 @@ pub fn Recorder.interrupted(edit self, handler: Address) {
 
   if not @is_ready() { @get_ready() }
   if edit @segment is some(segment) {
-    segment.interrupted(edit @buffer, @position.address, handler)
+    segment.interrupted(edit @buffer, edit @run_predictor, @position.address, handler)
+  } else {
+    @run_predictor.push(@position.address)
   }
 
-  @run_predictor.push(@position.address)
   @position.address = handler
   proof interrupts_validly(@recording, @program, handler)
   @recording = proof_only(@recording.interrupted(handler))

@@ -41,7 +41,7 @@ pub type Ring {
   sealed_size: Size = 0,
   open: OpenSegment,
   open_bytes: List<u8>,
-  // The open segment's own predictor forgets its calls at each marker, and this one doesn't.
+  // The open segment keeps this up to date. Unlike the segment's own, it outlasts a marker.
   pub readonly run_predictor: Predictor = Predictor.new(),
   pub readonly has_overwritten: Bool = false,
   pub readonly window: ProofOnly<Window>,
@@ -135,8 +135,7 @@ internal fn Ring.interrupted(edit self, handler: Address) {
   claim @window == (old @window).interrupted(handler)
   claim if (old self).is_well_filled() { @is_well_filled() }
 
-  @open.interrupted(edit @open_bytes, @position.address, handler)
-  @run_predictor.push(@position.address)
+  @open.interrupted(edit @open_bytes, edit @run_predictor, @position.address, handler)
   @position.address = handler
   proof interrupts_validly(@window, @program, handler)
   @window = proof_only(@window.interrupted(handler))
