@@ -113,12 +113,20 @@ pub type Decoder {
   pub readonly step: Step = 0,  // Where the next piece starts.
   waiting: Stretch? = none,     // One that has been walked, and not yet returned.
   last: LastSegment? = none,
-  is_closed: Bool = false,
-  has_ended: Bool = false,
-  has_seen_another_run: Bool = false,
+  stage: Stage = :following,
+  is_closed: Bool = false,  // Whether the caller has said that no more bytes will come.
   given: ProofOnly<List<Part>> = proof_only([]),  // Every piece that `next` has returned.
 } where if waiting is some(stretch) { step <= Int.max_value() - stretch.addresses.size }
   claim if @waiting is some(stretch) { stretch.first_step == @step }
+  claim if @stage is :end_is_due(end) { end.step == @step + (@waiting?.addresses.size else 0) }
+
+// How far the path has got. Only the first stage takes any more segments.
+type Stage =
+  | following
+  | end_is_due(Position)  // It has the run's last segment, and has yet to return the end.
+  | finished              // It has returned the end.
+  | met_another_run       // It stopped short of the end, and will be cut off once it's closed.
+  | cut_off               // It has returned the gap of unknown length.
 
 pub data LastSegment { number: SegmentNumber, next_address: Address, ending: Ending }
 
@@ -133,27 +141,21 @@ spec fn Decoder.steps_spent(self) -> Int { @steps_read() - (@waiting?.addresses.
 // Each call keeps this true, unless bytes are pushed after `close`.
 spec fn Decoder.is_sound(self) -> Bool {
   @holds(@read())
-    and (not @is_cut_off() or (@is_closed and @scanner.found() == segments_in(@scanner.received())))
+    and (@stage is not :cut_off
+      or (@is_closed and @scanner.found() == segments_in(@scanner.received())))
 }
-
-spec fn Decoder.is_cut_off(self) -> Bool { @has_ended and @last?.ending != :finished }
 
 // The pieces that it has given, and those that it's about to, are just those of `read`.
 spec fn Decoder.holds(self, read: Decoding) -> Bool {
   stretch: List<Part> = if @waiting is some(next) { [:ran(path_of(next))] } else { [] }
-  finish: List<Part> = if @last is some(last) and last.ending is :finished and not @has_ended {
-    [:end(Position { step: read.step, address: last.next_address })]
-  } else {
-    []
-  }
-
   @last == read.last
-    and @has_seen_another_run == read.has_another_run
     and @step + (if @waiting is some(next) { next.addresses.size } else { 0 }) == read.step
-    and if @has_ended {
-      @waiting is none and @given == read.closed()
-    } else {
-      @given + stretch + finish == read.parts
+    and read.is_finished() == (@stage is :end_is_due(_) | :finished)
+    and match @stage {
+      :following => not read.has_another_run and @given + stretch == read.parts
+      :end_is_due(end) => not read.has_another_run and @given + stretch + [:end(end)] == read.parts
+      :met_another_run => read.has_another_run and @waiting is none and @given == read.parts
+      :finished | :cut_off => @waiting is none and @given == read.closed()
     }
 }
 
@@ -248,9 +250,9 @@ pub fn Decoder.next(edit self) -> Piece? fails DecodeError {
       return @give(:ran(stretch))
     }
 
-    if @last is some(last) and last.ending is :finished and not @has_ended {
-      @has_ended = true
-      return @give(:end(Position { step: @step, address: last.next_address }))
+    if @stage is :end_is_due(end) {
+      @stage = :finished
+      return @give(:end(end))
     }
 
     spec earlier = @read()
@@ -260,10 +262,12 @@ pub fn Decoder.next(edit self) -> Piece? fails DecodeError {
     if @accept(found) is some(gap) { return @give(:gap(gap)) }
   }
 
-  if @has_ended or not @is_closed { return none }
-  @has_ended = true
+  if @has_given_last_piece() or not @is_closed { return none }
+  @stage = :cut_off
   @give(:gap(Gap { first_step: @step, steps: none, cause: @gap_cause() }))
 }
+
+fn Decoder.has_given_last_piece(self) -> Bool { @stage is :finished | :cut_off }
 
 // Notes a piece for the proofs, on its way to the caller.
 inline fn Decoder.give(edit self, take piece: Piece) -> Piece {
@@ -282,7 +286,7 @@ proof fn Decoder.read_comes_first(self) {
 
 // A limit on the pieces still to come. A segment gives at most a gap and a stretch.
 pub spec fn Decoder.work_left(self) -> Int {
-  2 * @scanner.unsearched() + Int(@waiting is not none) + Int(not @has_ended)
+  2 * @scanner.unsearched() + Int(@waiting is not none) + Int(not @has_given_last_piece())
 }
 
 // Whether a piece accounts for exactly the steps from one up to another.
@@ -304,8 +308,8 @@ fn Decoder.accept(edit self, found: Found) -> Gap? fails DecodeError {
 
   // Going on would join two runs into a path that neither took. So would any later segment, once
   // the other run had caught up with this one.
-  if @has_ended or segment.start.step < @step { @has_seen_another_run = true }
-  if @has_seen_another_run { fail :another_run(found.offset) }
+  if @stage is :following and segment.start.step < @step { @stage = :met_another_run }
+  if @stage is not :following { fail :another_run(found.offset) }
 
   // An overflow, overwriting and a freeze skip no numbers, so only damage can.
   cause: GapCause = if segment.number == @next_number() { @gap_cause() } else { :damage }
@@ -321,6 +325,7 @@ fn Decoder.accept(edit self, found: Found) -> Gap? fails DecodeError {
   is_unbroken = @continues_with(segment)
   @step = segment.start.step
   @last = LastSegment { number: segment.number, next_address: end.address, ending: segment.ending }
+  if segment.ending is :finished { @stage = :end_is_due(end) }
   if not (stretch.addresses.is_empty() and stretch.interrupts.is_empty()) { @waiting = stretch }
   if is_unbroken { none } else { gap }
 }
