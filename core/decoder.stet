@@ -264,7 +264,7 @@ pub fn Decoder.next(edit self) -> Piece? fails DecodeError {
 
   if @has_given_last_piece() or not @is_closed { return none }
   @stage = :cut_off
-  @give(:gap(Gap { first_step: @step, steps: none, cause: @gap_cause() }))
+  @give(:gap(Gap { first_step: @step, steps: none, cause: @cause_in_seal() }))
 }
 
 fn Decoder.has_given_last_piece(self) -> Bool { @stage is :finished | :cut_off }
@@ -299,35 +299,52 @@ pub spec fn spans(piece: Piece?, from: Int, to: Int) -> Bool {
   }
 }
 
-// Walks a segment, and leaves its path waiting. Returns the gap before it, if there is one.
+// Takes in the next segment, and returns the gap before it, if there is one.
 fn Decoder.accept(edit self, found: Found) -> Gap? fails DecodeError {
   require @waiting is none
 
-  segment = found.segment
-  if segment.fingerprint != @program.fingerprint { fail :wrong_program(found.offset) }
+  @refuse_if_foreign(found)
+  gap = @gap_before(found.segment)
+
+  // Numbers wrap, so a segment that seems to be behind may really be far ahead. Its number always
+  // gives it a gap, and with just that in its place, nothing is shown twice and no loss is hidden.
+  if not @seems_behind(found.segment) { @follow(found) }
+  gap
+}
+
+// Fails if the segment is of other code, or of another run.
+fn Decoder.refuse_if_foreign(edit self, found: Found) fails DecodeError {
+  if found.segment.fingerprint != @program.fingerprint { fail :wrong_program(found.offset) }
 
   // Going on would join two runs into a path that neither took. So would any later segment, once
   // the other run had caught up with this one.
-  if @stage is :following and segment.start.step < @step { @stage = :met_another_run }
+  if @stage is :following and found.segment.start.step < @step { @stage = :met_another_run }
   if @stage is not :following { fail :another_run(found.offset) }
+}
+
+// What's missing between the path so far and this segment, if anything is.
+fn Decoder.gap_before(self, segment: Segment) -> Gap? {
+  require segment.start.step >= @step
 
   // An overflow, overwriting and a freeze skip no numbers, so only damage can.
-  cause: GapCause = if segment.number == @next_number() { @gap_cause() } else { :damage }
-  gap = Gap { first_step: @step, steps: segment.start.step - @step, cause }
+  is_in_turn = segment.number == @next_number()
+  if is_in_turn and @leads_to(segment.start) { return none }
+  cause: GapCause = if is_in_turn { @cause_in_seal() } else { :damage }
+  Gap { first_step: @step, steps: segment.start.step - @step, cause }
+}
 
-  // Numbers wrap, so a segment that seems to be behind may really be far ahead. A gap in its place
-  // shows nothing twice, and hides no loss.
-  if @seems_behind(segment) { return gap }
+// Walks a segment, leaves its path waiting, and moves on to where it starts.
+fn Decoder.follow(edit self, found: Found) fails DecodeError {
+  require @waiting is none and @stage is :following
 
   // Its checksum is right, so if it doesn't fit this code, it wasn't recorded from it. Going on
   // would let a few forged bytes cost a long walk each, which nothing would count.
+  segment = found.segment
   (stretch, end) = walk(@program, segment) else fail :wrong_program(found.offset)
-  is_unbroken = @continues_with(segment)
   @step = segment.start.step
   @last = LastSegment { number: segment.number, next_address: end.address, ending: segment.ending }
   if segment.ending is :finished { @stage = :end_is_due(end) }
   if not (stretch.addresses.is_empty() and stretch.interrupts.is_empty()) { @waiting = stretch }
-  if is_unbroken { none } else { gap }
 }
 
 // Only its number can show that a segment with no instructions has come again, or too late. The
@@ -344,15 +361,14 @@ fn Decoder.next_number(self) -> SegmentNumber {
   if @last is some(last) { number_after(last.number) } else { 0 }
 }
 
-fn Decoder.continues_with(self, segment: Segment) -> Bool {
-  if segment.number != @next_number() { return false }
-  last = @last else return segment.start.step == 0
-  last.ending is :continued
-    and segment.start == Position { step: @step, address: last.next_address }
+// Whether the path so far goes straight on at this position.
+fn Decoder.leads_to(self, start: Position) -> Bool {
+  last = @last else return start.step == 0
+  last.ending is :continued and start == Position { step: @step, address: last.next_address }
 }
 
-// What the last seal says began the gap after it.
-fn Decoder.gap_cause(self) -> GapCause {
+// Why the last seal says that the path stopped. If it gives no reason, bytes must have been lost.
+fn Decoder.cause_in_seal(self) -> GapCause {
   match @last?.ending {
     some(:overflowed) => :overflow
     some(:overwritten) => :overwritten

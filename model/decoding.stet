@@ -47,7 +47,7 @@ pub spec fn Decoding.has_lost_one_before(self, marker: Marker) -> Bool {
   marker.number != if @last is some(last) { (last.number + 1) % 16_384 } else { 0 }
 }
 
-pub spec fn Decoding.gap_cause(self) -> GapCause {
+pub spec fn Decoding.cause_in_seal(self) -> GapCause {
   match @last?.ending {
     some(:overflowed) => :overflow
     some(:overwritten) => :overwritten
@@ -73,7 +73,7 @@ pub spec fn Decoding.after(self, program: Program, segment: Contents) -> Decodin
   if @has_another_run or fingerprint != program.fingerprint { return refused }
   if @is_finished() or start.step < @step { return Decoding { ..refused, has_another_run: true } }
 
-  cause: GapCause = if @has_lost_one_before(segment.marker) { :damage } else { @gap_cause() }
+  cause: GapCause = if @has_lost_one_before(segment.marker) { :damage } else { @cause_in_seal() }
   missing = Gap { first_step: @step, steps: start.step - @step, cause }
   if @may_be_past(segment) { return Decoding { ..self, parts: @parts + [:gap(missing)] } }
 
@@ -97,7 +97,7 @@ pub spec fn decoding(program: Program, segments: [Contents]) -> Decoding {
 // All of the parts, if no more segments will come.
 pub spec fn Decoding.closed(self) -> [Part] {
   if @is_finished() { return @parts }
-  @parts + [:gap(Gap { first_step: @step, steps: none, cause: @gap_cause() })]
+  @parts + [:gap(Gap { first_step: @step, steps: none, cause: @cause_in_seal() })]
 }
 
 pub spec fn decoding_of(program: Program, trace: [u8]) -> Decoding {
