@@ -16,17 +16,11 @@ pub type Predictor { ring: [Address; max_depth] = [0; max_depth], top: Int = 0, 
 // The return should have gone to `expected`.
 pub data SmashedReturn { expected: Address, to: Address }
 
-// What's predicted for a return, after `earlier` other returns.
-pub spec fn Predictor.prediction(self, earlier: Int) -> Address? {
-  if 0 <= earlier < @depth { @ring[(@top - earlier + max_depth) % max_depth] } else { none }
-}
-
-// All of its predictions, newest first.
+// Where the returns to come are predicted to go, with the next one first.
 pub spec fn Predictor.callers(self) -> [Address] {
   opaque
 
   claim result.size == @depth
-  claim every earlier in 0..@depth { result[earlier] == @prediction(earlier) }
 
   range_list(0, @depth).map(earlier => @ring[(@top - earlier + max_depth) % max_depth])
 }
@@ -39,15 +33,12 @@ pub spec fn without_caller(callers: [Address]) -> [Address] { callers[min(caller
 
 pub fn Predictor.new() -> Predictor {
   claim result.callers() == []
-  claim every earlier: Int { result.prediction(earlier) is none }
 
   Predictor {}
 }
 
 pub inline fn Predictor.push(edit self, address: Address) {
   claim @callers() == with_caller((old self).callers(), address)
-  claim @prediction(0) == address
-  claim every earlier in 1..max_depth { @prediction(earlier) == (old self).prediction(earlier - 1) }
 
   @top = (@top + 1) % max_depth
   @ring[@top] = address
@@ -57,8 +48,6 @@ pub inline fn Predictor.push(edit self, address: Address) {
 pub inline fn Predictor.pop(edit self) -> Address? {
   claim result == (old self).callers().first()
     and @callers() == without_caller((old self).callers())
-  claim result == (old self).prediction(0)
-  claim every earlier in 0..max_depth { @prediction(earlier) == (old self).prediction(earlier + 1) }
 
   if @depth == 0 { return none }
   address = @ring[@top]

@@ -99,7 +99,7 @@ pub fn Recorder.has_overflowed(self) -> Bool { @segment is none }
 
 // Where the latest call or interrupt that hasn't returned would go back to, if that's remembered.
 pub spec fn Recorder.predicted_return(self) -> Address? {
-  if @segment is some(segment) { segment.predictor.prediction(0) } else { none }
+  if @segment is some(segment) { segment.predictor.callers().first() } else { none }
 }
 
 // Counts seven for each byte in the buffer, and one for each branch that's waiting for a byte.
