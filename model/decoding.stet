@@ -6,6 +6,7 @@ import ../core/program { Program }
 import ./finding { segments_in }
 import ./format { Contents, Marker }
 import ./path { Path, walk_of }
+import ./run { Run }
 
 // A Piece, of any length.
 pub spec type Part = ran(Path) | gap(Gap) | end(Position)
@@ -113,6 +114,23 @@ pub spec fn joined(parts: [Part]) -> [Part] {
   } else {
     earlier + [last]
   }
+}
+
+// A path that carries on from the only one so far is joined to it. `gaps` are what came first.
+pub proof fn joins_on(
+  parts: [Part],
+  gaps: [Part],
+  shown: Path,
+  more: Path,
+  run: Run,
+  end: Position,
+) {
+  require joined(parts) == gaps + parts_for(shown), every part in gaps { part is :gap(_) }
+  require more.first_step == shown.end_step(), run.bears_out(shown), run.bears_out(more)
+
+  spec longer = parts + parts_for(more)
+  claim joined(longer) == gaps + parts_for(shown.then(more))
+  claim joined(longer + [:end(end)]) == joined(longer) + [:end(end)]
 }
 
 pub proof fn later_segments_only_add(program: Program, some_of: [Contents], all: [Contents]) {

@@ -2,7 +2,7 @@
 
 import ../core/packets { Ending, SegmentNumber, max_segment_steps }
 import ../core/program { Address, Program }
-import ./decoding { Part, decoding, joined, parts_for }
+import ./decoding { Part, decoding, joined, joins_on, parts_for }
 import ./draft { Draft, tracks_from_marker, tracks_instruction, tracks_interrupt, walks_on }
 import ./finding { segments_in }
 import ./format { Contents, Marker }
@@ -229,22 +229,12 @@ pub proof fn ends_validly(recording: Recording, program: Program, ending: Ending
       prove decoding(program, later.sealed) == read.after(program, segment)
       unfold read.after(program, segment)
       joins_truly(recording.run, recording.shown, end.path())
-      joins_on(read.parts, recording.shown, end.path(), recording.run)
+      joins_on(read.parts, [], recording.shown, end.path(), recording.run, recording.run.position())
       prove later.shown.addresses == recording.run.addresses by {
         unfold recording.run.bears_out(later.shown)
       }
     }
   }
-}
-
-// A path that carries on from the only one so far is joined to it.
-proof fn joins_on(parts: [Part], shown: Path, more: Path, run: Run) {
-  require joined(parts) == parts_for(shown), more.first_step == shown.end_step()
-  require run.bears_out(shown), run.bears_out(more)
-
-  spec longer = parts + parts_for(more)
-  claim joined(longer) == parts_for(shown.then(more))
-  claim joined(longer + [:end(run.position())]) == joined(longer) + [:end(run.position())]
 }
 
 // The bytes are a whole trace of this recording.

@@ -3,7 +3,7 @@
 import ../core/decoder { Gap }
 import ../core/packets { Ending, Position }
 import ../core/program { Address, Program }
-import ./decoding { Part, decoding, joined, parts_for }
+import ./decoding { Part, decoding, joined, joins_on, parts_for }
 import ./format { Contents, Marker, Packets }
 import ./path { Path, Progress, walk_of }
 import ./run { Run, joins_truly }
@@ -134,7 +134,14 @@ pub proof fn chain_decodes(spans: [Span], program: Program, run: Run, first_addr
     chain_has_no_hole(earlier, program, run)
     prove so_far.leads_to(segment.marker) and not so_far.may_be_past(segment)
     prove read.parts == so_far.parts + parts_for(last.path) + last.finish()
-    joins_after_gap(so_far.parts, from, path_through(earlier), last.path, run, last.to.position)
+    joins_on(
+      so_far.parts,
+      gap_before(from),
+      path_through(earlier),
+      last.path,
+      run,
+      last.to.position,
+    )
   } else {
     if before is [lead] {
       empty_goes_nowhere(program, lead.marker.start, :overwritten)
@@ -143,20 +150,4 @@ pub proof fn chain_decodes(spans: [Span], program: Program, run: Run, first_addr
 
     prove read.parts == gap_before(from) + parts_for(last.path) + last.finish()
   }
-}
-
-proof fn joins_after_gap(
-  parts: [Part],
-  from: Point,
-  shown: Path,
-  more: Path,
-  run: Run,
-  end: Position,
-) {
-  require joined(parts) == gap_before(from) + parts_for(shown), more.first_step == shown.end_step()
-  require run.bears_out(shown), run.bears_out(more)
-
-  spec longer = parts + parts_for(more)
-  claim joined(longer) == gap_before(from) + parts_for(shown.then(more))
-  claim joined(longer + [:end(end)]) == joined(longer) + [:end(end)]
 }
