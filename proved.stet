@@ -110,34 +110,13 @@ pub fn decode_unbroken(session: Session) -> List<Piece>? fails DecodeError | Pat
 }
 
 // Whatever bytes arrive, nothing is shown that didn't happen, as long as each segment among them
-// that passes its checksum is one that the recorder wrote.
+// that passes its checksum is one that the recorder wrote. That covers each return that's listed,
+// and its predicted address (`Run.bears_out`).
 pub proof fn nothing_is_invented(session: Session, arrived: [u8], max_steps: Size) {
   claim if session.record() returns sent
       and (every segment in segments_in(arrived) { segments_in(sent.trace).has(segment) })
       and decode(session.program, arrived, max_steps) returns pieces {
     invents_nothing(parts_of(pieces), session.run())
-  } by {
-    true_segments_invent_nothing(segments_in(arrived), session.program, session.run())
-  }
-}
-
-// On that condition, a return has a predicted address only if it didn't go back to its own call,
-// which is the latest call or interrupt that hadn't had a return. If the firmware unwinds or
-// switches stacks, that can be so of a sound one.
-pub proof fn no_return_is_blamed_falsely(
-  session: Session,
-  arrived: [u8],
-  max_steps: Size,
-  listed: RecordedReturn,
-) {
-  require listed.predicted is not none
-  claim if session.record() returns sent
-      and (every segment in segments_in(arrived) { segments_in(sent.trace).has(segment) })
-      and decode(session.program, arrived, max_steps) returns pieces
-      and lists_return(parts_of(pieces), listed) {
-    any taken in session.run().returns {
-      taken.step == listed.step and taken.caller == listed.predicted and taken.caller != taken.to
-    }
   } by {
     true_segments_invent_nothing(segments_in(arrived), session.program, session.run())
   }
