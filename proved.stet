@@ -56,27 +56,27 @@ spec fn Session.keeps_up(self) -> Bool {
 }
 
 // `dropped` has the steps that ran during an overflow.
-pub data Recorded { trace: List<u8>, has_overflowed: Bool, dropped: List<Int> }
+pub data Recorded { trace: List<u8>, has_ever_overflowed: Bool, dropped: List<Int> }
 
 pub fn Session.record(self) -> Recorded {
   spec run = @run()
 
   claim is_true_trace(result.trace, @program, run) and run.addresses.size <= @turns.size
-  claim result.has_overflowed or is_whole_trace(result.trace, @program, run)
+  claim result.has_ever_overflowed or is_whole_trace(result.trace, @program, run)
   claim lacks_only(result.trace, result.dropped, run)
 
   // There's no overflow if the port keeps up.
-  claim if @keeps_up() { not result.has_overflowed }
+  claim if @keeps_up() { not result.has_ever_overflowed }
 
   var recorder = Recorder.new(@program, @address, @options), trace = List<u8>()
-  var has_overflowed = false, dropped = List<Int>()
+  var has_ever_overflowed = false, dropped = List<Int>()
   for count, turn in @turns {
     invariant recording_of(recorder).run == @run_before(count)
       and @run_before(count).addresses.size <= count
-    invariant recording_of(recorder).has_overflowed == has_overflowed
+    invariant recording_of(recorder).has_ever_overflowed == has_ever_overflowed
     invariant recording_of(recorder).dropped == dropped
     invariant drained_from(recorder) == trace and identical(program_of(recorder), @program)
-    invariant if @keeps_up() { not has_overflowed }
+    invariant if @keeps_up() { not has_ever_overflowed }
 
     recorder.drain(edit trace, turn.early_bytes)
     if turn.asks_for_marker { recorder.mark() }
@@ -90,13 +90,13 @@ pub fn Session.record(self) -> Recorded {
       :interrupted(handler) => recorder.interrupted(handler)
     }
 
-    has_overflowed = has_overflowed or recorder.has_overflowed()
+    has_ever_overflowed = has_ever_overflowed or recorder.has_overflowed()
   }
 
   spec recording = recording_of(recorder).finished(@program)
   recorder.finish(edit trace)
   proof recorded_trace(recording, @program, trace)
-  Recorded { trace, has_overflowed, dropped }
+  Recorded { trace, has_ever_overflowed, dropped }
 }
 
 // An unbroken trace decodes to exactly what ran. It returns none after an overflow.
@@ -105,7 +105,7 @@ pub fn decode_unbroken(session: Session) -> List<Piece>? fails DecodeError | Pat
   claim if succeeds and result is some(pieces) { is_whole_run(parts_of(pieces), session.run()) }
 
   recorded = session.record()
-  if recorded.has_overflowed { return none }
+  if recorded.has_ever_overflowed { return none }
   decode(session.program, recorded.trace, max_steps: session.turns.size)
 }
 

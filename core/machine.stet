@@ -19,11 +19,11 @@ pub type Machine {
   pub readonly stop: Stop? = none,
   pub registers: [u32; 16],
   pub memory: List<u32>,
-  history: ProofOnly<List<Event>> = proof_only([]),
+  events: ProofOnly<List<Event>> = proof_only([]),
 }
 
 // Each instruction that it has run, and each interrupt that it has taken.
-pub spec fn history_of(machine: Machine) -> [Event] { machine.history }
+pub spec fn events_of(machine: Machine) -> [Event] { machine.events }
 
 // Makes a machine that starts at the program's first instruction, with its memory cleared.
 pub fn Machine.new(program: Program, memory_words: u32) -> Machine {
@@ -37,9 +37,9 @@ pub fn Machine.new(program: Program, memory_words: u32) -> Machine {
 pub fn Machine.step(edit self) -> Bool {
   claim identical(@program, old @program)
   claim if result {
-    is_possible(@program, old @address, @address) and @history == old @history + [:ran(@address)]
+    is_possible(@program, old @address, @address) and @events == old @events + [:ran(@address)]
   } else {
-    @stop is not none and @address == old @address and @history == old @history
+    @stop is not none and @address == old @address and @events == old @events
   }
 
   if @stop is not none { return false }
@@ -48,7 +48,7 @@ pub fn Machine.step(edit self) -> Bool {
     return false
   }
 
-  @history = proof_only(@history + [:ran(@address)])
+  @events = proof_only(@events + [:ran(@address)])
   true
 }
 
@@ -57,9 +57,9 @@ pub fn Machine.step(edit self) -> Bool {
 pub fn Machine.interrupt(edit self, handler: Address) -> Bool {
   claim identical(@program, old @program)
   claim if result {
-    @address == handler and @history == old @history + [:interrupted(handler)]
+    @address == handler and @events == old @events + [:interrupted(handler)]
   } else {
-    @stop is not none and @address == old @address and @history == old @history
+    @stop is not none and @address == old @address and @events == old @events
   }
 
   if @stop is not none { return false }
@@ -69,7 +69,7 @@ pub fn Machine.interrupt(edit self, handler: Address) -> Bool {
   }
 
   @address = handler
-  @history = proof_only(@history + [:interrupted(handler)])
+  @events = proof_only(@events + [:interrupted(handler)])
   true
 }
 

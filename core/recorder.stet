@@ -66,13 +66,14 @@ pub spec fn program_of(recorder: Recorder) -> Program { recorder.program }
 // The run has gone on to `run`, and the recorder has noted whether it's dropping the path.
 spec fn Recorder.has_noted(self, earlier: Recorder, run: Run) -> Bool {
   @recording.run == run
-    and @recording.has_overflowed == (earlier.recording.has_overflowed or @has_overflowed())
+    and @recording.has_ever_overflowed
+      == (earlier.recording.has_ever_overflowed or @has_overflowed())
     and @drained == earlier.drained
 }
 
 // Starts a trace of a machine that's about to run the instruction at `address`.
 pub fn Recorder.new(program: Program, address: Address, options: Options = Options {}) -> Recorder {
-  claim result.recording.run == Run { address } and not result.recording.has_overflowed
+  claim result.recording.run == Run { address } and not result.recording.has_ever_overflowed
   claim result.recording.dropped == []
     and result.drained == []
     and identical(result.program, program)
@@ -93,8 +94,8 @@ pub fn Recorder.new(program: Program, address: Address, options: Options = Optio
 // How many bytes are waiting to be drained.
 pub inline fn Recorder.pending(self) -> Size { @buffer.size - @sent }
 
-// Whether the path is being dropped. That lasts from when the buffer fills until the first
-// instruction, interrupt or `mark` after it has been emptied.
+// Whether the path is being dropped now. That lasts from when the buffer fills until the first
+// instruction, interrupt or `mark` after it has been emptied, and then this is false again.
 pub fn Recorder.has_overflowed(self) -> Bool { @segment is none }
 
 // Where the latest call or interrupt that hasn't returned would go back to, if that's remembered.

@@ -5,7 +5,7 @@ must only panic explicitly
 import ../model/promises { is_true_trace, is_whole_trace, recorded_trace }
 import ../model/run { Run, run_after }
 import ./history { History, Setup, Triggers, run_of, setup_of }
-import ./machine { Machine, history_of }
+import ./machine { Machine, events_of }
 import ./packets { Position }
 import ./program { Address }
 import ./recorder { Options, Recorder, drained_from, program_of, recording_of }
@@ -26,8 +26,8 @@ pub data Rig {
 
 // What a machine has done since it was `earlier`.
 pub spec fn run_since(earlier: Machine, machine: Machine) -> Run {
-  events = history_of(machine)
-  run_after(earlier.program, earlier.address, events[min(history_of(earlier).size, events.size)..])
+  events = events_of(machine)
+  run_after(earlier.program, earlier.address, events[min(events_of(earlier).size, events.size)..])
 }
 
 // Runs the machine until it stops, or for `max_steps` instructions, and returns the trace.
@@ -47,7 +47,7 @@ pub fn record(edit machine: Machine, max_steps: Size, rig: Rig) -> List<u8> {
     invariant recording_of(recorder).run == run_since(old machine, machine)
     invariant recorder.position == Position { step: steps, address: machine.address }
     invariant drained_from(recorder) == trace
-    invariant rig.steps_per_byte is not none or not recording_of(recorder).has_overflowed
+    invariant rig.steps_per_byte is not none or not recording_of(recorder).has_ever_overflowed
 
     if rig.timer is some(timer) and since_interrupt == timer.period {
       if not machine.interrupt(timer.handler) { break }

@@ -113,7 +113,7 @@ pub proof fn recorded_trace(recording: Recording, program: Program, trace: [u8])
   require recording.has_trace(program, trace)
   claim is_true_trace(trace, program, recording.run)
   claim lacks_only(trace, recording.dropped, recording.run)
-  claim recording.has_overflowed or is_whole_trace(trace, program, recording.run)
+  claim recording.has_ever_overflowed or is_whole_trace(trace, program, recording.run)
 }
 
 // In any order, and however many are lost or repeated, true segments decode to nothing false.

@@ -43,8 +43,8 @@ pub spec data Recording {
   shown: Path = Path { first_step: 0 },  // The sealed segments' paths, end to end.
   draft: Draft? = none,
   next_number: SegmentNumber = 0,
-  has_overflowed: Bool = false,  // Whether it ever has.
-  dropped: List<Int> = [],       // The steps that ran during an overflow.
+  has_ever_overflowed: Bool = false,
+  dropped: List<Int> = [],  // The steps that ran during an overflow.
 }
 
 // The marker of the segment that's open, or else the one that would open next.
@@ -73,7 +73,7 @@ pub spec fn Recording.is_valid(self, program: Program) -> Bool {
     })
     and @has_true_past(program, marker.start.step)
     and @covers(marker.start.step)
-    and (@has_overflowed or @is_unbroken(program))
+    and (@has_ever_overflowed or @is_unbroken(program))
 }
 
 spec fn Recording.has_true_past(self, program: Program, step: Int) -> Bool {
@@ -99,7 +99,7 @@ pub spec fn Recording.is_complete(self, program: Program) -> Bool {
     and (every segment in @sealed { is_true_to(segment, program, @run) })
     and @sealed.last()?.ending == :finished
     and @covers(@run.addresses.size)
-    and (@has_overflowed
+    and (@has_ever_overflowed
       or (decode_to(program, @sealed, @shown, [:end(@run.position())])
         and decoding(program, @sealed).is_finished()
         and @shown.addresses == @run.addresses
@@ -134,7 +134,7 @@ pub spec fn Recording.ran(self, program: Program, next: Address) -> Recording {
   if @draft is some(draft) {
     Recording { ..self, run, draft: draft.ran(program, @run.address, next, @run.newest_callers()) }
   } else {
-    Recording { ..self, run, has_overflowed: true, dropped: @dropped + [@run.addresses.size] }
+    Recording { ..self, run, has_ever_overflowed: true, dropped: @dropped + [@run.addresses.size] }
   }
 }
 
@@ -155,7 +155,7 @@ pub spec fn Recording.interrupted(self, handler: Address) -> Recording {
   if @draft is some(draft) {
     Recording { ..self, run, draft: draft.interrupted(@run.address, handler) }
   } else {
-    Recording { ..self, run, has_overflowed: true }
+    Recording { ..self, run, has_ever_overflowed: true }
   }
 }
 
@@ -174,7 +174,7 @@ proof fn past_stays_true(recording: Recording, program: Program, run: Run) {
   require recording.is_valid(program), run.follows(recording.run)
   claim every segment in recording.sealed { is_true_to(segment, program, run) }
 
-  claim recording.has_overflowed or run.bears_out(recording.shown)
+  claim recording.has_ever_overflowed or run.bears_out(recording.shown)
 }
 
 pub spec fn Recording.ended(self, program: Program, ending: Ending) -> Recording {
@@ -188,7 +188,7 @@ pub spec fn Recording.ended(self, program: Program, ending: Ending) -> Recording
       @shown
     },
     draft: none,
-    has_overflowed: @has_overflowed or ending is :overflowed | :overwritten | :frozen,
+    has_ever_overflowed: @has_ever_overflowed or ending is :overflowed | :overwritten | :frozen,
   }
 }
 
@@ -200,7 +200,9 @@ pub spec fn Recording.finished(self, program: Program) -> Recording {
 
 // They differ only in where the segments begin and end.
 pub spec fn Recording.is_like(self, other: Recording) -> Bool {
-  @run == other.run and @has_overflowed == other.has_overflowed and @dropped == other.dropped
+  @run == other.run
+    and @has_ever_overflowed == other.has_ever_overflowed
+    and @dropped == other.dropped
 }
 
 pub proof fn ends_validly(recording: Recording, program: Program, ending: Ending) {
@@ -224,7 +226,7 @@ pub proof fn ends_validly(recording: Recording, program: Program, ending: Ending
       }
     }
 
-    if not recording.has_overflowed {
+    if not recording.has_ever_overflowed {
       read = decoding(program, recording.sealed)
       prove decoding(program, later.sealed) == read.after(program, segment)
       unfold read.after(program, segment)

@@ -8,7 +8,7 @@ import ./streams { pieces_in, streamed }
 
 type SmallCapacity = Int where 512 <= it <= 900
 
-// The ticket's rules for triggers, with no thought of space.
+// When triggers fire and a history freezes, with no thought of space.
 type Model { triggers: Triggers, callers: List<Address> = [], firing: Firing? = none }
 
 fn Model.follow(edit self, step: Int, from: Address, instruction: Instruction?, event: Event) {
