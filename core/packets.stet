@@ -43,9 +43,29 @@ const interrupt_byte: u8 = 0xc0
 const return_byte: u8 = 0xc1
 const smash_byte: u8 = 0xd0
 
+// Each field of a marker has a width in bytes, and starts where the one before it stops.
+const address_width = 5
+const first_step_width = 9
+const fingerprint_width = 5
+const number_width = 2
+
+const address_at = 1  // After `marker_byte`.
+const first_step_at = address_at + address_width
+const fingerprint_at = first_step_at + first_step_width
+const number_at = fingerprint_at + fingerprint_width
+pub const marker_size = number_at + number_width
+
+// So does each field of a seal, counting from the seal's own start.
+const steps_width = 3
+const ending_width = 1
+const checksum_width = 5
+
+const steps_at = 0
+const ending_at = steps_at + steps_width
+const checksum_at = ending_at + ending_width
+pub const seal_size = checksum_at + checksum_width + 1  // With `seal_byte`.
+
 pub const branches_per_byte = 7
-pub const marker_size = 22
-pub const seal_size = 10
 pub const max_target_size = max_short_size
 pub const max_detour_size = 1 + 2 * max_short_size
 pub const max_ending_size = 1 + seal_size  // The last few branches, and the seal.
@@ -72,13 +92,16 @@ pub type SegmentStep = Int where 0 <= it <= max_segment_steps
 
 // Segments are numbered from 0, and wrap. That shows when one with only interrupts is lost,
 // repeated or moved, which the steps wouldn't.
-pub type SegmentNumber = Int where 0 <= it < 1 << 14
+pub type SegmentNumber = Int where 0 <= it < segment_number_count
 
-pub fn number_after(number: SegmentNumber) -> SegmentNumber { (number + 1) % (1 << 14) }
+// There are as many as a marker has room for, at seven bits to a byte.
+pub const segment_number_count = 1 << (7 * number_width)
+
+pub fn number_after(number: SegmentNumber) -> SegmentNumber { (number + 1) % segment_number_count }
 
 // Of the other numbers, the half that follow `earlier` count as later than it.
 pub fn is_later(number: SegmentNumber, earlier: SegmentNumber) -> Bool {
-  1 <= (number - earlier).floor_mod(1 << 14) <= 1 << 13
+  1 <= (number - earlier).floor_mod(segment_number_count) <= segment_number_count / 2
 }
 
 // The instruction at `address` is next, and `step` others have run before it.
@@ -181,10 +204,10 @@ pub fn Writer.start(
 
   from = out.size
   out.push(marker_byte)
-  put_wide(edit out, position.address, 5)
-  put_wide(edit out, u64(position.step), 9)
-  put_wide(edit out, fingerprint, 5)
-  put_wide(edit out, u64(number), 2)
+  put_wide(edit out, position.address, address_width)
+  put_wide(edit out, u64(position.step), first_step_width)
+  put_wide(edit out, fingerprint, fingerprint_width)
+  put_wide(edit out, u64(number), number_width)
   spec marker = Marker { start: position, fingerprint, number }
   spec written = out[from..]
   prove marker_of(written) == marker
@@ -289,10 +312,10 @@ pub fn Writer.end(edit self, edit out: List<u8>, steps: SegmentStep, ending: End
 
   if @branch_count > 0 { @put_branches(edit out) }
   from = out.size
-  put_wide(edit out, u64(steps), 3)
-  put_wide(edit out, u64(Int(ending)), 1)
+  put_wide(edit out, u64(steps), steps_width)
+  put_wide(edit out, u64(Int(ending)), ending_width)
   spec checked = out[from..]
-  put_wide(edit out, crc32(@checksum, out[from..]), 5)
+  put_wide(edit out, crc32(@checksum, out[from..]), checksum_width)
   out.push(seal_byte)
   proof if (old self).can_end(steps) {
     seal = out[from..]
@@ -342,11 +365,11 @@ pub fn put_renumbered(edit out: List<u8>, segment: [u8], number: SegmentNumber) 
     is_segment(out[old out.size..], contents.renumbered(number))
   }
 
-  from = out.size
-  out.extend(segment[..marker_size - 2])
-  put_wide(edit out, u64(number), 2)
-  out.extend(segment[marker_size..segment.size - seal_size + 4])
-  put_wide(edit out, crc32(0, out[from..]), 5)
+  (from, seal) = (out.size, segment.size - seal_size)
+  out.extend(segment[..number_at])
+  put_wide(edit out, u64(number), number_width)
+  out.extend(segment[number_at + number_width..seal + checksum_at])
+  put_wide(edit out, crc32(0, out[from..]), checksum_width)
   out.push(seal_byte)
   proof if contents_of(segment) is some(contents) and is_segment(segment, contents) {
     renumbers(segment, contents, out[from..], number)
@@ -384,17 +407,18 @@ pub fn read_segment(bytes: [u8]) -> Segment? {
   if not (marker_size + seal_size <= bytes.size <= max_segment_size) { return none }
   if bytes[0] != marker_byte or bytes[bytes.size - 1] != seal_byte { return none }
   seal = bytes.size - seal_size
-  if try read_wide(bytes, seal + 4, 5) != crc32(0, bytes[..seal + 4]) { return none }
+  checksum = try read_wide(bytes, seal + checksum_at, checksum_width)
+  if checksum != crc32(0, bytes[..seal + checksum_at]) { return none }
 
-  step = try Int.of(try read_wide(bytes, 6, 9))
-  steps = try SegmentStep.of(try Int.of(try read_wide(bytes, seal, 3)))
+  step = try Int.of(try read_wide(bytes, first_step_at, first_step_width))
+  steps = try SegmentStep.of(try Int.of(try read_wide(bytes, seal + steps_at, steps_width)))
   if step > Int.max_value() - steps { return none }
   var segment = Segment {
-    start: Position { step, address: try u32.of(try read_wide(bytes, 1, 5)) },
-    fingerprint: try u32.of(try read_wide(bytes, 15, 5)),
-    number: Int(try read_wide(bytes, 20, 2)),
+    start: Position { step, address: try u32.of(try read_wide(bytes, address_at, address_width)) },
+    fingerprint: try u32.of(try read_wide(bytes, fingerprint_at, fingerprint_width)),
+    number: Int(try read_wide(bytes, number_at, number_width)),
     steps,
-    ending: try Ending.all.get(bytes[seal + 3]),
+    ending: try Ending.all.get(bytes[seal + ending_at]),
   }
 
   packets = bytes[marker_size..seal]

@@ -3,7 +3,7 @@
 must only panic explicitly
 
 import ../model/finding { intact_segment_is_found, segments_in }
-import ../model/format { contents_of, is_segment }
+import ../model/format { contents_of, is_segment, number_modulus }
 import ../model/run { Run, is_possible }
 import ../model/spans { appended, empty_at, end_of, segments_for }
 import ../model/window {
@@ -282,7 +282,7 @@ pub fn Ring.snapshot(self, ran_on_to: Position?) -> List<u8> {
 // Each snapshot numbers its segments from 0. Numbers from the whole run would wrap, and then the
 // first could seem to be behind the one before it, or to be the start of the run.
 type Snapshot { bytes: List<u8> = [], next_number: SegmentNumber = 0 }
-  claim @next_number == segments_in(@bytes).size % 16_384
+  claim @next_number == segments_in(@bytes).size % number_modulus
 
 fn Snapshot.add(edit self, segment: [u8]) {
   proved require contents_of(segment) is some(contents) and is_segment(segment, contents)

@@ -4,7 +4,7 @@ import ../core/decoder { Gap, GapCause, LastSegment }
 import ../core/packets { Position }
 import ../core/program { Program }
 import ./finding { segments_in }
-import ./format { Contents, Marker }
+import ./format { Contents, Marker, number_modulus }
 import ./path { Path, walk_of }
 import ./run { Run }
 
@@ -27,7 +27,7 @@ pub spec fn Decoding.leads_to(self, marker: Marker) -> Bool {
   marker.start.step == @step
     and if @last is some(last) {
       last.ending is :continued
-        and marker.number == (last.number + 1) % 16_384
+        and marker.number == (last.number + 1) % number_modulus
         and marker.start.address == last.next_address
     } else {
       marker.number == 0 and @step == 0
@@ -40,12 +40,12 @@ pub spec fn Decoding.may_be_past(self, segment: Contents) -> Bool {
     and segment.marker.start.step == @step
     and segment.end_step() == @step
     and segment.ending is not :finished
-    and (last.number + 16_384 - segment.marker.number) % 16_384 < 8192
+    and (last.number + number_modulus - segment.marker.number) % number_modulus < number_modulus / 2
 }
 
 // Whether the numbers show that a segment is missing between the latest one and this marker.
 pub spec fn Decoding.has_lost_one_before(self, marker: Marker) -> Bool {
-  marker.number != if @last is some(last) { (last.number + 1) % 16_384 } else { 0 }
+  marker.number != if @last is some(last) { (last.number + 1) % number_modulus } else { 0 }
 }
 
 pub spec fn Decoding.cause_in_seal(self) -> GapCause {

@@ -19,6 +19,9 @@ pub spec fn Packets.padded(self) -> Packets {
   Packets { ..self, bits: @bits + range_list(0, (7 - @bits.size % 7) % 7).map(_ => false) }
 }
 
+// Segment numbers wrap at this. Like each number here, it's kept apart from the code's.
+pub const number_modulus = 16_384
+
 pub data Marker { start: Position, fingerprint: u32, number: SegmentNumber }
 
 // All that a segment says.

@@ -4,7 +4,7 @@ import ../core/program { Program }
 import ../core/walk { RecordedReturn }
 import ./decoding { Part, decoding, decoding_of, joined }
 import ./finding { segments_in }
-import ./format { Contents }
+import ./format { Contents, number_modulus }
 import ./recording { Recording, are_in_order, is_true_to }
 import ./run { Run, joins_truly }
 
@@ -65,7 +65,7 @@ pub spec fn looks_intact(parts: [Part]) -> Bool {
 }
 
 spec fn are_numbered_from_zero(segments: [Contents]) -> Bool {
-  every at in 0..segments.size { segments[at].marker.number == at % 16_384 }
+  every at in 0..segments.size { segments[at].marker.number == at % number_modulus }
 }
 
 // No number is left out, from the first segment of a run to the one that finishes it.

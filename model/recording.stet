@@ -5,7 +5,7 @@ import ../core/program { Address, Program }
 import ./decoding { Part, decoding, joined, joins_on, parts_for }
 import ./draft { Draft, tracks_from_marker, tracks_instruction, tracks_interrupt, walks_on }
 import ./finding { segments_in }
-import ./format { Contents, Marker }
+import ./format { Contents, Marker, number_modulus }
 import ./path { Path, walk_of }
 import ./run { Run, is_possible, joins_truly, stays_true }
 
@@ -67,7 +67,7 @@ pub spec fn Recording.is_valid(self, program: Program) -> Bool {
   @run.addresses.size <= Int.max_value()
     and marker.fingerprint == program.fingerprint
     and (if @draft is some(draft) {
-      draft.tracks(program, @run) and @next_number == (marker.number + 1) % 16_384
+      draft.tracks(program, @run) and @next_number == (marker.number + 1) % number_modulus
     } else {
       true
     })
@@ -115,7 +115,7 @@ pub spec fn Recording.opened(self, program: Program) -> Recording {
   Recording {
     ..self,
     draft: Draft { marker: @marker(program) },
-    next_number: (@next_number + 1) % 16_384,
+    next_number: (@next_number + 1) % number_modulus,
   }
 }
 

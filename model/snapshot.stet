@@ -3,7 +3,7 @@
 import ../core/decoder { Gap }
 import ../core/program { Address, Program }
 import ./decoding { Part, decoding, joined, parts_for }
-import ./format { Contents }
+import ./format { Contents, number_modulus }
 import ./path { Path }
 import ./promises { are_true_to }
 import ./recording { are_in_order, is_true_to }
@@ -70,9 +70,9 @@ pub proof fn chain_is_snapshot(
   chain_is_true(spans, program, first_address, from, kept, run)
   whole = decoding(program, segments)
   if kept != run {
-    last = ending.renumbered(chain.size % 16_384)
+    last = ending.renumbered(chain.size % number_modulus)
     empty_goes_nowhere(program, run.position(), :finished)
-    numbers_change_no_walk(program, ending, chain.size % 16_384)
+    numbers_change_no_walk(program, ending, chain.size % number_modulus)
     unfold run.bears_out(Path { first_step: run.addresses.size })
     prove is_true_to(last, program, run)
     read = decoding(program, chain)

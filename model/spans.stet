@@ -4,7 +4,7 @@ import ../core/decoder { Gap }
 import ../core/packets { Ending, Position }
 import ../core/program { Address, Program }
 import ./decoding { Part, decoding, joined, joins_on, parts_for }
-import ./format { Contents, Marker, Packets }
+import ./format { Contents, Marker, Packets, number_modulus }
 import ./path { Path, Progress, walk_of }
 import ./run { Run, joins_truly }
 
@@ -63,7 +63,7 @@ pub spec fn empty_at(program: Program, start: Position, ending: Ending) -> Conte
 
 // Adds a segment, with the next number.
 pub spec fn appended(segments: [Contents], segment: Contents) -> [Contents] {
-  segments + [segment.renumbered(segments.size % 16_384)]
+  segments + [segment.renumbered(segments.size % number_modulus)]
 }
 
 // A snapshot's segments, up to the end of these spans. Its path starts at `from`.
@@ -92,7 +92,7 @@ pub proof fn empty_goes_nowhere(program: Program, start: Position, ending: Endin
 }
 
 pub proof fn numbers_change_no_walk(program: Program, segment: Contents, number: Int) {
-  require 0 <= number < 16_384
+  require 0 <= number < number_modulus
   claim walk_of(program, segment.renumbered(number)) == walk_of(program, segment)
 }
 
@@ -116,16 +116,16 @@ pub proof fn chain_decodes(spans: [Span], program: Program, run: Run, first_addr
   spec read = decoding(program, segments)
   claim read.refusals == 0 and read.step == last.to.position.step
   claim read.last is some(latest)
-    and latest.number == (segments.size - 1) % 16_384
+    and latest.number == (segments.size - 1) % number_modulus
     and latest.next_address == last.to.position.address
     and latest.ending == last.segment.ending
   claim joined(read.parts) == gap_before(from) + parts_for(path_through(spans)) + last.finish()
 
   earlier = spans[..spans.size - 1]
   before = segments_for(program, first_address, from, earlier)
-  segment = last.segment.renumbered(before.size % 16_384)
+  segment = last.segment.renumbered(before.size % number_modulus)
   so_far = decoding(program, before)
-  numbers_change_no_walk(program, last.segment, before.size % 16_384)
+  numbers_change_no_walk(program, last.segment, before.size % number_modulus)
   prove last.is_true_to(program, run)
   prove read == so_far.after(program, segment)
   unfold so_far.after(program, segment)
