@@ -1,11 +1,13 @@
 # branchtrace
 
-Records a program's whole path in about a bit per branch, and rebuilds every executed instruction
-from the trace and the code. It's for finding the exact path to a failure through a trace port that
-carries very little. The package includes the small invented machine that it traces. With no port,
-a *history* keeps the newest path in a fixed space.
+This package finds the exact path that firmware took to a failure, through a trace port that carries
+very little. It records a run in about a bit per branch, and rebuilds every executed instruction
+from that trace and the code. It includes the small invented machine that it traces.
 
-Add it with `stet add DIR local/branchtrace`, where DIR is this folder.
+## Recording and decoding a run
+
+Add the package to your program with `stet add DIR local/branchtrace`, where DIR is this folder. Put
+this in src/main.stet, and run it with `stet run`.
 
 ```stet
 import local/branchtrace { Machine, Program, decode, record }
@@ -37,24 +39,17 @@ fn main() {
 stopped at 104
 ```
 
-A *step* is an instruction's number in the run, from 0. A stretch also lists its interrupts, and the
-returns that weren't predicted. A return's *own call* is the latest call or interrupt that hasn't
-yet had a return. A return is *smashed* if it doesn't go back to its own call, and that's among the
-run's newest 32. A call is forgotten for good once 32 more are open inside it, even if they all
-return. Just the smashed returns have a `predicted` address, which is where their own call would
-have led back to, wherever the markers fall. demo/main.stet uses it to find a smashed stack, and
-shows what lost bytes and a slow port do. Build it with `stet build demo/main.stet -o tmp/demo`.
+`decode` returns the path in pieces. A *stretch* has the addresses that ran, with any interrupts and
+recorded returns. A *gap* says what's missing and why, and the *end* says where the machine stopped.
+A *step* is an instruction's number in the run, from 0.
 
-A trace can't see the stack pointer, so that rule misjudges firmware that unwinds or switches
-stacks. A call that's abandoned, or left on another stack, still counts as waiting for its return.
-So a sound return after that can be listed as smashed and fire the return trigger, as can the
-returns of the calls around it. And a bad return that happens to go back to such a call looks sound.
-The path itself is still exact.
+For a longer example, with lost bytes and a slow port, run `stet run demo/main.stet` in this folder.
 
 ## Catching a crash
 
-A history overwrites its oldest path when it's full. Firmware often runs on after going wrong, so
-give it a trigger, which freezes it before the evidence is lost.
+With no trace port, a *history* keeps the newest path in a fixed space, and overwrites the oldest.
+Firmware often runs on after going wrong, so give the history a *trigger*, which freezes it before
+the evidence is lost. This one fires on a *smashed* return, which doesn't go back to its own call.
 
 ```stet
 import local/branchtrace { Machine, Program, Triggers, decode, record_history, stack_pointer }
@@ -92,30 +87,22 @@ a gap at step 6: frozen
 now at 2, after 1000000 steps
 ```
 
-A snapshot is a trace of at most the capacity, which is 512 bytes or more. It gives an `overwritten`
-gap if anything was overwritten, then an unbroken path, a `frozen` gap if anything happened after the
-freeze, and the machine's position. `stet run demo/crash.stet` catches a crash 82,611 steps in.
+A *snapshot* is a trace of what the history holds. It gives an `overwritten` gap if anything was
+overwritten, an unbroken path, a `frozen` gap if anything happened after the freeze, and then the
+machine's position. `stet run demo/crash.stet` catches a crash 82,611 steps into a run.
 
 | In `Triggers` | What it does |
 |-|-|
 | `address` | Fires when the instruction there has run. One that faults hasn't. |
-| `smashed_return` | Fires when a return doesn't go back to its own call, if that's among the newest 32. A sound return can fire it after the stack is unwound or switched. A step that fires both counts as this. |
-| `further_steps` | How many more instructions are recorded after the first firing, 0 by default. The history freezes sooner if going on would overwrite the one that fired. |
+| `smashed_return` | Fires on a smashed return. A step that fires both triggers counts as this. |
+| `further_steps` | Sets how many more instructions are recorded after the first firing, 0 by default. The history freezes sooner if going on would overwrite the one that fired. |
 
-## The calls
+## How a trace works
 
-| Call | What it does |
-|-|-|
-| `Program.new(base, instructions)` | Places code at an address. core/program.stet lists the instructions. |
-| `Machine.new(program, memory_words)` | Makes a machine, which has `step()`, `interrupt(handler)`, and `stop` for why it stopped. |
-| `record(edit machine, max_steps, rig)` | Runs it and returns the trace. The optional `Rig` sets a timer interrupt, the port's speed and the recorder's `Options`. |
-| `decode(program, trace, max_steps)` | Returns the path, as stretches, gaps and an end. It fails with `PathTooLong` beyond `max_steps` instructions, which is 100,000,000 by default. Those in gaps don't count. |
-| `Recorder.new(program, address, options)` | Records a run that you drive. Call `ran(next)` after each instruction, `interrupted(handler)` after each interrupt, `drain(edit out, max_bytes)` as the port has time, and `finish(edit out)`. `mark()` writes a marker early, and returns whether it did. |
-| `record_history(edit machine, max_steps, capacity, triggers, timer)` | Runs the machine, even past a freeze, and returns its `History`. The last two are optional. |
-| `History.new(program, address, capacity, triggers)` | Keeps the newest path of a run that you drive, by `ran(next)` and `interrupted(handler)`. At any moment it has `snapshot()`, `firing`, `is_frozen()` and `position`. |
-| `Decoder.new(program)` | Decodes a trace of any length as it arrives. `push(chunk)`, call `next()` until it returns none, and at the end `close()` and call `next()` again. |
-
-## The trace
+The recorder sends only what the code can't tell a decoder. Now and then it sends a *marker*, which
+has the machine's full position, and it ends the part since the previous marker with a *seal*, which
+has a CRC-32. The bytes from a marker to its seal are a *segment*, which is decoded whole or not at
+all. The top of core/packets.stet gives the format.
 
 | What happens | What's sent |
 |-|-|
@@ -124,146 +111,143 @@ freeze, and the machine's position. `stet run demo/crash.stet` catches a crash 8
 | An indirect jump or call | 1 to 5 bytes, for the part of the address that changed |
 | An interrupt, or any other return | 3 to 11 bytes |
 | A smashed return, if a marker came after its call | 4 more, for where it should have gone |
-| Every 1,024 bytes (`marker_interval`), or 2^20 instructions | 32 bytes: a seal with a CRC-32, and a marker with the full position |
+| Every 1,024 bytes (`marker_interval`), or 2^20 instructions | 32 bytes, for a seal and a marker |
 
-The top of core/packets.stet gives the format. A *segment* is the bytes from a marker to its seal.
+If the recorder's buffer of 256 bytes (`buffer_size`) fills up, it drops the path until the port has
+emptied it, which leaves an `overflow` gap. Bytes that are lost or changed on the wire cost their
+segment, which leaves a `damage` gap. A gap has its exact length if the trace resumes.
 
-When the recorder's 256 bytes (`buffer_size`) fill up, it seals what it has, drops the path until
-the port has emptied them, and then sends a marker. Bytes that are lost or changed later cost the
-path between the markers on either side. Either way the decoder reports a gap, with the exact number
-of missing instructions if the trace resumes.
+A gap's `cause` is whatever began it, except that one of known length is from `damage` if any of its
+segments was lost or broken. So a trace arrived whole if it has an end and no `damage` gap.
 
-A gap's `cause` is whatever began it. But one of known length is from `damage` if a segment in it
-was lost or broken, even if it began with an overflow, overwriting or a freeze. So a trace or a
-snapshot arrived whole if it has an end and no `damage` gap. Segment numbers wrap, so losing an
-exact multiple of 16,384 in a row can escape that.
+On one core of a Xeon server, bench/main.stet records in about 7 ns an instruction and decodes in
+about 2, and a history takes about 8.5. The benchmark has checked 4.4 billion instructions, at half
+a bit each, in under 5 MB.
 
-A trace that's cut off loses everything since its last marker. So before anything risky, drain,
-`mark()` and drain again. With an empty buffer, `mark()` always writes a marker and returns true,
-and that ends an overflow. It's refused during an overflow while any bytes are waiting, and at other
-times if fewer than 55 are free. It then returns false, and changes nothing.
+## The calls
 
-Damage can pass a CRC-32 about once in four billion times, and it doesn't stop a forgery.
+| Call | What it does |
+|-|-|
+| `Program.new(base, instructions)` | Places code at an address. core/program.stet lists the instructions. |
+| `Machine.new(program, memory_words)` | Makes a machine, which has `step()`, `interrupt(handler)`, and `stop` for why it stopped. |
+| `record(edit machine, max_steps, rig)` | Runs it and returns the trace. The optional `Rig` sets a timer interrupt, the port's speed and the recorder's `Options`. |
+| `decode(program, trace, max_steps)` | Returns the path. It fails with `wrong_program` for a trace of other code, and with `PathTooLong` beyond `max_steps` instructions outside gaps, which is 100,000,000 by default. |
+| `record_history(edit machine, max_steps, capacity, triggers, timer)` | Runs the machine, even past a freeze, and returns its `History`. The capacity is 512 bytes or more, and the last two are optional. |
+| `Recorder.new(program, address, options)` | Records a run that you drive. Call `ran(next)` after each instruction, `interrupted(handler)` after each interrupt, `drain(edit out, max_bytes)` as the port has time, and `finish(edit out)`. `mark()` writes a marker early, and returns whether it did. |
+| `History.new(program, address, capacity, triggers)` | Keeps the history of a run that you drive, by `ran(next)` and `interrupted(handler)`. At any moment it has `snapshot()`, `firing`, `is_frozen()` and `position`. |
+| `Decoder.new(program)` | Decodes a trace of any length as it arrives. Call `push(chunk)`, then `next()` until it returns none, and at the end `close()` and `next()` again. It can carry on after `wrong_program`. |
 
-On one core of a Xeon server, bench/main.stet records in about 7 ns an instruction, and decodes in
-about 2. It has checked a run of 4.4 billion instructions, at half a bit each, in under 5 MB.
-A history took about 8.5 ns for each of a billion branches, at capacities from 512 bytes to 50 MB.
+## Limits
 
-## Resets
+### Recording
+- **A trace that's cut off loses everything since its last marker.** So before anything risky,
+  drain, `mark()` and drain again. With bytes waiting, `mark()` is refused during an overflow, or if
+  fewer than 55 bytes are free. With none, it works, and ends any overflow.
+- **Recording in slices restarts the timer and forgets the open calls,** since each call of `record`
+  or `record_history` is a run of its own, from step 0. To keep one run across pauses, drive a
+  `Recorder` or a `History` yourself.
 
-A trace holds one run. If the firmware resets while the capture goes on, decoding fails with
-`another_run` at the first marker that goes back in steps or comes after the end. A segment that's
-repeated or out of order can do that too, and counts as another run. A `Decoder` then refuses every
-later segment, each with its own offset, and `close()` gives the first run's gap of unknown length,
-unless that run had ended. After `wrong_program`, it just carries on with the next segment.
+### Histories
+- **A snapshot that's saved over an older one needs its length, or an area that was cleared first.**
+  Snapshots vary in size, and what's left of the older one can make decoding fail.
+- **Many further steps can overwrite all of the path before the instruction that fired.** Only that
+  instruction is sure to be kept.
+- **A capacity limits the snapshot, and not the memory that a history takes.** A full history of
+  50 MB took over 150 MB, counting one snapshot of it.
 
-To decode each run, cut the capture at the first failure's offset. The bytes before it are the first
-run. Give the rest to `decode` or a new `Decoder`, and cut again if that fails, counting from the
-start of the rest.
+### Smashed returns
+A return's *own call* is the latest call or interrupt that hasn't yet had a return.
+- **Only the newest 32 are remembered.** A call is forgotten for good once 32 more are open inside
+  it, even if they all return. A bad return from it is listed, but doesn't count as smashed.
+- **A trace can't see the stack pointer,** so a call that's abandoned by unwinding, or left on
+  another stack, still counts as open. Sound returns after that can count as smashed and fire the
+  trigger, and a bad one that goes back to such a call looks sound. The path is still exact.
 
-If the wire loses every sign of the reset, nothing can tell the runs apart. The signs that the
-decoder goes by are the first run's end, and any segment of the second that starts before the step
-where the first stopped. With neither, it shows the second as more of the first, and there may
-be no gap.
+### Decoding
+- **`decode` keeps 4 bytes for each instruction,** so by default 3 KB from an endless loop can take
+  400 MB. A `Decoder` avoids that.
+- **Some damage can go unseen.** It passes a CRC-32 about once in four billion times, and a forgery
+  can always pass. Segments' numbers wrap, so losing an exact multiple of 16,384 in a row can leave
+  no `damage` gap.
+- **A trace holds one run.** If the firmware resets during a capture, decoding fails with
+  `another_run` at the first marker that goes back in steps or comes after the end. A repeated or
+  reordered segment can cause that too. Cut the capture at the failure's offset, decode each part by
+  itself, and cut the rest again if it fails, counting from its own start.
+- **A reset can go unseen** if the wire loses the first run's end, and each segment of the second
+  that starts before the step where the first stopped. The second is then shown as more of the
+  first, and there may be no gap.
 
 ## What's proved
 
-proved.stet states the promises from end to end, on the real calls. They compare the result with a
-`Run` (model/run.stet), which is a plain list of what happened. The rest of model/ says what a trace
-means, and the code in core/ is proved to agree with it. The promises share these limits:
-
-- They suppose that memory doesn't run out. `decode` keeps 4 bytes for each instruction, so with
-  the default `max_steps`, 3 KB from an endless loop can take 400 MB.
-- A promise that something is shown supposes that `max_steps` allows the whole run.
-- A trace is *genuine* if each segment that arrives with a right checksum was written for that
-  trace. Lost or garbled bytes leave it genuine, unless the damage gets past the CRC-32. A forgery
-  doesn't, nor does a second run after a reset.
-- A return's own call is the latest call or interrupt that hasn't yet had a return, whatever the
-  stack holds. So in firmware that unwinds or switches stacks, a smashed return may be sound.
-- For `record` with a slow port (`steps_per_byte`), it's proved that what's shown is true, and only
-  tested that the rest of the path is kept. A `Recorder` that you drive has both proved.
-
-These are the promises:
+proved.stet states the promises from end to end, on the real calls, and core/ has the claims about
+single calls. They suppose that memory doesn't run out, and that `max_steps` allows whatever is to
+be shown. A trace is *genuine* if each segment that arrives with a right checksum was written for
+it, which rules out a forgery, a second run, and damage that passes the CRC-32.
 
 - **The round trip.** If the recorder never overflows and its trace arrives unchanged, `decode`
-  gives exactly the instructions and interrupts that happened, with no gap, and then the end. That
-  holds for any program, options and timing of the port. There's no overflow if the buffer is
-  emptied before each instruction and interrupt, as `record` does by default.
-- **Nothing is invented.** In a genuine trace, each instruction, interrupt, return and end that's
-  shown really happened, at that step, whatever was lost, garbled, repeated or reordered. `decode`
-  may fail instead, and does if a segment's instructions come again or out of order.
-- **Resuming.** In a genuine trace with no segment repeated or out of order, every instruction of a
-  segment that arrives intact is shown, whatever bytes are around it. An overflow costs no
-  instructions but those that ran during it. An instruction or interrupt that finds the buffer
-  empty is recorded.
-- **Unexpected returns.** In a genuine trace, a stretch lists each of its returns that didn't go
-  back to its own call, with where it went. It also lists ordinary ones whose call it can't see,
-  such as one before a marker.
-- **Smashed returns.** In a genuine trace or snapshot, each smashed return that's shown has the
-  address that it should have gone to as `predicted`, even if the call was lost or overwritten. No
-  other return has one, so a bad return whose call was forgotten looks like an ordinary one. In a
-  trace from an older recorder, so does one with a marker after its call.
-- **Gaps.** For any bytes that decode, the pieces follow on from one another with no step skipped or
-  given twice, and the last is the end, or a gap of unknown length.
-- **Losses.** If any bytes decode to a path with an end and no `damage` gap, then no number is
-  skipped from segment 0 to the one that finishes the run. The numbers wrap at 16,384. That a
-  recorder numbers its segments in turn through an overflow is only tested.
+  gives exactly the instructions and interrupts that happened, and then the end. There's no overflow
+  if the buffer is emptied before each instruction and interrupt, as `record` does by default.
+- **Nothing is invented.** In a genuine trace or snapshot, each instruction, interrupt, return and
+  end that's shown really happened, at that step, whatever was lost, garbled, repeated or reordered.
+  `decode` may fail instead, and does if a segment's instructions come again or out of order.
+- **Resuming.** In a genuine trace with no segment repeated or out of order, every instruction of
+  an intact segment is shown. An overflow costs only the instructions that ran during it, and
+  whatever finds the buffer empty is recorded. That's proved of a `Recorder` that you drive, and
+  only tested of `record` with a slow port (`steps_per_byte`).
+- **Returns.** In a genuine trace or snapshot, a stretch lists each of its returns that didn't go
+  back to its own call, with where it went. It may list sound ones too, as after a marker. Just the
+  smashed ones have a `predicted` address, which is where they should have gone, even if the call
+  was lost or overwritten.
+- **Gaps.** For any bytes that decode, the pieces follow on with no step skipped or given twice, and
+  the last is the end, or a gap of unknown length. If they have an end and no `damage` gap, no
+  segment's number was skipped.
 - **Streaming.** However the bytes are cut up, a `Decoder` gives the pieces that `decode` does,
-  before their stretches are joined, and gives each as soon as its seal has arrived. That doesn't
-  cover a `push` after `close`.
-- **Another run.** Once a `Decoder` has failed with `another_run`, it refuses every later segment,
-  and shows nothing of them.
+  before their stretches are joined, and gives each as soon as its seal has arrived. After
+  `another_run`, it refuses every later segment. None of that covers a `push` after `close`.
 - **Cost.** In a port's trace, unless a marker or a seal is due, a conditional branch takes one of a
-  byte's seven bits, and straight code, direct jumps and direct calls take nothing. A return takes
-  nothing if it goes back to its own call, and that's remembered and came after the last marker. A
-  smashed return's address takes at most 4 bytes.
-- **The buffer.** It never holds more than `buffer_size` unsent bytes, and draining takes the
-  oldest, unchanged. The recorder refuses just the steps that the code can't take, and then changes
-  nothing. It lets a `halt` lead to the next address, like any straight code.
-- **Asking for a marker.** `mark()` writes one whenever the buffer is empty, and never during an
-  overflow with bytes waiting. If it returns false, nothing has changed.
+  byte's seven bits, and straight code, direct jumps and direct calls take nothing. Nor does a
+  return to its own call, if that's remembered and came after the last marker. A smashed return's
+  address takes at most 4 bytes.
+- **The recorder.** It never holds more than `buffer_size` unsent bytes, and draining takes the
+  oldest, unchanged. It refuses just the steps that the code can't take, counting a `halt` as
+  straight code. `mark()` always works with an empty buffer, and never during an overflow with bytes
+  waiting. A step or a marker that's refused changes nothing.
 - **Bad input.** No trace can make `decode` or a `Decoder` loop forever or panic, apart from a check
-  in `push` that the stream is under 2^56 bytes. If you call `next` until it returns none before
-  each `push`, a `Decoder` holds at most the new chunk and about 32 MiB of earlier bytes, which is
-  twice the longest segment, however many stray ones come. That leaves out the segment that it's
-  decoding: 16 MiB of interrupts took 200 MB in all.
-- **Forged lengths.** `decode` succeeds only if the trace's segments add up to at most `max_steps`
-  instructions, or 100,000,000 if you give none. It fails as too long only for a run that goes
-  beyond that. One call of `next` takes on at most 2^20.
+  that the stream is under 2^56 bytes. `decode` succeeds only within `max_steps`, and fails as too
+  long only for a run beyond it. One call of `next` takes on at most 2^20 instructions.
+- **A `Decoder`'s memory.** If you call `next` until it returns none before each `push`, it holds at
+  most the new chunk and about 32 MiB of earlier bytes. That leaves out the segment that it's
+  decoding, and the longest, with 16 MiB of interrupts, took 200 MB in all.
 - **Snapshots.** However a history is driven, its snapshot fits the capacity, and decodes to exactly
-  the newest instructions and interrupts, with no hole, up to the latest or the freeze. There's an
-  `overwritten` or `frozen` gap, of the exact length, just where something is left out. It fills
-  at least half of the capacity once anything has been overwritten, or after an early freeze. A
-  damaged one invents nothing, if it's genuine.
+  the newest instructions and interrupts up to the latest or the freeze, with gaps of the exact
+  length just where something is left out. It fills at least half of the capacity once anything has
+  been overwritten, or after an early freeze.
 - **Triggers.** Once one has fired, `firing` never changes, and every snapshot shows that
   instruction. An address fires at its first visit, unless a return already has. A smashed return
-  that's reported really happened, with those addresses, and every snapshot lists it with both.
-  That the return trigger fires when it should is only tested.
-- **Freezing.** A history freezes only after a firing. It keeps at most `further_steps` more
-  instructions, and freezes sooner only if it's at least half full. Its path then stays as it is,
-  and it still counts steps and refuses just the impossible ones.
+  that's reported really happened, and every snapshot lists it with both of its addresses.
+- **Freezing.** A history freezes only after a firing, and keeps at most `further_steps` more
+  instructions. Its path then stays as it is, and it still counts steps and refuses just the
+  impossible ones.
 
 ## What's only tested
 
-- The checksum catches damage. Tests lose each run of bytes and flip each bit of a sample segment,
-  and damage random traces.
-- Markers come at the interval, `mark()` needs 55 free bytes outside an overflow, and the buffer
-  overflows no sooner than NOTES.md says. A smashed return's address moves no marker.
-- A trace and a snapshot that were saved before packets had that address decode as they did.
-- `PathTooLong` names the limit. The memory that `decode` takes before that failure was only
-  measured: about 400 MB by default, for a trace of a billion steps.
+- The checksum catches damage, and a damaged byte costs a snapshot at most one segment.
+- Markers come at the interval, and a smashed return's address moves none. `mark()` needs 55 free
+  bytes outside an overflow, and the buffer overflows no sooner than NOTES.md says.
 - With the default options, a branch costs under 1.2 bits, markers included.
+- A recorder numbers its segments in turn through an overflow. Outside an intact snapshot, each gap
+  has the right cause, so an intact trace that overflowed has its end and no `damage` gap.
 - In a broken trace, no interrupt is shown twice or out of order, a stretch has all of its own, and
   missing ones are marked by a gap. NOTES.md gives the limit on that.
-- The return trigger misses no smashed return among the newest 32 calls and interrupts, and
-  outranks the address.
-- A history keeps no interrupt from after its last further instruction, and `record_history` keeps
-  its timer's period. A damaged byte costs a snapshot at most one segment. A history's time and
-  memory were only measured.
-- Outside an intact snapshot, each gap has the right cause. So an intact trace that overflowed has
-  no `damage` gap, and it still has its end.
-- A fingerprint tells programs apart, an error has the right kind and offset, and cutting a capture
-  there gives each run.
+- The return trigger misses no smashed return, and outranks the address. A history keeps no
+  interrupt from after its last further instruction.
+- A fingerprint in each marker tells programs apart. A failure has the right kind, and the right
+  offset or limit, and cutting a capture at that offset gives each run.
+- Traces and snapshots from an older recorder still decode, though a smashed return has no
+  `predicted` address there if a marker came after its call.
 - `Program.new` puts each instruction at its address, the machine's instructions do what their names
-  say, and `record` keeps its timer's and its port's periods. It's proved only that the machine goes
-  where its code can lead.
+  say, and the timer and the port keep their periods. It's proved only that the machine goes where
+  its code can lead.
+
+The times and the sizes in MB on this page were only measured. NOTES.md has the finer rules, and
+AGENTS.md says where things are in the source.
