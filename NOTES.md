@@ -36,6 +36,8 @@ None.
   panics. `Capacity.of(n)` returns none for such a capacity.
 - A `marker_interval` over 2^24 bytes counts as 2^24, and a segment that's longer than that allows
   counts as damage.
+- Returns are predicted from the newest 32 calls and interrupts since the last marker. Any other
+  return is recorded and listed, even if it's sound.
 - The 4 bytes that say where a smashed return should have gone don't count towards the marker
   interval, but do take room in a buffer or a history. An older decoder that doesn't know them takes
   their segment for damage.
